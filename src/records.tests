@@ -1,0 +1,80 @@
+fn listing(lines: [Str]) -> List<Text> {
+  program = read(lines.join("\n"))
+  program.instructions.map(each => "{each.line}: {program.instruction_text(each)}")
+}
+
+fn problem(lines: [Str]) -> Text {
+  _ = read(lines.join("\n")) catch e { return "{e.line}: {e.problem}" }
+  "accepted"
+}
+
+const stop = `{"op":"return","value":null}`
+
+test "every kind of record is read" {
+  expect listing([
+    `{"op":"set","to":"x","value":-7}`,
+    `{"op":"label","name":"top"}`,
+    `{"op":"input","to":"y"}`,
+    `{"op":"div","to":"z","left":"x","right":"y"}`,
+    `{"op":"equal","to":"z","left":"z","right":null}`,
+    `{"op":"new","to":"a"}`,
+    `{"op":"new","to":"b","fields":{"item":1,"next":"a"}}`,
+    `{"op":"load","to":"x","object":"b","field":"item"}`,
+    `{"op":"store","object":"a","field":"next","value":"b"}`,
+    `{"op":"branch","if":"z","label":"end"}`,
+    `{"op":"jump","label":"top"}`,
+    `{"op":"label","name":"end"}`,
+    `{"op":"assert","value":"z"}`,
+    `{"op":"print","value":"x"}`,
+    stop,
+  ])
+    == [
+      "1: x = -7",
+      "3: y = input",
+      "4: z = x / y",
+      "5: z = z == null",
+      "6: a = new()",
+      "7: b = new(item: 1, next: a)",
+      "8: x = b.item",
+      "9: a.next = b",
+      "10: if z jump to 13",
+      "11: jump to 3",
+      "13: assert z",
+      "14: print x",
+      "15: return null",
+    ]
+}
+
+test "blank lines are counted, and a line may end with CR LF" {
+  expect listing(["", " \r", "{stop}\r", ""]) == ["3: return null"]
+}
+
+test "a faulty record is refused, with its line" {
+  expect problem([stop, `{"op":"fly"}`]) == `2: "op": isn't a known instruction`
+  expect problem([`{"op":"print"`]) == `1: must be JSON, but ends too soon`
+  expect problem([`[]`]) == `1: must be an object`
+  expect problem([`{"op":"print"}`]) == `1: "value": must be a variable's name, an integer or null`
+  expect problem([`{"op":"print","value":true}`])
+    == `1: "value": must be a variable's name, an integer or null`
+  expect problem([`{"op":"print","value":1.5}`]) == `1: "value": must be a 64-bit integer`
+  expect problem([`{"op":"print","value":9223372036854775808}`])
+    == `1: "value": must be a 64-bit integer`
+  expect problem([`{"op":"print","value":1,"to":"x"}`]) == `1: "to": doesn't belong in this record`
+  expect problem([`{"op":"input"}`]) == `1: "to": is needed`
+  expect problem([`{"op":"input","to":"a\nb"}`])
+    == `1: "to": must be a name, with no spaces or control characters`
+  expect problem([`{"op":"new","to":"a","fields":{"":1}}`])
+    == `1: "fields": has a field with an invalid name`
+  expect problem([`{"op":"new","to":"a","fields":{"f":1,"f":2}}`])
+    == `1: has a duplicate key in an object`
+}
+
+test "a run can't leave the code" {
+  unclosed = "the code must end with a return or a jump"
+  label = `{"op":"label","name":"end"}`
+  expect problem([]) == "1: {unclosed}"
+  expect problem([stop, `{"op":"print","value":1}`]) == "2: {unclosed}"
+  expect problem([stop, label]) == "2: {unclosed}"
+  expect problem([`{"op":"jump","label":"away"}`, stop]) == "1: there's no label away"
+  expect problem([label, label, stop]) == `2: "name": is already a label`
+}
