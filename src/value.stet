@@ -1,0 +1,158 @@
+// The sets of values that the analysis predicts, and arithmetic on them.
+import ./program { Operator }
+
+// A set that would list more nonzero integers than this has all of them instead. So a loop that
+// counts reaches a fixed point.
+const max_listed_integers = 8
+
+// A place where objects are made. It stands for all of them.
+pub type Site = distinct u32
+
+// One value in a real run, with an object known only by where it was made.
+pub type Concrete = null | integer(Int) | object(Site)
+
+pub type Nonzero = listed(List<Int>) | all
+
+// The lists are sorted and have no repeats, so that equal sets are equal Values. Zero is kept apart
+// from the other integers, so that a branch can rule it out even when they aren't listed.
+pub type Value {
+  pub readonly has_null: Bool = false,
+  pub readonly has_zero: Bool = false,
+  pub readonly nonzero: Nonzero = :listed([]),
+  pub readonly sites: List<Site> = [],
+}
+
+// The kinds of value that an instruction accepts, or that take one side of a branch.
+pub table Filter | null: Bool | zero: Bool | nonzero: Bool | objects: Bool {
+  anything       | true       | true       | true          | true
+  object         | false      | false      | false         | true
+  integer        | false      | true       | true          | false
+  divisor        | false      | false      | true          | false
+  truthy         | false      | false      | true          | true
+  falsy          | true       | true       | false         | false
+}
+
+pub fn Value.nothing() -> Value { Value {} }
+
+pub fn Value.any_integer() -> Value { Value { has_zero: true, nonzero: :all } }
+
+pub fn Value.of(concrete: Concrete) -> Value {
+  match concrete {
+    :null => Value { has_null: true }
+    :integer(integer) => of_integers([integer])
+    :object(site) => Value { sites: [site] }
+  }
+}
+
+pub fn Value.has(self, concrete: Concrete) -> Bool {
+  match concrete {
+    :null => @has_null
+    :integer(0) => @has_zero
+    :integer(integer) => @nonzero is not :listed(listed) or listed.has(integer)
+    :object(site) => @sites.has(site)
+  }
+}
+
+pub fn Value.has_nonzero(self) -> Bool { @nonzero is not :listed([]) }
+
+pub fn Value.join(self, other: Value) -> Value {
+  nonzero = if @nonzero is :listed(ours) and other.nonzero is :listed(theirs) {
+    list_or_all(ours + theirs)
+  } else {
+    :all
+  }
+
+  var sites = @sites + other.sites
+  sites.sort()
+  sites.dedup()
+  Value {
+    has_null: @has_null or other.has_null,
+    has_zero: @has_zero or other.has_zero,
+    nonzero,
+    sites,
+  }
+}
+
+pub fn Value.only(self, filter: Filter) -> Value {
+  Value {
+    has_null: @has_null and filter.null,
+    has_zero: @has_zero and filter.zero,
+    nonzero: if filter.nonzero { @nonzero } else { :listed([]) },
+    sites: if filter.objects { @sites } else { [] },
+  }
+}
+
+// The results of `operator` on every pair of integers from the two sets.
+pub fn compute(operator: Operator, left: Value, right: Value) -> Value {
+  (some(lefts), some(rights)) = (left.integers(), right.integers()) else {
+    return if operator is :less { of_integers([0, 1]) } else { Value.any_integer() }
+  }
+
+  of_integers(lefts.flat_map(a => rights.filter_map(b => apply(operator, a, b))))
+}
+
+// Has 1 if the two may be equal, and 0 if they may differ.
+pub fn compare(left: Value, right: Value) -> Value {
+  may_match = (left.has_null and right.has_null)
+    or (left.has_zero and right.has_zero)
+    or overlap(left.nonzero, right.nonzero)
+    or left.sites.any(site => right.sites.has(site))
+
+  // Two objects may differ even if they were made at the same site.
+  must_match = left == right and left.is_constant()
+  Value { has_zero: not must_match, nonzero: :listed(if may_match { [1] } else { [] }) }
+}
+
+// Integers have 64 bits and wrap. Returns none for a division by zero.
+fn apply(operator: Operator, a: Int, b: Int) -> Int? {
+  match operator {
+    :add => a +% b
+    :sub => a -% b
+    :mul => a *% b
+    :div => if b == -1 { 0 -% a } else { a.checked_div(b) }
+    :less => Int(a < b)
+  }
+}
+
+// Returns none if there are too many to list.
+fn Value.integers(self) -> List<Int>? {
+  :listed(listed) = @nonzero else return none
+  if @has_zero { listed + [0] } else { listed }
+}
+
+fn Value.is_constant(self) -> Bool {
+  integers = @integers() else return false
+  @sites.is_empty() and integers.size + Int(@has_null) <= 1
+}
+
+fn overlap(a: Nonzero, b: Nonzero) -> Bool {
+  match (a, b) {
+    (:all, :all) => true
+    (:all, :listed(listed)) | (:listed(listed), :all) => not listed.is_empty()
+    (:listed(ours), :listed(theirs)) => ours.any(integer => theirs.has(integer))
+  }
+}
+
+fn of_integers(integers: [Int]) -> Value {
+  Value { has_zero: integers.has(0), nonzero: list_or_all(integers.filter(each => each != 0)) }
+}
+
+fn list_or_all(take integers: List<Int>) -> Nonzero {
+  integers.sort()
+  integers.dedup()
+  if integers.size > max_listed_integers { :all } else { :listed(integers) }
+}
+
+// Writes the set, as in "{null, 0, 7, object@12}", where 12 is the line that made the object.
+pub fn Value.text(self, line_of: fn(Site) -> Int) -> Text {
+  var members = List<Text>()
+  if @has_null { members.push("null") }
+  if @integers() is some(integers) {
+    for integer in integers.sorted() { members.push("{integer}") }
+  } else {
+    members.push(if @has_zero { "any integer" } else { "any integer but 0" })
+  }
+
+  for site in @sites { members.push("object@{line_of(site)}") }
+  "\{{members.join(", ")}}"
+}
