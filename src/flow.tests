@@ -1,0 +1,41 @@
+import ./records
+
+// Describes each instruction by its live variables, with a star where paths merge.
+fn described(lines: [Str]) -> List<Text> {
+  program = records.read(lines.join("\n"))
+  flow = Flow.new(program)
+  List.filled_by(flow.live.size, address => {
+    names = flow.live[address].map(variable => program.variable_names[variable])
+    "{if flow.is_merge[address] { "*" } else { "" }}{names.join(" ")}"
+  })
+}
+
+test "a variable is live from its write to its last read" {
+  expect described([
+    `{"op":"input","to":"a"}`,
+    `{"op":"add","to":"b","left":"a","right":"unset"}`,
+    `{"op":"add","to":"b","left":"b","right":"b"}`,
+    `{"op":"set","to":"a","value":1}`,
+    `{"op":"return","value":"b"}`,
+  ]) == ["*unset", "a unset", "b", "b", "b"]
+}
+
+test "a variable that the next iteration reads stays live, and one that it overwrites doesn't" {
+  expect described([
+    `{"op":"set","to":"kept","value":1}`,
+    `{"op":"label","name":"top"}`,
+    `{"op":"new","to":"box","fields":{"item":"kept"}}`,
+    `{"op":"print","value":"box"}`,
+    `{"op":"branch","if":1,"label":"top"}`,
+    `{"op":"return","value":null}`,
+  ]) == ["*", "*kept", "kept box", "kept", ""]
+}
+
+test "a label that only one path reaches isn't a merge" {
+  expect described([
+    `{"op":"branch","if":"a","label":"away"}`,
+    `{"op":"return","value":"b"}`,
+    `{"op":"label","name":"away"}`,
+    `{"op":"return","value":"c"}`,
+  ]) == ["*a b c", "b", "c"]
+}
