@@ -82,6 +82,14 @@ pub fn Value.only(self, filter: Filter) -> Value {
   }
 }
 
+// Whether `only` would leave the set as it is.
+pub fn Value.is_within(self, filter: Filter) -> Bool {
+  (filter.null or not @has_null)
+    and (filter.zero or not @has_zero)
+    and (filter.nonzero or not @has_nonzero())
+    and (filter.objects or @sites.is_empty())
+}
+
 // The results of `operator` on every pair of integers from the two sets.
 pub fn compute(operator: Operator, left: Value, right: Value) -> Value {
   (some(lefts), some(rights)) = (left.integers(), right.integers()) else {
