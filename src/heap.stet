@@ -1,0 +1,84 @@
+// An approximate heap, which has a summary for each site whose objects may exist.
+import ./summary { Pool, Slot, Summary, SummaryId }
+import ./value { Site }
+import ./value_pool { ValueId, nothing_id }
+
+type Entry { site: Site, summary: SummaryId }
+
+// The entries are sorted by site. They're one flat list, so a copy of the heap is one allocation.
+pub type AbstractHeap { entries: List<Entry> }
+
+pub fn AbstractHeap.new() -> AbstractHeap { AbstractHeap { entries: [] } }
+
+pub fn AbstractHeap.has(self, site: Site) -> Bool {
+  @entries.get(@place_for(site)) is some(entry) and entry.site == site
+}
+
+// Makes an object whose slots are sorted by key. If the site already has a summary, the new object
+// has to share it.
+pub fn AbstractHeap.allocate(edit self, site: Site, take slots: List<Slot>, edit pool: Pool) {
+  at = @place_for(site)
+  if @has(site) {
+    another = pool.add(Summary { count: :many, slots })
+    @entries[at].summary = pool.join(@entries[at].summary, another)
+  } else {
+    @entries.insert(at, Entry { site, summary: pool.add(Summary { count: :one, slots }) })
+  }
+}
+
+// Reads a slot of an object that was made at one of these sites.
+pub fn AbstractHeap.load(self, sites: [Site], key: u32, edit pool: Pool) -> ValueId {
+  var loaded = nothing_id
+  for site in sites {
+    value = pool.summary(@entries[@position(site)].summary).get(key)
+    loaded = pool.values.join(loaded, value)
+  }
+
+  loaded
+}
+
+// Writes a slot of an object that was made at one of these sites.
+pub fn AbstractHeap.store(edit self, sites: [Site], key: u32, value: ValueId, edit pool: Pool) {
+  for site in sites {
+    at = @position(site)
+    var summary = copy pool.summary(@entries[at].summary)
+    summary.write(key, value, is_only_target: sites.size == 1, values: edit pool.values)
+    @entries[at].summary = pool.add(summary)
+  }
+}
+
+// Merges in the heap from another path, and returns whether that changed this one.
+pub fn AbstractHeap.join(edit self, other: AbstractHeap, edit pool: Pool) -> Bool {
+  if @entries == other.entries { return false }
+
+  var joined = List<Entry>(), at = 0
+  joined.reserve(max(@entries.size, other.entries.size))
+  for theirs in other.entries {
+    while at < @entries.size and @entries[at].site < theirs.site {
+      joined.push(@entries[at])
+      at += 1
+    }
+
+    if at < @entries.size and @entries[at].site == theirs.site {
+      joined.push(Entry { ..theirs, summary: pool.join(@entries[at].summary, theirs.summary) })
+      at += 1
+    } else {
+      joined.push(theirs)
+    }
+  }
+
+  joined.extend(@entries[at..])
+  changed = joined != @entries
+  @entries = joined
+  changed
+}
+
+fn AbstractHeap.place_for(self, site: Site) -> Int {
+  @entries.partition_point(entry => entry.site < site)
+}
+
+fn AbstractHeap.position(self, site: Site) -> Int {
+  at = @place_for(site)
+  if at == @entries.size or @entries[at].site != site { panic("a live object has no summary") }
+  at
+}
