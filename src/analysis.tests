@@ -1,0 +1,101 @@
+import ./records
+import ./shorthand
+
+// The values that reach each print, and then the warnings.
+fn findings(lines: [Text]) -> List<Text> {
+  program = records.read(shorthand.to_json(lines))
+  prediction = analyze(program, Flow.new(program))
+  var found = List<Text>()
+  for address, instruction in program.instructions {
+    if instruction.operation is not :print { continue }
+    found.push(match prediction.reaches[address] {
+      some(reach) => reach.operands[0].text(site => program.instructions[Int(site)].line)
+      none => "unreachable"
+    })
+  }
+
+  for warning in prediction.warnings(program) {
+    found.push("{program.instructions[warning.address].line}: {warning.fault}")
+  }
+
+  found
+}
+
+test "a branch on a constant takes one side" {
+  expect findings([
+    "x = mul 6 7",
+    "branch away x",
+    "print 1",
+    "label away",
+    "print x",
+    "return null",
+  ]) == ["unreachable", "\{42}"]
+}
+
+test "a loop that counts without end reaches a fixed point" {
+  expect findings(["i = set 0", "label top", "i = add i 1", "print i", "jump top"])
+    == ["\{any integer}"]
+}
+
+test "a test of a divisor rules out its warning" {
+  expect findings([
+    "n = input",
+    "branch safe n",
+    "print n",
+    "return null",
+    "label safe",
+    "x = div 1 n",
+    "return x",
+  ]) == ["\{0}"]
+}
+
+test "a fault is reported once, and only the runs that survive it go on" {
+  expect findings([
+    "n = input",
+    "branch use n",
+    "box = new item:7",
+    "label use",
+    "x = load item box",
+    "y = load item box",
+    "print y",
+    "z = add box 1",
+    "print z",
+    "return null",
+  ]) == ["\{7}", "unreachable", "5: null_for_object", "8: object_for_integer"]
+}
+
+test "a write through one name is seen through another" {
+  expect findings([
+    "a = new item:1",
+    "b = set a",
+    "store item b 2",
+    "x = load item a",
+    "print x",
+    "return null",
+  ]) == ["\{2}"]
+}
+
+test "a write to the newest of two live objects leaves the older one's value" {
+  expect findings([
+    "label top",
+    "older = set newer",
+    "newer = new item:1",
+    "branch both older",
+    "jump top",
+    "label both",
+    "store item newer 2",
+    "x = load item older",
+    "print x",
+    "return null",
+  ]) == ["\{1, 2}"]
+}
+
+test "a trillion paths need one state for each place where they merge" {
+  var lines = List<Text>()
+  for i in 0..40 {
+    lines.extend(["c = input", "branch l{i} c", "x = new", "label l{i}"])
+  }
+
+  program = records.read(shorthand.to_json(lines + ["return x"]))
+  expect analyze(program, Flow.new(program)).stored_states == 41
+}
