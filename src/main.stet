@@ -1,10 +1,13 @@
 // heaps [FILE]
 //
-// Reads a program's instruction records, and lists its instructions.
+// Reads a program's instruction records, and prints the values that can reach each instruction.
 import cli
 import io
 import system
+import ./analysis
+import ./flow { Flow }
 import ./records
+import ./report
 
 // Predicts the values that can reach each instruction of a program.
 data Options {
@@ -13,6 +16,8 @@ data Options {
 
 Options is cli.Cli { file as "FILE" }
 
+const exit_safe: u8 = 0
+const exit_warnings: u8 = 1
 const exit_bad_input: u8 = 2
 const exit_output_lost: u8 = 4
 
@@ -31,10 +36,10 @@ fn main() -> u8 {
     return report_error(exit_bad_input, "line {e.line}: {e.problem}")
   }
 
-  listing = program.instructions.map(each => "{each.line}  {program.instruction_text(each)}\n")
-  io.with_stdout(add => add(listing.join(""))) catch e {
+  prediction = analysis.analyze(program, Flow.new(program))
+  io.with_stdout(add => add(report.write(program, prediction))) catch e {
     return report_error(exit_output_lost, "the output is incomplete: {e}")
   }
 
-  0
+  if prediction.warnings(program).is_empty() { exit_safe } else { exit_warnings }
 }

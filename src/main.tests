@@ -1,5 +1,6 @@
 // These tests run the real main on a simulated machine.
 import server/scenarios { CommandResult, run_command }
+import ./shorthand
 
 const stop = `{"op":"return","value":null}`
 
@@ -9,7 +10,18 @@ fn with_tool(scene: fn()) {
 
 test "a program is read from a file or from standard input" with scenarios {
   with_tool(() => {
-    expect run_command("stop") == CommandResult { stdout: "1  return null\n" }
+    expect run_command("stop") == CommandResult {
+      stdout: """
+         line  instruction  possible values
+            1  return null
+
+        No warnings: no run of this program can go wrong.
+
+        Stored states: 1
+
+        """,
+    }
+
     expect run_command("", input: stop) == run_command("stop")
   })
 }
@@ -20,5 +32,34 @@ test "input that can't be used exits with 2, and prints no report" with scenario
       == CommandResult { exit_code: 2, stderr: "heaps: \"x\": no such file or folder\n" }
     expect run_command("", input: `{"op":"jump","label":"away"}`)
       == CommandResult { exit_code: 2, stderr: "heaps: line 1: there's no label away\n" }
+  })
+}
+
+test "a program that may go wrong exits with 1" with scenarios {
+  input = shorthand.to_json([
+    "n = input",
+    "n = div n n",
+    "x = load item n",
+    "return x",
+  ])
+
+  with_tool(() => {
+    expect run_command("", input: input) == CommandResult {
+      exit_code: 1,
+      stdout: """
+         line  instruction  possible values
+            1  n = input    -> n \{any integer}
+            2  n = n / n    n \{any integer} -> n \{any integer}
+            3  x = n.item   n \{any integer} -> x \{}
+            4  return x     unreachable
+
+        Warnings: 2
+          line 2: n may be 0, which can't be a divisor
+          line 3: n may be an integer, but an object is needed
+
+        Stored states: 1
+
+        """,
+    }
   })
 }

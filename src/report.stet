@@ -1,0 +1,69 @@
+// Writes an analysis's findings for a person to read.
+import ./prediction { Prediction, Reach, Warning }
+import ./program { Instruction, Program }
+import ./value { Value }
+
+// A longer instruction pushes its own values to the right, and not every row's.
+const max_column_width = 32
+
+pub fn write(program: Program, prediction: Prediction) -> Text {
+  var out = ""
+  write_values(edit out, program, prediction)
+
+  warnings = prediction.warnings(program)
+  if warnings.is_empty() {
+    out.add("\nNo warnings: no run of this program can go wrong.\n")
+  } else {
+    write_warnings(edit out, program, "Warnings", warnings)
+  }
+
+  out.add("\nStored states: {prediction.stored_states}\n")
+  out
+}
+
+fn write_values(edit out: Text, program: Program, prediction: Prediction) {
+  codes = program.instructions.map(instruction => program.instruction_text(instruction))
+  widest = codes.map(code => code.char_count()).max() else 0
+  width = widest.clamp("instruction".size, max_column_width)
+
+  write_row(edit out, "line", "instruction".pad_end(width), "possible values")
+  for address, instruction in program.instructions {
+    values = reach_text(program, instruction, prediction.reaches[address])
+    write_row(edit out, "{instruction.line}", codes[address].pad_end(width), values)
+  }
+}
+
+fn write_row(edit out: Text, line: Str, code: Str, values: Str) {
+  out.add("{line.pad_start(5)}  {code}  {values}".trim_end())
+  out.push('\n')
+}
+
+// Writes the variables that are read and the one that's written, as in "n {1, 2} -> m {2, 4}".
+fn reach_text(program: Program, instruction: Instruction, found: Reach?) -> Text {
+  reach = found else return "unreachable"
+  var parts = List<Text>()
+  for position, operand in instruction.operands {
+    if operand is :variable(variable) and instruction.operands.find(operand) == position {
+      parts.push(variable_text(program, program.variable_names[variable], reach.operands[position]))
+    }
+  }
+
+  if instruction.to is some(variable) {
+    parts.push("-> {variable_text(program, program.variable_names[variable], reach.written)}")
+  }
+
+  parts.join(" ")
+}
+
+fn variable_text(program: Program, name: Str, value: Value) -> Text {
+  "{name} {value.text(site => program.instructions[Int(site)].line)}"
+}
+
+fn write_warnings(edit out: Text, program: Program, title: Str, warnings: [Warning]) {
+  out.add("\n{title}: {warnings.size}\n")
+  for warning in warnings {
+    instruction = program.instructions[warning.address]
+    operand = program.operand_text(instruction.operands[warning.position])
+    out.add("  line {instruction.line}: {operand} {warning.fault.message}\n")
+  }
+}
