@@ -1,0 +1,63 @@
+// Makes random programs, in shorthand. Most operands have the right kind, so that runs last long
+// enough to make several objects at one place and to keep some of them.
+import random
+
+const objects: List<Text> = ["a", "b", "c"]
+const integers: List<Text> = ["i", "j", "0", "1", "2", "-1", "5"]
+const anything: List<Text> = ["a", "b", "c", "i", "j", "x", "x", "null", "0", "3"]
+const label_count = 3
+
+type Writer { rng: random.Rng, lines: List<Text> = [] }
+
+pub fn program(seed: Int) -> List<Text> {
+  var writer = Writer { rng: random.new(seed) }
+  writer.lines.extend(["a = new item:0", "b = new item:1 next:a", "c = set b"])
+  writer.lines.extend(["i = set 1", "j = input"])
+  writer.add_body()
+  writer.lines
+}
+
+fn Writer.add_body(edit self) {
+  size = @rng.between(4, 20)
+  places = List.filled_by(label_count, _ => @rng.below(size))
+  for place in 0..size {
+    for label, its_place in places {
+      if its_place == place { @lines.push("label l{label}") }
+    }
+
+    lines = @statement()
+    @lines.extend(lines)
+  }
+
+  @lines.extend(["go = input", "branch {@label()} go", "return {@pick(anything)}"])
+}
+
+fn Writer.statement(edit self) -> List<Text> {
+  (object, other, integer) = (@pick(objects), @usually(objects), @usually(integers))
+  match @rng.below(24) {
+    0..=2 => ["{object} = new next:{other} item:{integer}"]
+    3 => ["{object} = new", "store item {object} {integer}", "store next {object} {other}"]
+    4..=5 => ["{object} = set {other}"]
+    6..=8 => ["store item {other} {integer}"]
+    9..=10 => ["store next {object} {other}"]
+    11..=13 => ["{@pick(["i", "j", "x"])} = load item {other}"]
+    14..=15 => ["{object} = load next {other}"]
+    16 => {
+      op = @pick(["add", "sub", "mul", "div", "less"])
+      ["{@pick(["i", "j"])} = {op} {integer} {@usually(integers)}"]
+    }
+    17 => ["x = equal {@pick(anything)} {@pick(anything)}", "branch {@label()} x"]
+    18..=20 => ["go = input", "branch {@label()} go"]
+    21 => ["branch {@label()} {@pick(anything)}"]
+    22 => ["{@pick(["assert", "print"])} {@pick(anything)}"]
+    else => [@pick(["x = set {other}", "j = input", "jump {@label()}", "return x"])]
+  }
+}
+
+fn Writer.pick(edit self, choices: [Text]) -> Text { choices[@rng.below(choices.size)] }
+
+fn Writer.usually(edit self, choices: [Text]) -> Text {
+  @pick(if @rng.below(16) == 0 { anything[..] } else { choices })
+}
+
+fn Writer.label(edit self) -> Text { "l{@rng.below(label_count)}" }
