@@ -11,6 +11,9 @@ import ./summary { Pool, Slot }
 import ./value { Filter, Site, Value }
 import ./value_pool { ValueId, nothing_id, null_id }
 
+// Whether summaries that no live variable reaches are removed.
+pub type Collection = on | off
+
 // `variables` has a value for each variable that's live at `address`, in Flow's order.
 type State { address: Address, variables: List<ValueId>, heap: AbstractHeap }
 
@@ -22,6 +25,7 @@ type Seen { is_reached: Bool = false, operands: List<ValueId>, written: ValueId 
 type Explorer {
   program: read Program,
   flow: read Flow,
+  collection: Collection,
   pool: Pool = Pool.new(),
   // Only the live variables' registers mean anything.
   registers: SideTable<Variable, ValueId>,
@@ -34,10 +38,11 @@ type Explorer {
   seen: List<Seen>,
 }
 
-pub fn analyze(program: Program, flow: Flow) -> Prediction {
+pub fn analyze(program: Program, flow: Flow, collection: Collection) -> Prediction {
   var explorer = Explorer {
     program,
     flow,
+    collection,
     registers: SideTable.filled(program.variable_names, null_id),
     seen: program.instructions.map(each => Seen { operands: each.operands.map(_ => nothing_id) }),
   }
@@ -81,8 +86,15 @@ fn Explorer.restore(edit self, take state: State) {
   @heap = take state.heap
 }
 
+// Garbage can only be noticed when states merge, or when its site makes another object. So
+// collecting at those two moments is as good as collecting after every instruction.
+fn Explorer.collect(edit self, address: Address) {
+  if @collection is :on { @heap.collect(@live_values(address), @pool) }
+}
+
 // Merges the current path into the state that's stored for this address.
 fn Explorer.merge(edit self, address: Address) {
+  @collect(address)
   if edit @stored.get(address) is some(stored) {
     var changed = stored.state.heap.join(@heap, edit @pool)
     for i, variable in @flow.live[address] {
@@ -125,6 +137,7 @@ fn Explorer.step(edit self, address: Address) -> Address? {
         slots.push(Slot { key: u32(Int(field)), value: @value_of(operands[i]) })
       }
 
+      if @heap.has(Site(address)) { @collect(address) }
       @heap.allocate(Site(address), slots.sorted_by(slot => slot.key), edit @pool)
       @assign(address, @pool.values.add(Value.of(:object(Site(address)))))
     }

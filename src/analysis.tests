@@ -2,9 +2,9 @@ import ./records
 import ./shorthand
 
 // The values that reach each print, and then the warnings.
-fn findings(lines: [Text]) -> List<Text> {
+fn findings(lines: [Text], collection: Collection = :on) -> List<Text> {
   program = records.read(shorthand.to_json(lines))
-  prediction = analyze(program, Flow.new(program))
+  prediction = analyze(program, Flow.new(program), collection)
   var found = List<Text>()
   for address, instruction in program.instructions {
     if instruction.operation is not :print { continue }
@@ -97,5 +97,60 @@ test "a trillion paths need one state for each place where they merge" {
   }
 
   program = records.read(shorthand.to_json(lines + ["return x"]))
-  expect analyze(program, Flow.new(program)).stored_states == 41
+  expect analyze(program, Flow.new(program), :on).stored_states == 41
+}
+
+test "the next object made at a site starts clean" {
+  lines: List<Text> = [
+    "label top",
+    "box = new",
+    "x = load item box",
+    "print x",
+    "store item box 7",
+    "x = load item box",
+    "y = add x 1",
+    "jump top",
+  ]
+
+  expect findings(lines) == ["\{null}"]
+  expect findings(lines, :off) == ["\{null, 7}", "7: null_for_integer"]
+}
+
+test "an object that dies after the last merge is collected before its site is used again" {
+  expect findings([
+    "box = new item:0",
+    "label top",
+    "n = load item box",
+    "box = new item:1",
+    "store item box 2",
+    "print n",
+    "jump top",
+  ]) == ["\{0, 2}"]
+}
+
+test "a dead object on one path doesn't blur a live one on the other" {
+  expect findings([
+    "box = new item:1",
+    "c = input",
+    "branch merged c",
+    "store item box 2",
+    "box = set null",
+    "label merged",
+    "x = load item box",
+    "print x",
+    "return null",
+  ]) == ["\{1}", "7: null_for_object"]
+}
+
+test "an object that only a field reaches is kept, so its site has many" {
+  expect findings([
+    "holder = new",
+    "label top",
+    "box = new item:1",
+    "store item box 2",
+    "x = load item box",
+    "print x",
+    "store kept holder box",
+    "jump top",
+  ]) == ["\{1, 2}"]
 }

@@ -73,6 +73,27 @@ pub fn AbstractHeap.join(edit self, other: AbstractHeap, edit pool: Pool) -> Boo
   changed
 }
 
+// Removes every summary that can't be reached from the roots.
+pub fn AbstractHeap.collect(edit self, roots: [ValueId], pool: Pool) {
+  var is_reached = List.filled(@entries.size, false), pending = copy roots
+  while pending.pop() is some(id) {
+    for site in pool.values.get(id).sites {
+      at = @position(site)
+      if is_reached[at] { continue }
+      is_reached[at] = true
+      for slot in pool.summary(@entries[at].summary).slots { pending.push(slot.value) }
+    }
+  }
+
+  var kept = 0
+  for at, reached in is_reached {
+    @entries[kept] = @entries[at]
+    kept += Int(reached)
+  }
+
+  @entries.truncate(kept)
+}
+
 fn AbstractHeap.place_for(self, site: Site) -> Int {
   @entries.partition_point(entry => entry.site < site)
 }

@@ -61,3 +61,19 @@ test "merged paths keep the values of both, and one object on each is still one"
   bench.write([2], 9)
   expect bench.read([2]) == "\{9}"
 }
+
+test "collection keeps a chain from a root, and removes a cycle that only points into it" {
+  var bench = Bench {}
+  bench.make(2, item, :integer(7))
+  bench.make(4, next, :object(2))
+  bench.make(1, next, :object(3))
+  bench.make(3, next, :object(1))
+  bench.make(3, item, :object(4))
+  root = bench.pool.values.add(Value.of(:object(4)))
+  bench.heap.collect([root], bench.pool)
+
+  expect bench.heap.entries.map(entry => Int(entry.site)) == [2, 4]
+  bench.make(3, item, :integer(1))
+  bench.write([3], 2)
+  expect bench.read([3]) == "\{2}" and bench.read([3], next) == "\{null}"
+}

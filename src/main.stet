@@ -36,7 +36,7 @@ fn main() -> u8 {
     return report_error(exit_bad_input, "line {e.line}: {e.problem}")
   }
 
-  prediction = analysis.analyze(program, Flow.new(program))
+  prediction = analysis.analyze(program, Flow.new(program), :on)
   io.with_stdout(add => add(report.write(program, prediction))) catch e {
     return report_error(exit_output_lost, "the output is incomplete: {e}")
   }

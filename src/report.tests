@@ -8,7 +8,7 @@ import ./shorthand
 
 fn report_for(lines: [Text]) -> Text {
   program = records.read(shorthand.to_json(lines))
-  write(program, analysis.analyze(program, Flow.new(program)))
+  write(program, analysis.analyze(program, Flow.new(program), :on))
 }
 
 fn predicts(report: Str, sighting: Sighting) -> Bool {
