@@ -4,8 +4,7 @@
 import cli
 import io
 import system
-import ./analysis
-import ./flow { Flow }
+import ./findings { examine }
 import ./records
 import ./report
 
@@ -36,10 +35,10 @@ fn main() -> u8 {
     return report_error(exit_bad_input, "line {e.line}: {e.problem}")
   }
 
-  prediction = analysis.analyze(program, Flow.new(program), :on)
-  io.with_stdout(add => add(report.write(program, prediction))) catch e {
+  findings = examine(program)
+  io.with_stdout(add => add(report.write(program, findings))) catch e {
     return report_error(exit_output_lost, "the output is incomplete: {e}")
   }
 
-  if prediction.warnings(program).is_empty() { exit_safe } else { exit_warnings }
+  if findings.warnings.is_empty() { exit_safe } else { exit_warnings }
 }

@@ -12,12 +12,14 @@ test "a program is read from a file or from standard input" with scenarios {
   with_tool(() => {
     expect run_command("stop") == CommandResult {
       stdout: """
-         line  instruction  possible values
-            1  return null
+         line  instruction            possible values
+            1  return null            reached
 
         No warnings: no run of this program can go wrong.
 
-        Stored states: 1
+        False warnings that collection eliminated: 0
+
+        Stored states: 1 (1 without collection)
 
         """,
     }
@@ -47,19 +49,31 @@ test "a program that may go wrong exits with 1" with scenarios {
     expect run_command("", input: input) == CommandResult {
       exit_code: 1,
       stdout: """
-         line  instruction  possible values
-            1  n = input    -> n \{any integer}
-            2  n = n / n    n \{any integer} -> n \{any integer}
-            3  x = n.item   n \{any integer} -> x \{}
-            4  return x     unreachable
+         line  instruction            possible values
+            1  n = input              -> n \{any integer}
+            2  n = n / n              n \{any integer} -> n \{any integer}
+            3  x = n.item             n \{any integer} -> x \{}
+            4  return x               unreachable
 
         Warnings: 2
           line 2: n may be 0, which can't be a divisor
           line 3: n may be an integer, but an object is needed
 
-        Stored states: 1
+        False warnings that collection eliminated: 0
+
+        Stored states: 1 (1 without collection)
 
         """,
     }
+  })
+}
+
+const loop_example: [u8] = embed "../examples/loop.jsonl"
+const loop_report: [u8] = embed "../examples/loop.txt"
+
+test "the report shows what collection gained" with scenarios {
+  with_tool(() => {
+    expect run_command("", input: loop_example.utf8_lossy())
+      == CommandResult { stdout: loop_report.utf8_lossy() }
   })
 }

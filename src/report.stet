@@ -1,35 +1,48 @@
 // Writes an analysis's findings for a person to read.
-import ./prediction { Prediction, Reach, Warning }
+import ./findings { Findings }
+import ./prediction { Reach, Warning }
 import ./program { Instruction, Program }
 import ./value { Value }
 
 // A longer instruction pushes its own values to the right, and not every row's.
 const max_column_width = 32
+const blurred_label = "  without collection:"
 
-pub fn write(program: Program, prediction: Prediction) -> Text {
+pub fn write(program: Program, findings: Findings) -> Text {
   var out = ""
-  write_values(edit out, program, prediction)
-
-  warnings = prediction.warnings(program)
-  if warnings.is_empty() {
+  write_values(edit out, program, findings)
+  if findings.warnings.is_empty() {
     out.add("\nNo warnings: no run of this program can go wrong.\n")
   } else {
-    write_warnings(edit out, program, "Warnings", warnings)
+    write_warnings(edit out, program, "Warnings", findings.warnings)
   }
 
-  out.add("\nStored states: {prediction.stored_states}\n")
+  comparison = findings.comparison
+  write_warnings(
+    edit out,
+    program,
+    "False warnings that collection eliminated",
+    comparison.eliminated,
+  )
+  out.add("\nStored states: {findings.prediction.stored_states}")
+  out.add(" ({comparison.uncollected.stored_states} without collection)\n")
   out
 }
 
-fn write_values(edit out: Text, program: Program, prediction: Prediction) {
+fn write_values(edit out: Text, program: Program, findings: Findings) {
   codes = program.instructions.map(instruction => program.instruction_text(instruction))
   widest = codes.map(code => code.char_count()).max() else 0
-  width = widest.clamp("instruction".size, max_column_width)
+  width = widest.clamp(blurred_label.size, max_column_width)
 
   write_row(edit out, "line", "instruction".pad_end(width), "possible values")
   for address, instruction in program.instructions {
-    values = reach_text(program, instruction, prediction.reaches[address])
+    values = reach_text(program, instruction, findings.prediction.reaches[address])
     write_row(edit out, "{instruction.line}", codes[address].pad_end(width), values)
+
+    blurred = reach_text(program, instruction, findings.comparison.uncollected.reaches[address])
+    if blurred != values {
+      write_row(edit out, "", blurred_label.pad_end(width), blurred)
+    }
   }
 }
 
@@ -52,7 +65,7 @@ fn reach_text(program: Program, instruction: Instruction, found: Reach?) -> Text
     parts.push("-> {variable_text(program, program.variable_names[variable], reach.written)}")
   }
 
-  parts.join(" ")
+  if parts.is_empty() { "reached" } else { parts.join(" ") }
 }
 
 fn variable_text(program: Program, name: Str, value: Value) -> Text {

@@ -1,6 +1,5 @@
 // Checks the printed report against real runs.
-import ./analysis
-import ./flow { Flow }
+import ./findings { examine }
 import ./machine { Crash, Sighting }
 import ./records
 import ./samples
@@ -8,7 +7,7 @@ import ./shorthand
 
 fn report_for(lines: [Text]) -> Text {
   program = records.read(shorthand.to_json(lines))
-  write(program, analysis.analyze(program, Flow.new(program), :on))
+  write(program, examine(program))
 }
 
 fn predicts(report: Str, sighting: Sighting) -> Bool {

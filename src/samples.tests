@@ -12,14 +12,14 @@ type Writer { rng: random.Rng, lines: List<Text> = [] }
 pub fn program(seed: Int) -> List<Text> {
   var writer = Writer { rng: random.new(seed) }
   writer.lines.extend(["a = new item:0", "b = new item:1 next:a", "c = set b"])
-  writer.lines.extend(["i = set 1", "j = input"])
+  writer.lines.extend(["i = set 1", "j = set 4"])
   writer.add_body()
   writer.lines
 }
 
 fn Writer.add_body(edit self) {
   size = @rng.between(4, 20)
-  places = List.filled_by(label_count, _ => @rng.below(size))
+  places = List.filled_by(label_count, label => if label == 0 { 0 } else { @rng.below(size) })
   for place in 0..size {
     for label, its_place in places {
       if its_place == place { @lines.push("label l{label}") }
@@ -29,12 +29,12 @@ fn Writer.add_body(edit self) {
     @lines.extend(lines)
   }
 
-  @lines.extend(["go = input", "branch {@label()} go", "return {@pick(anything)}"])
+  @lines.extend(["go = input", "branch l0 go", "return {@pick(anything)}"])
 }
 
 fn Writer.statement(edit self) -> List<Text> {
   (object, other, integer) = (@pick(objects), @usually(objects), @usually(integers))
-  match @rng.below(24) {
+  match @rng.below(28) {
     0..=2 => ["{object} = new next:{other} item:{integer}"]
     3 => ["{object} = new", "store item {object} {integer}", "store next {object} {other}"]
     4..=5 => ["{object} = set {other}"]
@@ -50,6 +50,13 @@ fn Writer.statement(edit self) -> List<Text> {
     18..=20 => ["go = input", "branch {@label()} go"]
     21 => ["branch {@label()} {@pick(anything)}"]
     22 => ["{@pick(["assert", "print"])} {@pick(anything)}"]
+    23..=26 => [
+      "{object} = new next:{@pick(["null", "{other}"])} item:{@pick(anything)}",
+      "store item {object} {integer}",
+      "store next {object} {@pick(objects)}",
+      "i = load item {object}",
+      "x = div 60 i",
+    ]
     else => [@pick(["x = set {other}", "j = input", "jump {@label()}", "return x"])]
   }
 }
