@@ -14,6 +14,10 @@ import ./value_pool { ValueId, nothing_id, null_id }
 // Whether summaries that no live variable reaches are removed.
 pub type Collection = on | off
 
+pub type StateLimit = Int where it >= 1
+
+pub data OutOfStates {}
+
 // `variables` has a value for each variable that's live at `address`, in Flow's order.
 type State { address: Address, variables: List<ValueId>, heap: AbstractHeap }
 
@@ -26,6 +30,7 @@ type Explorer {
   program: read Program,
   flow: read Flow,
   collection: Collection,
+  max_states: StateLimit,
   pool: Pool = Pool.new(),
   // Only the live variables' registers mean anything.
   registers: SideTable<Variable, ValueId>,
@@ -38,11 +43,17 @@ type Explorer {
   seen: List<Seen>,
 }
 
-pub fn analyze(program: Program, flow: Flow, collection: Collection) -> Prediction {
+pub fn analyze(
+  program: Program,
+  flow: Flow,
+  collection: Collection,
+  max_states: StateLimit,
+) -> Prediction fails OutOfStates {
   var explorer = Explorer {
     program,
     flow,
     collection,
+    max_states,
     registers: SideTable.filled(program.variable_names, null_id),
     seen: program.instructions.map(each => Seen { operands: each.operands.map(_ => nothing_id) }),
   }
@@ -106,6 +117,7 @@ fn Explorer.merge(edit self, address: Address) {
     if not changed or stored.is_queued { return }
     stored.is_queued = true
   } else {
+    if @stored.size >= @max_states { fail OutOfStates {} }
     state = State { address, variables: @live_values(address), heap: @heap }
     @stored[address] = Stored { state, is_queued: true }
   }

@@ -4,7 +4,7 @@ import ./shorthand
 // The values that reach each print, and then the warnings.
 fn findings(lines: [Text], collection: Collection = :on) -> List<Text> {
   program = records.read(shorthand.to_json(lines))
-  prediction = analyze(program, Flow.new(program), collection)
+  prediction = analyze(program, Flow.new(program), collection, max_states: 1000)
   var found = List<Text>()
   for address, instruction in program.instructions {
     if instruction.operation is not :print { continue }
@@ -97,7 +97,8 @@ test "a trillion paths need one state for each place where they merge" {
   }
 
   program = records.read(shorthand.to_json(lines + ["return x"]))
-  expect analyze(program, Flow.new(program), :on).stored_states == 41
+  expect analyze(program, Flow.new(program), :on, max_states: 41).stored_states == 41
+  expect analyze(program, Flow.new(program), :on, max_states: 40) fails OutOfStates {}
 }
 
 test "the next object made at a site starts clean" {

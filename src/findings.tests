@@ -3,17 +3,20 @@ import ./samples
 import ./shorthand
 import ./value { Value }
 
-fn examine_sample(seed: Int) -> Findings {
-  examine(records.read(shorthand.to_json(samples.program(seed))))
+fn sample(seed: Int) -> Program { records.read(shorthand.to_json(samples.program(seed))) }
+
+fn examine_sample(seed: Int) -> (Prediction, Comparison) {
+  :finished(findings) = examine(sample(seed), max_states: 1000) else panic("a sample is small")
+  (findings.prediction, findings.comparison else panic("a sample is small"))
 }
 
 fn covers(wide: Value, narrow: Value) -> Bool { wide.join(narrow) == wide }
 
 test "collection never makes a prediction worse" (seed: u32) {
-  findings = examine_sample(seed)
-  for address, found in findings.prediction.reaches {
+  (prediction, comparison) = examine_sample(seed)
+  for address, found in prediction.reaches {
     sharp = found else continue
-    blurred = findings.comparison.uncollected.reaches[address] else panic("it was reached")
+    blurred = comparison.uncollected.reaches[address] else panic("it was reached")
     expect covers(blurred.written, sharp.written)
     for i, operand in sharp.operands { expect covers(blurred.operands[i], operand) }
   }
@@ -22,6 +25,16 @@ test "collection never makes a prediction worse" (seed: u32) {
 // The other tests on random programs would show little if this failed.
 test "collection often matters in the random programs" {
   all = List.filled_by(200, seed => examine_sample(seed))
-  expect all.count(each => each.prediction.reaches != each.comparison.uncollected.reaches) >= 30
-  expect all.count(each => not each.comparison.eliminated.is_empty()) >= 5
+  expect all.count(((sharp, other)) => sharp.reaches != other.uncollected.reaches) >= 30
+  expect all.count(((_, comparison)) => not comparison.eliminated.is_empty()) >= 5
+}
+
+test "a limit gives the whole prediction or none of it" (seed: u32) {
+  (whole, _) = examine_sample(seed)
+  for limit in 1..whole.stored_states {
+    expect examine(sample(seed), limit) == :out_of_states(limit)
+  }
+
+  expect examine(sample(seed), whole.stored_states) is :finished(findings)
+    and findings.prediction == whole
 }

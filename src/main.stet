@@ -1,9 +1,10 @@
-// heaps [FILE]
+// heaps [--max-states N] [FILE]
 //
 // Reads a program's instruction records, and prints the values that can reach each instruction.
 import cli
 import io
 import system
+import ./analysis { StateLimit }
 import ./findings { examine }
 import ./records
 import ./report
@@ -11,12 +12,12 @@ import ./report
 // Predicts the values that can reach each instruction of a program.
 data Options {
   file: cli.File?,  // instruction records, one on each line; without it, standard input is read
+  max_states: StateLimit = 100_000,  // stop if more states than this have to be stored
 }
 
-Options is cli.Cli { file as "FILE" }
+Options is cli.Cli { file as "FILE", max_states as "--max-states N" }
 
-const exit_safe: u8 = 0
-const exit_warnings: u8 = 1
+// The other exit codes are in findings.Verdict.
 const exit_bad_input: u8 = 2
 const exit_output_lost: u8 = 4
 
@@ -35,10 +36,10 @@ fn main() -> u8 {
     return report_error(exit_bad_input, "line {e.line}: {e.problem}")
   }
 
-  findings = examine(program)
-  io.with_stdout(add => add(report.write(program, findings))) catch e {
+  outcome = examine(program, options.max_states)
+  io.with_stdout(add => add(report.write(program, outcome))) catch e {
     return report_error(exit_output_lost, "the output is incomplete: {e}")
   }
 
-  if findings.warnings.is_empty() { exit_safe } else { exit_warnings }
+  outcome.verdict().exit_code
 }

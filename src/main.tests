@@ -77,3 +77,48 @@ test "the report shows what collection gained" with scenarios {
       == CommandResult { stdout: loop_report.utf8_lossy() }
   })
 }
+
+// Only a stale field leads to the second merge, so it takes one more state without collection.
+const stale_branch: List<Text> = [
+  "x = set 0",
+  "label top",
+  "box = new",
+  "stale = load item box",
+  "store item box 1",
+  "branch spin stale",
+  "jump top",
+  "label spin",
+  "jump spin",
+]
+
+test "at the state limit, it says so, predicts nothing and exits with 3" with scenarios {
+  with_tool(() => {
+    expect run_command("--max-states 1", input: shorthand.to_json(stale_branch)) == CommandResult {
+      exit_code: 3,
+      stdout: """
+        The analysis reached its state limit of 1, and stopped before it had seen every path.
+        It makes no predictions, and nothing is known to be safe. Try a larger --max-states.
+
+        """,
+    }
+
+    expect run_command("--max-states 0 stop").exit_code == 2
+  })
+}
+
+test "the prediction stands if only the comparison reaches the limit" with scenarios {
+  with_tool(() => {
+    result = run_command("--max-states 2", input: shorthand.to_json(stale_branch))
+    expect result.exit_code == 0
+    expect result.stdout.ends_with("""
+          9  jump to 9              unreachable
+
+      No warnings: no run of this program can go wrong.
+
+      False warnings that collection eliminated: unknown
+
+      Stored states: 2 (without collection, the analysis reached its state limit)
+
+      """)
+  })
+}

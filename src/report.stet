@@ -1,5 +1,5 @@
 // Writes an analysis's findings for a person to read.
-import ./findings { Findings }
+import ./findings { Findings, Outcome }
 import ./prediction { Reach, Warning }
 import ./program { Instruction, Program }
 import ./value { Value }
@@ -8,7 +8,22 @@ import ./value { Value }
 const max_column_width = 32
 const blurred_label = "  without collection:"
 
-pub fn write(program: Program, findings: Findings) -> Text {
+pub fn write(program: Program, outcome: Outcome) -> Text {
+  match outcome {
+    :finished(findings) => findings_text(program, findings)
+    :out_of_states(limit) => limit_text(limit)
+  }
+}
+
+fn limit_text(limit: Int) -> Text {
+  """
+    The analysis reached its state limit of {limit}, and stopped before it had seen every path.
+    It makes no predictions, and nothing is known to be safe. Try a larger --max-states.
+
+    """
+}
+
+fn findings_text(program: Program, findings: Findings) -> Text {
   var out = ""
   write_values(edit out, program, findings)
   if findings.warnings.is_empty() {
@@ -17,15 +32,16 @@ pub fn write(program: Program, findings: Findings) -> Text {
     write_warnings(edit out, program, "Warnings", findings.warnings)
   }
 
-  comparison = findings.comparison
-  write_warnings(
-    edit out,
-    program,
-    "False warnings that collection eliminated",
-    comparison.eliminated,
-  )
-  out.add("\nStored states: {findings.prediction.stored_states}")
-  out.add(" ({comparison.uncollected.stored_states} without collection)\n")
+  title = "False warnings that collection eliminated"
+  states = "Stored states: {findings.prediction.stored_states}"
+  if findings.comparison is some(comparison) {
+    write_warnings(edit out, program, title, comparison.eliminated)
+    out.add("\n{states} ({comparison.uncollected.stored_states} without collection)\n")
+  } else {
+    out.add("\n{title}: unknown\n")
+    out.add("\n{states} (without collection, the analysis reached its state limit)\n")
+  }
+
   out
 }
 
@@ -39,7 +55,8 @@ fn write_values(edit out: Text, program: Program, findings: Findings) {
     values = reach_text(program, instruction, findings.prediction.reaches[address])
     write_row(edit out, "{instruction.line}", codes[address].pad_end(width), values)
 
-    blurred = reach_text(program, instruction, findings.comparison.uncollected.reaches[address])
+    comparison = findings.comparison else continue
+    blurred = reach_text(program, instruction, comparison.uncollected.reaches[address])
     if blurred != values {
       write_row(edit out, "", blurred_label.pad_end(width), blurred)
     }

@@ -7,7 +7,7 @@ import ./shorthand
 
 fn report_for(lines: [Text]) -> Text {
   program = records.read(shorthand.to_json(lines))
-  write(program, examine(program))
+  write(program, examine(program, max_states: 1000))
 }
 
 fn predicts(report: Str, sighting: Sighting) -> Bool {
