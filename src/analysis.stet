@@ -1,12 +1,13 @@
 // Runs a program on sets of values, until no stored state changes.
 //
-// States are stored only where paths merge, one for each such place. Between those, the variables
-// are in registers and one heap is edited in place.
+// States are stored only where paths merge, one for each such place in each context. Between those,
+// the variables are in registers and one heap is edited in place.
+import ./calls { Calls, Place }
 import ./faults
 import ./flow { Flow }
 import ./heap { AbstractHeap }
 import ./prediction { Prediction, Reach }
-import ./program { Address, Instruction, Operand, Program, Variable }
+import ./program { Address, Function, Operand, Program, Variable }
 import ./summary { Pool, Slot }
 import ./value { Filter, Site, Value }
 import ./value_pool { ValueId, nothing_id, null_id }
@@ -18,10 +19,12 @@ pub type StateLimit = Int where it >= 1
 
 pub data OutOfStates {}
 
-// `variables` has a value for each variable that's live at `address`, in Flow's order.
-type State { address: Address, variables: List<ValueId>, heap: AbstractHeap }
+// `variables` has a value for each variable that's live at the place, in Flow's order.
+type State { place: Place, variables: List<ValueId>, heap: AbstractHeap }
 
 type Stored { state: State, is_queued: Bool }
+
+type Turn { round: Int, place: Place }
 
 // A Reach while it's still growing.
 type Seen { is_reached: Bool = false, operands: List<ValueId>, written: ValueId = nothing_id }
@@ -32,14 +35,16 @@ type Explorer {
   collection: Collection,
   max_states: StateLimit,
   pool: Pool = Pool.new(),
+  calls: Calls,
   // Only the live variables' registers mean anything.
   registers: SideTable<Variable, ValueId>,
   heap: AbstractHeap = AbstractHeap.new(),
-  // The branches that were passed and haven't been followed yet.
+  // The branches and returns that haven't been followed yet.
   forks: List<State> = [],
-  stored: Map<Address, Stored> = Map(),
+  stored: Map<Place, Stored> = Map(),
   // The stored states that have changed since they were last explored.
-  queue: Heap<Address> = Heap(),
+  queue: Heap<Turn> = Heap(),
+  turn: Turn = Turn { round: 0, place: calls.start },
   seen: List<Seen>,
 }
 
@@ -54,25 +59,39 @@ pub fn analyze(
     flow,
     collection,
     max_states,
+    calls: Calls.new(first_frame: Site(program.instructions.size)),
     registers: SideTable.filled(program.variable_names, null_id),
     seen: program.instructions.map(each => Seen { operands: each.operands.map(_ => nothing_id) }),
   }
 
-  explorer.merge(0)
+  explorer.merge(calls.start)
   explorer.run()
   explorer.prediction()
 }
 
-// Any order gives the same answer. This one lets a loop settle before the code that follows it.
-fn comes_first(a: Address, b: Address) -> Bool { a < b }
+// Any order gives the same answer, but this one finds it quickly. A round goes through the code
+// from top to bottom, and finishes a callee before going on with its caller.
+fn comes_first(a: Turn, b: Turn) -> Bool {
+  if a.round != b.round { return a.round < b.round }
+  if a.place.context != b.place.context { return a.place.context > b.place.context }
+  a.place.address < b.place.address
+}
+
+// A change that flows backward waits for the next round, so that many of them travel together.
+fn Turn.next_for(self, place: Place) -> Turn {
+  is_behind = place.context == @place.context and place.address <= @place.address
+  Turn { round: @round + Int(is_behind), place }
+}
 
 fn Explorer.run(edit self) {
-  while @queue.pop(comes_first) is some(address) {
-    @stored[address].is_queued = false
-    @restore(@stored[address].state)
-    @follow(@step(address))
+  while @queue.pop(comes_first) is some(turn) {
+    @turn = turn
+    place = turn.place
+    @stored[place].is_queued = false
+    @restore(@stored[place].state)
+    @follow(@step(place))
     while @forks.pop() is some(fork) {
-      target = fork.address
+      target = fork.place
       @restore(fork)
       @follow(target)
     }
@@ -80,11 +99,11 @@ fn Explorer.run(edit self) {
 }
 
 // Follows one path until it ends, or merges with others.
-fn Explorer.follow(edit self, start: Address?) {
+fn Explorer.follow(edit self, start: Place?) {
   var next = start
-  while next is some(address) {
-    if @flow.is_merge[address] { return @merge(address) }
-    next = @step(address)
+  while next is some(place) {
+    if @flow.is_merge[place.address] { return @merge(place) }
+    next = @step(place)
   }
 }
 
@@ -92,23 +111,29 @@ fn Explorer.live_values(self, address: Address) -> List<ValueId> {
   @flow.live[address].map(variable => @registers[variable])
 }
 
+fn Explorer.snapshot(self, place: Place) -> State {
+  State { place, variables: @live_values(place.address), heap: @heap }
+}
+
 fn Explorer.restore(edit self, take state: State) {
-  for i, variable in @flow.live[state.address] { @registers[variable] = state.variables[i] }
+  for i, variable in @flow.live[state.place.address] { @registers[variable] = state.variables[i] }
   @heap = take state.heap
 }
 
 // Garbage can only be noticed when states merge, or when its site makes another object. So
 // collecting at those two moments is as good as collecting after every instruction.
 fn Explorer.collect(edit self, address: Address) {
-  if @collection is :on { @heap.collect(@live_values(address), @pool) }
+  // Frames are removed even without collection, as any analysis pops its stack.
+  first_site: Site = if @collection is :on { 0 } else { @calls.first_frame }
+  @heap.collect(@live_values(address), first_site, @pool)
 }
 
-// Merges the current path into the state that's stored for this address.
-fn Explorer.merge(edit self, address: Address) {
-  @collect(address)
-  if edit @stored.get(address) is some(stored) {
+// Merges the current path into the state that's stored for this place.
+fn Explorer.merge(edit self, place: Place) {
+  @collect(place.address)
+  if edit @stored.get(place) is some(stored) {
     var changed = stored.state.heap.join(@heap, edit @pool)
-    for i, variable in @flow.live[address] {
+    for i, variable in @flow.live[place.address] {
       joined = @pool.values.join(stored.state.variables[i], @registers[variable])
       changed = changed or joined != stored.state.variables[i]
       stored.state.variables[i] = joined
@@ -118,15 +143,16 @@ fn Explorer.merge(edit self, address: Address) {
     stored.is_queued = true
   } else {
     if @stored.size >= @max_states { fail OutOfStates {} }
-    state = State { address, variables: @live_values(address), heap: @heap }
-    @stored[address] = Stored { state, is_queued: true }
+    state = @snapshot(place)
+    @stored[place] = Stored { state, is_queued: true }
   }
 
-  @queue.push(address, comes_first)
+  @queue.push(@turn.next_for(place), comes_first)
 }
 
-// Runs one instruction. Returns the next address, or none if this path ends here.
-fn Explorer.step(edit self, address: Address) -> Address? {
+// Runs one instruction. Returns the next place, or none if this path ends here.
+fn Explorer.step(edit self, place: Place) -> Place? {
+  address = place.address
   instruction = @program.instructions[address]
   operands = instruction.operands
   @observe(address)
@@ -144,14 +170,8 @@ fn Explorer.step(edit self, address: Address) -> Address? {
     }
     :equal => @combine(address, value.compare)
     :new(fields) => {
-      var slots = List<Slot>()
-      for i, field in fields {
-        slots.push(Slot { key: u32(Int(field)), value: @value_of(operands[i]) })
-      }
-
-      if @heap.has(Site(address)) { @collect(address) }
-      @heap.allocate(Site(address), slots.sorted_by(slot => slot.key), edit @pool)
-      @assign(address, @pool.values.add(Value.of(:object(Site(address)))))
+      slots = List.filled_by(fields.size, i => slot(Int(fields[i]), @value_of(operands[i])))
+      @assign(address, @allocate(address, Site(address), slots.sorted_by(each => each.key)))
     }
     :load(field) => {
       sites = @sites_of(operands[0])
@@ -162,25 +182,64 @@ fn Explorer.step(edit self, address: Address) -> Address? {
       stored = @value_of(operands[1])
       @heap.store(sites, u32(Int(field)), stored, edit @pool)
     }
-    :jump(target) => return target
+    :jump(target) => return place.at(target)
     :branch(target) => {
-      @fork(operands[0], target)
+      @fork(operands[0], place.at(target))
       if not @narrow(operands[0], :falsy) { return none }
     }
     :assert | :print => {}
-    :leave => return none
+    :call(function) => return @call(place, @program.functions[function])
+    :leave => {
+      @leave(@value_of(operands[0]))
+      return none
+    }
   }
 
-  address + 1
+  place.at(address + 1)
+}
+
+fn slot(key: Int, value: ValueId) -> Slot { Slot { key: u32(key), value } }
+
+// Makes an object or a frame for the instruction at this address, and returns it.
+fn Explorer.allocate(edit self, address: Address, site: Site, take slots: List<Slot>) -> ValueId {
+  if @heap.has(site) { @collect(address) }
+  @heap.allocate(site, slots, edit @pool)
+  @pool.values.add(Value.of(:object(site)))
+}
+
+// Saves the variables that the caller will need in a frame, and returns the callee's entry.
+fn Explorer.call(edit self, place: Place, callee: Function) -> Place {
+  instruction = @program.instructions[place.address]
+  arguments = instruction.operands.map(operand => @value_of(operand))
+  saved = @flow.live[place.address + 1].filter(variable => variable != instruction.to)
+  slots = saved.map(variable => slot(Int(variable), @registers[variable]))
+  (site, context) = @calls.enter(place, @flow.is_recursive[place.address])
+  frame = @allocate(place.address, site, slots)
+
+  for variable in @flow.live[callee.entry] { @registers[variable] = null_id }
+  for i, parameter in callee.parameters { @registers[parameter] = arguments[i] }
+  @registers[@program.return_address()] = frame
+  Place { context, address: callee.entry }
+}
+
+// Saves a path for each call that this may be returning to.
+fn Explorer.leave(edit self, returned: ValueId) {
+  for frame in @sites_of(:variable(@program.return_address())) {
+    call = @calls.place_of(frame)
+    for variable in @flow.live[call.address + 1] {
+      @registers[variable] = @heap.load([frame], u32(Int(variable)), edit @pool)
+    }
+
+    if @program.instructions[call.address].to is not none { @assign(call.address, returned) }
+    @forks.push(@snapshot(call.at(call.address + 1)))
+  }
 }
 
 // Saves the path on which the condition is true, if there is one, and leaves the current path as
 // it was.
-fn Explorer.fork(edit self, condition: Operand, target: Address) {
+fn Explorer.fork(edit self, condition: Operand, target: Place) {
   whole = @value_of(condition)
-  if @narrow(condition, :truthy) {
-    @forks.push(State { address: target, variables: @live_values(target), heap: @heap })
-  }
+  if @narrow(condition, :truthy) { @forks.push(@snapshot(target)) }
 
   if condition is :variable(variable) { @registers[variable] = whole }
 }

@@ -1,11 +1,13 @@
 import ./records
+import ./shorthand
 
 // Describes each instruction by its live variables, with a star where paths merge.
 fn described(lines: [Str]) -> List<Text> {
   program = records.read(lines.join("\n"))
   flow = Flow.new(program)
   List.filled_by(flow.live.size, address => {
-    names = flow.live[address].map(variable => program.variable_names[variable])
+    named = flow.live[address].filter(variable => variable != program.return_address())
+    names = named.map(variable => program.variable_names[variable])
     "{if flow.is_merge[address] { "*" } else { "" }}{names.join(" ")}"
   })
 }
@@ -38,4 +40,17 @@ test "a label that only one path reaches isn't a merge" {
     `{"op":"label","name":"away"}`,
     `{"op":"return","value":"c"}`,
   ]) == ["*a b c", "b", "c"]
+}
+
+test "a call is recursive only if it can lead back to its own function" {
+  program = records.read(shorthand.to_json([
+    "call even", "return 0",
+    "function even", "call odd", "call leaf", "return 0",
+    "function leaf", "return 0",
+    "function odd", "call odd", "call even", "return 0",
+  ]))
+
+  flow = Flow.new(program)
+  expect flow.is_recursive == [false, false, true, false, false, false, true, true, false]
+  expect flow.is_merge.all(is_merge => is_merge)
 }

@@ -73,11 +73,17 @@ pub fn AbstractHeap.join(edit self, other: AbstractHeap, edit pool: Pool) -> Boo
   changed
 }
 
-// Removes every summary that can't be reached from the roots.
-pub fn AbstractHeap.collect(edit self, roots: [ValueId], pool: Pool) {
-  var is_reached = List.filled(@entries.size, false), pending = copy roots
+// Removes every summary that can't be reached from the roots. Those of the sites below `first_site`
+// are neither removed nor searched, so they mustn't lead to any of the others.
+pub fn AbstractHeap.collect(edit self, roots: [ValueId], first_site: Site, pool: Pool) {
+  var is_reached = @entries.map(entry => entry.site < first_site), pending = copy roots
+  var followed = Set<ValueId>()
   while pending.pop() is some(id) {
-    for site in pool.values.get(id).sites {
+    // Many slots may hold one large set, which only has to be followed once.
+    sites = pool.values.get(id).sites
+    if sites.size > 1 and not followed.add(id) { continue }
+
+    for site in sites {
       at = @position(site)
       if is_reached[at] { continue }
       is_reached[at] = true

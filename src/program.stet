@@ -1,6 +1,7 @@
 // The program that's being analyzed, with its names resolved to numbers.
 
 pub type Variable = index of Program.variable_names
+pub type FunctionId = index of Program.functions
 pub type Field = index of Program.field_names
 
 // An instruction's position in `Program.instructions`.
@@ -26,10 +27,11 @@ pub type Operation =
   | load(Field)        // the object
   | store(Field)       // the object, the value
   | jump(Address)
-  | branch(Address)  // the condition
-  | assert           // the condition
-  | print            // the value
-  | leave            // the value to return
+  | branch(Address)   // the condition
+  | assert            // the condition
+  | print             // the value
+  | call(FunctionId)  // the arguments
+  | leave             // the value to return
 
 pub data Instruction {
   line: Int,
@@ -38,12 +40,19 @@ pub data Instruction {
   to: Variable? = none,
 }
 
-// A run starts at the first instruction, and can't fall off the last.
+pub data Function { line: Int, name: Text, parameters: List<Variable>, entry: Address }
+
+// The main code comes first, and then each function's in turn. None of them can fall or jump into
+// another.
 pub data Program {
   instructions: List<Instruction>,
+  functions: List<Function>,
   variable_names: List<Text>,
   field_names: List<Text>,
 }
+
+// A hidden variable, which a call sets and a return reads. It's null in the main code.
+pub fn Program.return_address(self) -> Variable { Variable.at(@variable_names, 0) }
 
 pub fn Operation.falls_through(self) -> Bool { self is not (:jump(_) | :leave) }
 
@@ -73,8 +82,14 @@ pub fn Program.instruction_text(self, instruction: Instruction) -> Text {
     :branch(target) => "if {operands[0]} jump to {@instructions[target].line}"
     :assert => "assert {operands[0]}"
     :print => "print {operands[0]}"
+    :call(function) => "{@functions[function].name}({operands.join(", ")})"
     :leave => "return {operands[0]}"
   }
 
   if instruction.to is some(variable) { "{@variable_names[variable]} = {action}" } else { action }
+}
+
+pub fn Program.function_text(self, function: Function) -> Text {
+  parameters = function.parameters.map(parameter => @variable_names[parameter])
+  "function {function.name}({parameters.join(", ")})"
 }

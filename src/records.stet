@@ -1,18 +1,30 @@
 // Reads a program from instruction records, which are JSON objects, one on each line.
 import json
-import ./program { Address, Field, Instruction, Operand, Operation, Operator, Program, Variable }
+import ./program {
+  Address, Field, Function, FunctionId, Instruction, Operand, Operation, Operator, Program,
+  Variable,
+}
 
 pub data InvalidProgram { line: Int, problem: Text }
 
-// A jump or a branch, whose label may come later.
-type Reference { from: Address, label: Text }
+// An instruction that names a label or a function, which may come later.
+type Reference { from: Address, name: Text }
+
+// The main code, or one function's. Each has its own labels.
+type Body { start: Address, labels: Map<Text, Address> = Map(), jumps: List<Reference> = [] }
 
 type Reader {
-  program: Program = Program { instructions: [], variable_names: [], field_names: [] },
+  program: Program = Program {
+    instructions: [],
+    functions: [],
+    variable_names: ["return address"],
+    field_names: [],
+  },
   variables: Map<Text, Variable> = Map(),
   fields: Map<Text, Field> = Map(),
-  labels: Map<Text, Address> = Map(),
-  references: List<Reference> = [],
+  functions: Map<Text, FunctionId> = Map(),
+  body: Body = Body { start: 0 },
+  calls: List<Reference> = [],
   line: Int = 1,  // The line of the latest record.
 }
 
@@ -22,28 +34,52 @@ pub fn read(source: [u8]) -> Program fails InvalidProgram {
     line += 1
     if text.trim().is_empty() { continue }
 
-    reader.line = line
-    reader.add_record(json.parse(text).root()) catch json.Error(e) {
+    reader.add_record(line, json.parse(text).root()) catch json.Error(e) {
       fail InvalidProgram { line, problem: "{e}" }
     }
   }
 
   reader.end_body()
+  reader.resolve_calls()
   take reader.program
 }
 
-fn Reader.add_record(edit self, record: json.Node) {
+fn Reader.add_record(edit self, line: Int, record: json.Node) {
   op = record.at("op").text()
-  if op == "label" {
-    @allow_only(record, ["op", "name"])
-    name = name_in(record.at("name"))
-    if @labels.has(name) { fail record.at("name").error("is already a label") }
-    @labels[name] = @program.instructions.size
-    return
+  if op == "function" { @end_body() }
+
+  @line = line
+  match op {
+    "function" => @add_function(record)
+    "label" => @add_label(record)
+    else => {
+      instruction = @instruction(op, record)
+      @program.instructions.push(instruction)
+    }
+  }
+}
+
+fn Reader.add_function(edit self, record: json.Node) {
+  @allow_only(record, ["op", "name", "params"])
+  name = name_in(record.at("name"))
+  if @functions.has(name) { fail record.at("name").error("is already a function") }
+
+  parameters = record.at("params").items().map(node => @variable(node))
+  if Set.of(parameters).size < parameters.size {
+    fail record.at("params").error("has a name twice")
   }
 
-  instruction = @instruction(op, record)
-  @program.instructions.push(instruction)
+  entry = @program.instructions.size
+  @program.functions.push(Function { line: @line, name, parameters, entry })
+  @functions[name] = FunctionId.at(@program.functions, @program.functions.size - 1)
+  @body = Body { start: entry }
+}
+
+fn Reader.add_label(edit self, record: json.Node) {
+  @allow_only(record, ["op", "name"])
+  name = name_in(record.at("name"))
+  if @body.labels.has(name) { fail record.at("name").error("is already a label") }
+  @body.labels[name] = @program.instructions.size
 }
 
 fn Reader.instruction(edit self, op: Str, record: json.Node) -> Instruction {
@@ -62,6 +98,7 @@ fn Reader.instruction(edit self, op: Str, record: json.Node) -> Instruction {
     "branch" => @build(record, :branch(@target_in(record)), ["if"], ["label"])
     "assert" => @build(record, :assert, ["value"], [])
     "print" => @build(record, :print, ["value"], [])
+    "call" => @call(record)
     "return" => @build(record, :leave, ["value"], [])
     else => fail record.at("op").error("isn't a known instruction")
   }
@@ -110,6 +147,17 @@ fn Reader.allocation(edit self, record: json.Node) -> Instruction {
   Instruction { ..@build(record, :new(fields), [], ["to", "fields"]), operands }
 }
 
+// The operation is a placeholder, which `resolve_calls` replaces.
+fn Reader.call(edit self, record: json.Node) -> Instruction {
+  @allow_only(record, ["op", "to", "function", "args"])
+  name = name_in(record.at("function"))
+  @calls.push(Reference { from: @program.instructions.size, name })
+
+  operands = record.at("args").items().map(node => @operand(node))
+  to = record.get("to").map(node => @variable(node))
+  Instruction { line: @line, operation: :print, operands, to }
+}
+
 fn Reader.operand(edit self, node: json.Node) -> Operand {
   match node.value() {
     :text(_) => :variable(@variable(node))
@@ -139,22 +187,27 @@ fn Reader.field_in(edit self, record: json.Node) -> Field { @field(name_in(recor
 // Returns a placeholder, which `end_body` replaces with the label's address.
 fn Reader.target_in(edit self, record: json.Node) -> Address {
   from = @program.instructions.size
-  @references.push(Reference { from, label: name_in(record.at("label")) })
+  @body.jumps.push(Reference { from, name: name_in(record.at("label")) })
   from
 }
 
 fn Reader.end_body(edit self) fails InvalidProgram {
   edit instructions = @program.instructions
-  is_closed = instructions.last() is some(last) and not last.operation.falls_through()
-  if not is_closed or @labels.any((_, address) => address == instructions.size) {
+  if instructions.is_empty() {
+    fail InvalidProgram { line: @line, problem: "the program must begin with its main code" }
+  }
+
+  is_closed =
+    instructions[@body.start..].last() is some(last) and not last.operation.falls_through()
+  if not is_closed or @body.labels.any((_, address) => address == instructions.size) {
     fail InvalidProgram { line: @line, problem: "the code must end with a return or a jump" }
   }
 
-  for reference in @references {
+  for reference in @body.jumps {
     edit instruction = instructions[reference.from]
-    target = @labels.get(reference.label) else fail InvalidProgram {
+    target = @body.labels.get(reference.name) else fail InvalidProgram {
       line: instruction.line,
-      problem: "there's no label {reference.label}",
+      problem: "there's no label {reference.name}",
     }
 
     instruction.operation = if instruction.operation is :jump(_) {
@@ -162,6 +215,23 @@ fn Reader.end_body(edit self) fails InvalidProgram {
     } else {
       :branch(target)
     }
+  }
+}
+
+fn Reader.resolve_calls(edit self) fails InvalidProgram {
+  for reference in @calls {
+    edit instruction = @program.instructions[reference.from]
+    line = instruction.line
+    function = @functions.get(reference.name)
+      else fail InvalidProgram { line, problem: "there's no function {reference.name}" }
+
+    wanted = @program.functions[function].parameters.size
+    if instruction.operands.size != wanted {
+      arguments = wanted.with_noun("argument", "arguments")
+      fail InvalidProgram { line, problem: "{reference.name} takes {arguments}" }
+    }
+
+    instruction.operation = :call(function)
   }
 }
 

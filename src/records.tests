@@ -72,9 +72,37 @@ test "a faulty record is refused, with its line" {
 test "a run can't leave the code" {
   unclosed = "the code must end with a return or a jump"
   label = `{"op":"label","name":"end"}`
-  expect problem([]) == "1: {unclosed}"
+  expect problem([]) == "1: the program must begin with its main code"
   expect problem([stop, `{"op":"print","value":1}`]) == "2: {unclosed}"
   expect problem([stop, label]) == "2: {unclosed}"
   expect problem([`{"op":"jump","label":"away"}`, stop]) == "1: there's no label away"
   expect problem([label, label, stop]) == `2: "name": is already a label`
+}
+
+const function_f = `{"op":"function","name":"f","params":["a"]}`
+
+test "a call may come before its function, and may drop the result" {
+  expect listing([
+    `{"op":"call","to":"x","function":"f","args":[1]}`,
+    `{"op":"call","function":"f","args":["x"]}`,
+    stop,
+    function_f,
+    stop,
+  ]) == ["1: x = f(1)", "2: f(x)", "3: return null", "5: return null"]
+}
+
+test "functions are kept apart, and calls have to match them" {
+  unclosed = "the code must end with a return or a jump"
+  label = `{"op":"label","name":"l"}`
+  call = `{"op":"call","function":"f","args":[]}`
+  expect problem([label, stop, function_f, label, stop]) == "accepted"
+  expect problem([label, stop, function_f, `{"op":"jump","label":"l"}`]) == "4: there's no label l"
+  expect problem([function_f, stop]) == "1: the program must begin with its main code"
+  expect problem([call, function_f, stop]) == "1: {unclosed}"
+  expect problem([stop, function_f]) == "2: {unclosed}"
+  expect problem([call, stop]) == "1: there's no function f"
+  expect problem([call, stop, function_f, stop]) == "1: f takes 1 argument"
+  expect problem([stop, function_f, stop, function_f]) == `4: "name": is already a function`
+  expect problem([stop, `{"op":"function","name":"f","params":["a","a"]}`])
+    == `2: "params": has a name twice`
 }

@@ -51,7 +51,13 @@ fn write_values(edit out: Text, program: Program, findings: Findings) {
   width = widest.clamp(blurred_label.size, max_column_width)
 
   write_row(edit out, "line", "instruction".pad_end(width), "possible values")
+  functions = Map.of(program.functions, function => (function.entry, function))
   for address, instruction in program.instructions {
+    if functions.get(address) is some(function) {
+      out.push('\n')
+      write_row(edit out, "{function.line}", program.function_text(function), "")
+    }
+
     values = reach_text(program, instruction, findings.prediction.reaches[address])
     write_row(edit out, "{instruction.line}", codes[address].pad_end(width), values)
 

@@ -9,7 +9,7 @@
 pub data Record {
   op: Text,
   to: Text? = none,
-  name: Text = "",  // a field or a label
+  name: Text = "",  // a field, a label or a function
   operands: List<Text> = [],
   fields: List<Text> = [],  // for new, the field that each operand goes in
 }
@@ -35,10 +35,11 @@ fn parse_line(line: Str) -> Record {
 }
 
 table name_member(op: Str) -> Str? {
-  "load" or "store"  => "field"
-  "jump" or "branch" => "label"
-  "label"            => "name"
-  else               => none
+  "load" or "store"     => "field"
+  "jump" or "branch"    => "label"
+  "call"                => "function"
+  "label" or "function" => "name"
+  else                  => none
 }
 
 fn operand_members(op: Str) -> List<Str> {
@@ -61,6 +62,8 @@ fn Record.json(self) -> Text {
   if @op == "new" {
     pairs = List.filled_by(operands.size, i => "\"{@fields[i]}\":{operands[i]}")
     members.push("\"fields\":\{{pairs.join(",")}}")
+  } else if @op is "call" | "function" {
+    members.push("\"{if @op == "call" { "args" } else { "params" }}\":[{operands.join(",")}]")
   } else {
     for i, operand in operands { members.push("\"{operand_members(@op)[i]}\":{operand}") }
   }
