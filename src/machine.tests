@@ -1,6 +1,6 @@
 // Runs a program for real, with real objects, as README.md defines the instructions.
 import random
-import ./shorthand { Record, is_variable }
+import ./shorthand { Record, find_function, find_label, is_variable }
 
 type Real = null | integer(Int) | object(Size)
 
@@ -14,16 +14,19 @@ pub data Crash { line: Int, operand: Text, was: Text, needed: Text }
 
 pub data Run { sightings: Set<Sighting> = Set(), crash: Crash? = none }
 
+type Frame { call: Int, variables: Map<Text, Real> }
+
 type Machine {
   records: [Record],
   inputs: random.Rng,
   at: Int = 0,
   variables: Map<Text, Real> = Map(),
+  callers: List<Frame> = [],
   objects: List<Object> = [],
   run: Run = Run {},
 }
 
-const usual_inputs = [0, 0, 0, 0, 1, 1, 2, -1, 7, Int.min_value()]
+const usual_inputs = [0, 0, 0, 0, 1, 1, 1, 2, -1, 7, Int.min_value()]
 
 // The seed chooses the inputs. A program that's still going after `max_steps` is stopped.
 pub fn run(records: [Record], seed: Int, max_steps: Int) -> Run {
@@ -62,10 +65,22 @@ fn Machine.step(edit self) -> Bool fails Crash {
       (object, stored) = (@object(0), @operand(1))
       @objects[object].fields[record.name] = stored
     }
-    "jump" => @go_to(record.name)
-    "branch" => if is_true(@operand(0)) { @go_to(record.name) }
+    "jump" => @at = find_label(@records, @at)
+    "branch" => if is_true(@operand(0)) { @at = find_label(@records, @at) }
     "assert" => if not is_true(@operand(0)) { fail @crash(0, "truth") }
-    "return" => return false
+    "call" => {
+      entry = find_function(@records, @at)
+      var variables = Map<Text, Real>()
+      for i, parameter in @records[entry].operands { variables[parameter] = @operand(i) }
+      @callers.push(Frame { call: @at, variables: replace(edit @variables, variables) })
+      @at = entry
+    }
+    "return" => {
+      returned = @operand(0)
+      caller = @callers.pop() else return false
+      (@at, @variables) = (caller.call, caller.variables)
+      @write(returned)
+    }
     else => @write(:integer(@arithmetic(record.op)))
   }
 
@@ -85,11 +100,6 @@ fn Machine.arithmetic(self, op: Str) -> Int fails Crash {
     "div" => if b == 0 { fail @crash(1, "a divisor") } else { a / b }
     else => panic("unknown op")
   })
-}
-
-fn Machine.go_to(edit self, label: Str) {
-  @at = @records.find_where(each => each.op == "label" and each.name == label)
-    else panic("no label")
 }
 
 fn Machine.value(self, operand: Str) -> Real {

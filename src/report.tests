@@ -39,7 +39,7 @@ fn expect_sound(lines: [Text]) {
   code = shorthand.parse(lines)
   var sightings = Set<Sighting>()
   for seed in 0..8 {
-    run = machine.run(code, seed, max_steps: 150)
+    run = machine.run(code, seed, max_steps: 300)
     sightings.add_all(run.sightings)
     if run.crash is some(crash) { expect warns_of(report, crash) }
   }

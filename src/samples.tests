@@ -7,18 +7,24 @@ const integers: List<Text> = ["i", "j", "0", "1", "2", "-1", "5"]
 const anything: List<Text> = ["a", "b", "c", "i", "j", "x", "x", "null", "0", "3"]
 const label_count = 3
 
-type Writer { rng: random.Rng, lines: List<Text> = [] }
+type Writer { rng: random.Rng, function_count: Int, lines: List<Text> = [] }
 
 pub fn program(seed: Int) -> List<Text> {
-  var writer = Writer { rng: random.new(seed) }
+  var writer = Writer { rng: random.new(seed), function_count: seed % 4 }
   writer.lines.extend(["a = new item:0", "b = new item:1 next:a", "c = set b"])
   writer.lines.extend(["i = set 1", "j = set 4"])
-  writer.add_body()
+  writer.add_body(max_size: 20)
+  for function in 0..writer.function_count {
+    writer.lines.extend(["function f{function} a b i", "c = set a", "j = set 2"])
+    writer.lines.extend(["go = input", "branch work go", "return b", "label work"])
+    writer.add_body(max_size: 6)
+  }
+
   writer.lines
 }
 
-fn Writer.add_body(edit self) {
-  size = @rng.between(4, 20)
+fn Writer.add_body(edit self, max_size: Int) {
+  size = @rng.between(2, max_size)
   places = List.filled_by(label_count, label => if label == 0 { 0 } else { @rng.below(size) })
   for place in 0..size {
     for label, its_place in places {
@@ -29,11 +35,16 @@ fn Writer.add_body(edit self) {
     @lines.extend(lines)
   }
 
-  @lines.extend(["go = input", "branch l0 go", "return {@pick(anything)}"])
+  @lines.extend(["go = input", "branch l0 go", "return {@usually(objects)}"])
 }
 
 fn Writer.statement(edit self) -> List<Text> {
   (object, other, integer) = (@pick(objects), @usually(objects), @usually(integers))
+  if @function_count > 0 and @rng.below(4) == 0 {
+    call = "call f{@rng.below(@function_count)} {other} {@pick(objects)} {integer}"
+    return [if @rng.below(4) == 0 { call } else { "{object} = {call}" }]
+  }
+
   match @rng.below(28) {
     0..=2 => ["{object} = new next:{other} item:{integer}"]
     3 => ["{object} = new", "store item {object} {integer}", "store next {object} {other}"]

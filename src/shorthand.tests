@@ -53,6 +53,21 @@ fn operand_members(op: Str) -> List<Str> {
 
 pub fn is_variable(operand: Str) -> Bool { operand != "null" and operand.to_int() is none }
 
+// The position of the label that the jump or the branch at `from` names.
+pub fn find_label(records: [Record], from: Int) -> Int {
+  start = records[..from].find_last_where(each => each.op == "function") else 0
+  start + find(records[start..], "label", records[from].name)
+}
+
+// The position of the function that the call at `from` names.
+pub fn find_function(records: [Record], from: Int) -> Int {
+  find(records, "function", records[from].name)
+}
+
+fn find(records: [Record], op: Str, name: Str) -> Int {
+  records.find_where(each => each.op == op and each.name == name) else panic("a name is missing")
+}
+
 fn Record.json(self) -> Text {
   var members: List<Text> = ["\"op\":\"{@op}\""]
   if @to is some(to) { members.push("\"to\":\"{to}\"") }
