@@ -1,4 +1,6 @@
+import ./plain
 import ./records
+import ./samples
 import ./shorthand
 
 // The values that reach each print, and then the warnings.
@@ -216,4 +218,21 @@ test "twenty functions that all call each other share one context" {
 
   program = records.read(shorthand.to_json(lines))
   expect analyze(program, Flow.new(program), :on, max_states: 1000).stored_states == 2 + 20 * 21
+}
+
+fn reach_text(reach: Reach, line_of: fn(Site) -> Int) -> Text {
+  (reach.operands + [reach.written]).map(value => value.text(line_of)).join(" ")
+}
+
+test "it agrees exactly with the plain analyzer" (seed: u32, collection: Collection) {
+  lines = samples.program(seed)
+  program = records.read(shorthand.to_json(lines))
+  prediction = analyze(program, Flow.new(program), collection, max_states: 100_000)
+  expected = plain.analyze(shorthand.parse(lines), collects: collection is :on)
+
+  line_of = program.instructions.map(instruction => instruction.line)
+  for address, found in prediction.reaches {
+    expect found.map(reach => reach_text(reach, site => line_of[Int(site)]))
+      == expected.get(line_of[address]).map(reach => reach_text(reach, site => Int(site)))
+  }
 }

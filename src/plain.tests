@@ -1,0 +1,223 @@
+// A slow, plain analyzer, which the real one has to agree with exactly. It stores a state for every
+// record, collects after every step, and sweeps over all the states until none changes. It shares
+// only the sets of values and their arithmetic with the real one.
+import ./prediction { Reach }
+import ./program { Operator }
+import ./shorthand { Record, find_function, find_label, is_variable }
+import ./value { Filter, Site, Value, compare, compute }
+
+// Variables or fields. One that's missing is null.
+type Slots = Map<Text, Value>
+
+type Summary { is_many: Bool, slots: Slots }
+
+// An object's site is its line. Frames are numbered from `first_frame`.
+type State { variables: Slots = Map(), heap: Map<Site, Summary> = Map() }
+
+// The positions of the calls that led here, and of this record.
+type Place { chain: List<Int>, at: Int }
+
+type Plain {
+  records: [Record],
+  collects: Bool,
+  live: List<Set<Text>>,
+  states: Map<Place, State> = Map(),
+  frames: List<Place> = [],
+  reaches: Map<Int, Reach> = Map(),
+  has_changed: Bool = true,
+}
+
+const first_frame = 1_000_000
+const link = "return address"
+
+// Returns what reaches each line that can be reached.
+pub fn analyze(records: [Record], collects: Bool) -> Map<Int, Reach> {
+  var plain = Plain { records, collects, live: live_variables(records) }
+  plain.arrive(Place { chain: [], at: 0 }, State {})
+  while replace(edit plain.has_changed, false) {
+    for place in plain.states.keys() { plain.step(place, plain.states[place]) }
+  }
+
+  plain.reaches
+}
+
+fn live_variables(records: [Record]) -> List<Set<Text>> {
+  var live = List.filled(records.size, Set<Text>())
+  loop {
+    before = copy live
+    for at, record in reverse records {
+      if record.op == "function" { continue }
+      var names = Set<Text>()
+      if record.op is not ("jump" | "return") { names.add_all(live[at + 1]) }
+      if record.op is "jump" | "branch" { names.add_all(live[find_label(records, at)]) }
+      if record.to is some(to) { names.swap_remove(to) }
+      if record.op == "return" { names.add(link) }
+      names.extend(record.operands.filter(operand => is_variable(operand)))
+      live[at] = names
+    }
+
+    if live == before { return live }
+  }
+}
+
+fn get(slots: Slots, name: Str) -> Value {
+  if name.to_int() is some(integer) { return Value.of(:integer(integer)) }
+  slots.get(name) else Value.of(:null)
+}
+
+fn join_slots(a: Slots, b: Slots) -> Slots {
+  Map.of(a.keys() + b.keys(), name => (name, get(a, name).join(get(b, name))))
+}
+
+fn State.add(edit self, site: Site, summary: Summary, is_another: Bool) {
+  had = @heap.get(site) else {
+    @heap[site] = summary
+    return
+  }
+
+  is_many = is_another or had.is_many or summary.is_many
+  @heap[site] = Summary { is_many, slots: join_slots(had.slots, summary.slots) }
+}
+
+fn State.narrow(edit self, operand: Str, filter: Filter) -> Bool {
+  kept = get(@variables, operand).only(filter)
+  if is_variable(operand) { @variables[operand] = kept }
+  kept != Value.nothing()
+}
+
+fn Plain.arrive(edit self, place: Place, take state: State) {
+  state.variables.retain((name, _) => @live[place.at].has(name))
+  var reached = Set.of(state.variables.values().flat_map(value => value.sites))
+  loop {
+    count = reached.size
+    for site in reached.keys() {
+      for _, value in state.heap[site].slots { reached.extend(value.sites) }
+    }
+
+    if reached.size == count { break }
+  }
+
+  state.heap.retain((site, _) => reached.has(site) or (not @collects and Int(site) < first_frame))
+  if @states.get(place) is some(stored) {
+    state.variables = join_slots(state.variables, stored.variables)
+    for site, summary in stored.heap { state.add(site, summary, is_another: false) }
+    if state == stored { return }
+  }
+
+  @states[place] = state
+  @has_changed = true
+}
+
+// The calls in the function that starts at this position.
+fn Plain.calls_in(self, function: Int) -> List<Int> {
+  var calls = List<Int>(), at = function + 1
+  while at < @records.size and @records[at].op != "function" {
+    if @records[at].op == "call" { calls.push(at) }
+    at += 1
+  }
+
+  calls
+}
+
+fn Plain.is_recursive(self, call: Int) -> Bool {
+  var found = Set<Int>(), pending: List<Int> = [call]
+  while pending.pop() is some(next) {
+    pending.extend(@calls_in(find_function(@records, next)).filter(each => found.add(each)))
+  }
+
+  found.has(call)
+}
+
+// Finishes the instruction at this place, by writing to its variable if it has one.
+fn Plain.finish(edit self, place: Place, take state: State, written: Value) {
+  if @records[place.at].to is some(to) {
+    state.variables[to] = written
+    edit reach = @reaches[place.at + 1]
+    reach.written = reach.written.join(written)
+  }
+
+  @arrive(Place { ..place, at: place.at + 1 }, state)
+}
+
+fn Plain.step(edit self, place: Place, take state: State) {
+  record = @records[place.at]
+  line = place.at + 1
+  if record.op == "label" { return @finish(place, state, Value.nothing()) }
+
+  read = record.operands.map(operand => get(state.variables, operand))
+  edit reach = @reaches.get_or_insert(line, Reach { operands: read, written: Value.nothing() })
+  for i, value in read { reach.operands[i] = reach.operands[i].join(value) }
+
+  filters: List<Filter> = match record.op {
+    "load" | "store" => [:object]
+    "add" | "sub" | "mul" | "less" => [:integer, :integer]
+    "div" => [:integer, :divisor]
+    "assert" => [:truthy]
+    else => []
+  }
+
+  for i, filter in filters {
+    if not state.narrow(record.operands[i], filter) { return }
+  }
+
+  operands = record.operands.map(operand => get(state.variables, operand))
+  var written = Value.nothing()
+  match record.op {
+    "print" | "assert" => {}
+    "set" => written = operands[0]
+    "input" => written = Value.any_integer()
+    "equal" => written = compare(operands[0], operands[1])
+    "new" => {
+      slots = Map.of_pairs(List.filled_by(operands.size, i => (record.fields[i], operands[i])))
+      state.add(Site(line), Summary { is_many: false, slots }, is_another: true)
+      written = Value.of(:object(Site(line)))
+    }
+    "load" => for site in operands[0].sites {
+      written = written.join(get(state.heap[site].slots, record.name))
+    }
+    "store" => for site in operands[0].sites {
+      edit summary = state.heap[site]
+      is_exact = operands[0].sites.size == 1 and not summary.is_many
+      kept = if is_exact { Value.nothing() } else { get(summary.slots, record.name) }
+      summary.slots[record.name] = kept.join(operands[1])
+    }
+    "jump" => return @arrive(Place { ..place, at: find_label(@records, place.at) }, state)
+    "branch" => {
+      var taken = copy state
+      if taken.narrow(record.operands[0], :truthy) {
+        @arrive(Place { ..place, at: find_label(@records, place.at) }, taken)
+      }
+
+      if not state.narrow(record.operands[0], :falsy) { return }
+    }
+    "call" => return @call(place, state, operands)
+    "return" => {
+      for frame in get(state.variables, link).sites {
+        variables = state.heap[frame].slots
+        @finish(@frames[Int(frame) - first_frame], State { ..state, variables }, operands[0])
+      }
+
+      return
+    }
+    else => {
+      operator = Operator.from_name(record.op) else panic("unknown op")
+      written = compute(operator, operands[0], operands[1])
+    }
+  }
+
+  @finish(place, state, written)
+}
+
+fn Plain.call(edit self, place: Place, take state: State, arguments: [Value]) {
+  @frames.push_unique(place)
+  frame = Site(first_frame + (@frames.find(place) else panic("it was just added")))
+  to = @records[place.at].to
+  slots = state.variables.filter((name, _) => @live[place.at + 1].has(name) and name != to)
+  state.add(frame, Summary { is_many: false, slots }, is_another: true)
+
+  function = find_function(@records, place.at)
+  state.variables = Map.of_pairs([(link, Value.of(:object(frame)))])
+  for i, parameter in @records[function].operands { state.variables[parameter] = arguments[i] }
+  chain = if @is_recursive(place.at) { place.chain } else { place.chain + [place.at] }
+  @arrive(Place { chain, at: function + 1 }, state)
+}
