@@ -45,7 +45,8 @@ fn Writer.statement(edit self) -> List<Text> {
     return [if @rng.below(4) == 0 { call } else { "{object} = {call}" }]
   }
 
-  match @rng.below(28) {
+  fresh = "fresh{@lines.size}"
+  match @rng.below(33) {
     0..=2 => ["{object} = new next:{other} item:{integer}"]
     3 => ["{object} = new", "store item {object} {integer}", "store next {object} {other}"]
     4..=5 => ["{object} = set {other}"]
@@ -67,6 +68,27 @@ fn Writer.statement(edit self) -> List<Text> {
       "store next {object} {@pick(objects)}",
       "i = load item {object}",
       "x = div 60 i",
+    ]
+    // Writes to the newest object from a site, and reads an older one, if this is in a loop.
+    27..=29 => [
+      "older = set newest",
+      "newest = new item:1",
+      "store item newest {integer}",
+      "branch {fresh} older",
+      "older = set {object}",
+      "label {fresh}",
+      "x = load item older",
+      "store item newest 9",
+    ]
+    // Lets an object die on just one of two paths.
+    30..=31 => [
+      "x = new item:1",
+      "go = input",
+      "branch {fresh} go",
+      "store item x 8",
+      "x = set {other}",
+      "label {fresh}",
+      "i = load item x",
     ]
     else => [@pick(["x = set {other}", "j = input", "jump {@label()}", "return x"])]
   }
