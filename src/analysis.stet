@@ -5,7 +5,7 @@
 import ./calls { Calls, Place }
 import ./faults
 import ./flow { Flow }
-import ./heap { AbstractHeap }
+import ./heap { AbstractHeap, Collector }
 import ./prediction { Prediction, Reach }
 import ./program { Address, Function, Operand, Program, Variable }
 import ./summary { Pool, Slot }
@@ -36,6 +36,7 @@ type Explorer {
   max_states: StateLimit,
   pool: Pool = Pool.new(),
   calls: Calls,
+  collector: Collector = Collector.new(),
   // Only the live variables' registers mean anything.
   registers: SideTable<Variable, ValueId>,
   heap: AbstractHeap = AbstractHeap.new(),
@@ -125,7 +126,8 @@ fn Explorer.restore(edit self, take state: State) {
 fn Explorer.collect(edit self, address: Address) {
   // Frames are removed even without collection, as any analysis pops its stack.
   first_site: Site = if @collection is :on { 0 } else { @calls.first_frame }
-  @heap.collect(@live_values(address), first_site, @pool)
+  roots = @live_values(address)
+  @collector.collect(edit @heap, roots, first_site, @pool)
 }
 
 // Merges the current path into the state that's stored for this place.

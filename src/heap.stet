@@ -73,31 +73,57 @@ pub fn AbstractHeap.join(edit self, other: AbstractHeap, edit pool: Pool) -> Boo
   changed
 }
 
+// The tables that a collection works in. They're kept from one to the next, so that marking needs
+// no search and no allocation.
+pub type Collector {
+  // By site: the summaries that haven't been reached yet. It's all none between collections.
+  unreached: List<SummaryId?> = [],
+  // By value: the latest collection that followed it. Many slots may hold one large set of sites.
+  followed_in: List<Int> = [],
+  collections: Int = 0,
+  pending: List<ValueId> = [],
+}
+
+pub fn Collector.new() -> Collector { Collector {} }
+
 // Removes every summary that can't be reached from the roots. Those of the sites below `first_site`
 // are neither removed nor searched, so they mustn't lead to any of the others.
-pub fn AbstractHeap.collect(edit self, roots: [ValueId], first_site: Site, pool: Pool) {
-  var is_reached = @entries.map(entry => entry.site < first_site), pending = copy roots
-  var followed = Set<ValueId>()
-  while pending.pop() is some(id) {
-    // Many slots may hold one large set, which only has to be followed once.
-    sites = pool.values.get(id).sites
-    if sites.size > 1 and not followed.add(id) { continue }
+pub fn Collector.collect(
+  edit self,
+  edit heap: AbstractHeap,
+  roots: [ValueId],
+  first_site: Site,
+  pool: Pool,
+) {
+  first = heap.place_for(first_site)
+  last = heap.entries[first..].last() else return
+  @unreached.grow_to(Int(last.site) + 1, none)
+  for entry in heap.entries[first..] { @unreached[Int(entry.site)] = entry.summary }
 
-    for site in sites {
-      at = @position(site)
-      if is_reached[at] { continue }
-      is_reached[at] = true
-      for slot in pool.summary(@entries[at].summary).slots { pending.push(slot.value) }
+  @mark(roots, pool)
+
+  var kept = first
+  for at in first..heap.entries.size {
+    entry = heap.entries[at]
+    heap.entries[kept] = entry
+    kept += Int(@unreached[Int(entry.site)].take() is none)
+  }
+
+  heap.entries.truncate(kept)
+}
+
+fn Collector.mark(edit self, roots: [ValueId], pool: Pool) {
+  @collections += 1
+  @followed_in.grow_to(pool.values.count(), 0)
+  @pending.extend(roots)
+  while @pending.pop() is some(id) {
+    if replace(edit @followed_in[Int(id)], @collections) == @collections { continue }
+    for site in pool.values.get(id).sites {
+      if @unreached[Int(site)].take() is some(summary) {
+        for slot in pool.summary(summary).slots { @pending.push(slot.value) }
+      }
     }
   }
-
-  var kept = 0
-  for at, reached in is_reached {
-    @entries[kept] = @entries[at]
-    kept += Int(reached)
-  }
-
-  @entries.truncate(kept)
 }
 
 fn AbstractHeap.place_for(self, site: Site) -> Int {

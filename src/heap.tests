@@ -70,7 +70,8 @@ test "collection keeps a chain from a root, and removes a cycle that only points
   bench.make(3, next, :object(1))
   bench.make(3, item, :object(4))
   root = bench.pool.values.add(Value.of(:object(4)))
-  bench.heap.collect([root], 0, bench.pool)
+  var collector = Collector.new()
+  collector.collect(edit bench.heap, [root], 0, bench.pool)
 
   expect bench.heap.entries.map(entry => Int(entry.site)) == [2, 4]
   bench.make(3, item, :integer(1))

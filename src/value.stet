@@ -62,15 +62,28 @@ pub fn Value.join(self, other: Value) -> Value {
     :all
   }
 
-  var sites = @sites + other.sites
-  sites.sort()
-  sites.dedup()
   Value {
     has_null: @has_null or other.has_null,
     has_zero: @has_zero or other.has_zero,
     nonzero,
-    sites,
+    sites: union(@sites, other.sites),
   }
+}
+
+// Merges two sorted lists.
+fn union(a: [Site], b: [Site]) -> List<Site> {
+  var sites = List<Site>(), i = 0, j = 0
+  sites.reserve(max(a.size, b.size))
+  while i < a.size and j < b.size {
+    least = min(a[i], b[j])
+    sites.push(least)
+    i += Int(a[i] == least)
+    j += Int(b[j] == least)
+  }
+
+  sites.extend(a[i..])
+  sites.extend(b[j..])
+  sites
 }
 
 pub fn Value.only(self, filter: Filter) -> Value {

@@ -13,6 +13,8 @@ pub fn ValuePool.new() -> ValuePool {
   ValuePool { values: Set.of([Value.nothing(), Value.of(:null)]), joins: Map() }
 }
 
+pub fn ValuePool.count(self) -> Size { @values.size }
+
 pub fn ValuePool.get(self, id: ValueId) -> read Value { @values.key_at(Int(id)) }
 
 pub fn ValuePool.add(edit self, take value: Value) -> ValueId {
