@@ -32,11 +32,21 @@ pub table Filter | null: Bool | zero: Bool | nonzero: Bool | objects: Bool {
   falsy          | true       | true       | false         | false
 }
 
+pub spec fn Filter.passes(self, concrete: Concrete) -> Bool {
+  match concrete {
+    :null => @null
+    :integer(integer) => if integer == 0 { @zero } else { @nonzero }
+    :object(_) => @objects
+  }
+}
+
 pub fn Value.nothing() -> Value { Value {} }
 
 pub fn Value.any_integer() -> Value { Value { has_zero: true, nonzero: :all } }
 
 pub fn Value.of(concrete: Concrete) -> Value {
+  claim result.has(concrete)
+
   match concrete {
     :null => Value { has_null: true }
     :integer(integer) => of_integers([integer])
@@ -55,7 +65,16 @@ pub fn Value.has(self, concrete: Concrete) -> Bool {
 
 pub fn Value.has_nonzero(self) -> Bool { @nonzero is not :listed([]) }
 
+pub spec fn Value.covers(self, other: Value) -> Bool {
+  every concrete: Concrete {
+    if other.has(concrete) { @has(concrete) }
+  }
+}
+
 pub fn Value.join(self, other: Value) -> Value {
+  claim result.covers(self) and result.covers(other)
+  claim every site in result.sites { @sites.has(site) or other.sites.has(site) }
+
   nonzero = if @nonzero is :listed(ours) and other.nonzero is :listed(theirs) {
     list_or_all(ours + theirs)
   } else {
@@ -72,9 +91,13 @@ pub fn Value.join(self, other: Value) -> Value {
 
 // Merges two sorted lists.
 fn union(a: [Site], b: [Site]) -> List<Site> {
+  claim every site: Site { result.has(site) == (a.has(site) or b.has(site)) }
+
   var sites = List<Site>(), i = 0, j = 0
   sites.reserve(max(a.size, b.size))
   while i < a.size and j < b.size {
+    invariant every site: Site { sites.has(site) == (a[..i].has(site) or b[..j].has(site)) }
+
     least = min(a[i], b[j])
     sites.push(least)
     i += Int(a[i] == least)
@@ -87,6 +110,10 @@ fn union(a: [Site], b: [Site]) -> List<Site> {
 }
 
 pub fn Value.only(self, filter: Filter) -> Value {
+  claim every concrete: Concrete {
+    result.has(concrete) == (@has(concrete) and filter.passes(concrete))
+  }
+
   Value {
     has_null: @has_null and filter.null,
     has_zero: @has_zero and filter.zero,
@@ -97,6 +124,8 @@ pub fn Value.only(self, filter: Filter) -> Value {
 
 // Whether `only` would leave the set as it is.
 pub fn Value.is_within(self, filter: Filter) -> Bool {
+  claim result == (@only(filter) == self)
+
   (filter.null or not @has_null)
     and (filter.zero or not @has_zero)
     and (filter.nonzero or not @has_nonzero())
@@ -105,15 +134,38 @@ pub fn Value.is_within(self, filter: Filter) -> Bool {
 
 // The results of `operator` on every pair of integers from the two sets.
 pub fn compute(operator: Operator, left: Value, right: Value) -> Value {
+  claim every a: Int, b: Int {
+    if left.has(:integer(a)) and right.has(:integer(b)) and apply(operator, a, b) is some(answer) {
+      result.has(:integer(answer))
+    }
+  }
+
   (some(lefts), some(rights)) = (left.integers(), right.integers()) else {
     return if operator is :less { of_integers([0, 1]) } else { Value.any_integer() }
   }
 
-  of_integers(lefts.flat_map(a => rights.filter_map(b => apply(operator, a, b))))
+  var answers = List<Int>()
+  for i, a in lefts {
+    invariant every done in lefts[..i], b in rights {
+      if apply(operator, done, b) is some(answer) { answers.has(answer) }
+    }
+
+    answers.append(rights.filter_map(b => apply(operator, a, b)))
+  }
+
+  of_integers(answers)
 }
 
 // Has 1 if the two may be equal, and 0 if they may differ.
 pub fn compare(left: Value, right: Value) -> Value {
+  claim every a: Concrete {
+    if left.has(a) and right.has(a) { result.has(:integer(1)) }
+  }
+
+  claim every a: Concrete, b: Concrete {
+    if left.has(a) and right.has(b) and (a != b or a is :object(_)) { result.has(:integer(0)) }
+  }
+
   may_match = (left.has_null and right.has_null)
     or (left.has_zero and right.has_zero)
     or overlap(left.nonzero, right.nonzero)
@@ -137,6 +189,12 @@ fn apply(operator: Operator, a: Int, b: Int) -> Int? {
 
 // Returns none if there are too many to list.
 fn Value.integers(self) -> List<Int>? {
+  claim if result is some(all) {
+    every integer: Int {
+      if @has(:integer(integer)) { all.has(integer) }
+    }
+  }
+
   :listed(listed) = @nonzero else return none
   if @has_zero { listed + [0] } else { listed }
 }
@@ -155,10 +213,16 @@ fn overlap(a: Nonzero, b: Nonzero) -> Bool {
 }
 
 fn of_integers(integers: [Int]) -> Value {
+  claim every integer in integers { result.has(:integer(integer)) }
+
   Value { has_zero: integers.has(0), nonzero: list_or_all(integers.filter(each => each != 0)) }
 }
 
 fn list_or_all(take integers: List<Int>) -> Nonzero {
+  claim if result is :listed(listed) {
+    every integer in old integers { listed.has(integer) }
+  }
+
   integers.sort()
   integers.dedup()
   if integers.size > max_listed_integers { :all } else { :listed(integers) }
