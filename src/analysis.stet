@@ -48,6 +48,7 @@ type Explorer {
   turn: Turn = Turn { round: 0, place: calls.start },
   seen: List<Seen>,
 }
+  claim @stored.size <= @max_states
 
 pub fn analyze(
   program: Program,
@@ -55,6 +56,8 @@ pub fn analyze(
   collection: Collection,
   max_states: StateLimit,
 ) -> Prediction fails OutOfStates {
+  claim if succeeds { result.stored_states <= max_states }
+
   var explorer = Explorer {
     program,
     flow,

@@ -24,6 +24,15 @@ pub table Verdict | exit_code: u8 {
 }
 
 pub fn examine(program: Program, max_states: StateLimit) -> Outcome {
+  claim if result.verdict() is :safe {
+    analysis.analyze(program, Flow.new(program), :on, max_states) returns found
+      and found.warnings(program).is_empty()
+  }
+
+  claim if result is :finished(findings) and findings.comparison is some(comparison) {
+    every warning in comparison.eliminated { not findings.warnings.has(warning) }
+  }
+
   flow = Flow.new(program)
   prediction = analysis.analyze(program, flow, :on, max_states) catch _ {
     return :out_of_states(max_states)

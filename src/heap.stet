@@ -1,6 +1,6 @@
 // An approximate heap, which has a summary for each site whose objects may exist.
 import ./summary { Pool, Slot, Summary, SummaryId }
-import ./value { Site }
+import ./value { Concrete, Site }
 import ./value_pool { ValueId, nothing_id }
 
 type Entry { site: Site, summary: SummaryId }
@@ -37,13 +37,37 @@ pub fn AbstractHeap.load(self, sites: [Site], key: u32, edit pool: Pool) -> Valu
   loaded
 }
 
+// Whether a write to `key` of an object from these sites has left every slot with all of its
+// values, apart from the written slot of the one and only object that can have been meant.
+spec fn loses_nothing_else(
+  before: [Entry],
+  after: [Entry],
+  pool_before: Pool,
+  pool_after: Pool,
+  sites: [Site],
+  key: u32,
+) -> Bool {
+  after.size == before.size and every at, entry in before {
+    after[at].site == entry.site and every slot: u32, held: Concrete {
+      is_replaced = slot == key and sites == [entry.site] and pool_before.is_single(entry.summary)
+      if pool_before.holds(entry.summary, slot, held) and not is_replaced {
+        pool_after.holds(after[at].summary, slot, held)
+      }
+    }
+  }
+}
+
 // Writes a slot of an object that was made at one of these sites.
 pub fn AbstractHeap.store(edit self, sites: [Site], key: u32, value: ValueId, edit pool: Pool) {
-  for site in sites {
+  claim loses_nothing_else(old @entries, @entries, old pool, pool, sites, key)
+
+  for done, site in sites {
+    invariant if done == 0 { @entries == old @entries and identical(pool, old pool) }
+    invariant loses_nothing_else(old @entries, @entries, old pool, pool, sites, key)
+
     at = @position(site)
-    var summary = copy pool.summary(@entries[at].summary)
-    summary.write(key, value, is_only_target: sites.size == 1, values: edit pool.values)
-    @entries[at].summary = pool.add(summary)
+    @entries[at].summary =
+      pool.write(@entries[at].summary, key, value, is_only_target: sites.size == 1)
   }
 }
 

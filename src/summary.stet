@@ -1,4 +1,5 @@
 // A summary stands for all of the objects that were made at one site.
+import ./value { Concrete }
 import ./value_pool { ValueId, ValuePool, null_id }
 
 pub type Count = one | many
@@ -13,7 +14,10 @@ pub fn Summary.get(self, key: u32) -> ValueId {
   slot.value
 }
 
-pub fn Summary.set(edit self, key: u32, value: ValueId) {
+fn Summary.set(edit self, key: u32, value: ValueId) {
+  claim @get(key) == value and @count == old @count
+  claim every other: u32 { other == key or @get(other) == (old self).get(other) }
+
   at = @slots.find_where(each => each.key >= key) else @slots.size
   if at < @slots.size and @slots[at].key == key {
     @slots[at].value = value
@@ -23,20 +27,34 @@ pub fn Summary.set(edit self, key: u32, value: ValueId) {
 }
 
 // Writes to one of this summary's objects, or, unless `is_only_target`, perhaps to none of them.
-pub fn Summary.write(
+fn Summary.write(
   edit self,
   key: u32,
   value: ValueId,
   is_only_target: Bool,
   edit values: ValuePool,
 ) {
+  claim values.extends(old values) and @count == old @count
+  claim every other: u32 { other == key or @get(other) == (old self).get(other) }
+  claim every written: Concrete {
+    if (old values).has(value, written) { values.has(@get(key), written) }
+  }
+
+  claim if is_only_target and @count is :one {
+    @get(key) == value
+  } else {
+    every held: Concrete {
+      if (old values).has((old self).get(key), held) { values.has(@get(key), held) }
+    }
+  }
+
   replaces = is_only_target and @count is :one
   @set(key, if replaces { value } else { values.join(@get(key), value) })
 }
 
 // The summary for a place that either of two paths may reach. Only one of them is taken, so one
 // object on each path is still one object.
-pub fn Summary.join(self, other: Summary, edit values: ValuePool) -> Summary {
+fn Summary.join(self, other: Summary, edit values: ValuePool) -> Summary {
   var slots = List<Slot>(), i = 0, j = 0
   while i < @slots.size or j < other.slots.size {
     takes_ours = i < @slots.size and (j == other.slots.size or @slots[i].key <= other.slots[j].key)
@@ -61,6 +79,14 @@ pub type Pool {
   joins: Map<(SummaryId, SummaryId), SummaryId> = Map(),
 }
 
+pub spec fn Pool.holds(self, id: SummaryId, key: u32, concrete: Concrete) -> Bool {
+  Int(id) < @summaries.size and @values.has(@summaries.key_at(Int(id)).get(key), concrete)
+}
+
+pub spec fn Pool.is_single(self, id: SummaryId) -> Bool {
+  Int(id) < @summaries.size and @summaries.key_at(Int(id)).count is :one
+}
+
 pub fn Pool.new() -> Pool { Pool {} }
 
 pub fn Pool.summary(self, id: SummaryId) -> read Summary { @summaries.key_at(Int(id)) }
@@ -69,6 +95,28 @@ pub fn Pool.add(edit self, take summary: Summary) -> SummaryId {
   if @summaries.position(summary) is some(position) { return SummaryId(position) }
   @summaries.put(summary)
   SummaryId(@summaries.size - 1)
+}
+
+// Returns the summary that `Summary.write` makes of this one.
+pub fn Pool.write(
+  edit self,
+  id: SummaryId,
+  key: u32,
+  value: ValueId,
+  is_only_target: Bool,
+) -> SummaryId {
+  claim every other: SummaryId, slot: u32, held: Concrete {
+    if (old self).holds(other, slot, held) { @holds(other, slot, held) }
+  }
+
+  claim every slot: u32, held: Concrete {
+    is_replaced = slot == key and is_only_target and (old self).is_single(id)
+    if (old self).holds(id, slot, held) and not is_replaced { @holds(result, slot, held) }
+  }
+
+  var summary = copy @summary(id)
+  summary.write(key, value, is_only_target, edit @values)
+  @add(summary)
 }
 
 pub fn Pool.join(edit self, a: SummaryId, b: SummaryId) -> SummaryId {
