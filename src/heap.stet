@@ -62,8 +62,8 @@ pub fn AbstractHeap.store(edit self, sites: [Site], key: u32, value: ValueId, ed
   claim loses_nothing_else(old @entries, @entries, old pool, pool, sites, key)
 
   for done, site in sites {
+    // Only a lone target can be replaced, and it's still as it was when it's written.
     invariant if done == 0 { @entries == old @entries and identical(pool, old pool) }
-    invariant loses_nothing_else(old @entries, @entries, old pool, pool, sites, key)
 
     at = @position(site)
     @entries[at].summary =

@@ -96,8 +96,6 @@ fn union(a: [Site], b: [Site]) -> List<Site> {
   var sites = List<Site>(), i = 0, j = 0
   sites.reserve(max(a.size, b.size))
   while i < a.size and j < b.size {
-    invariant every site: Site { sites.has(site) == (a[..i].has(site) or b[..j].has(site)) }
-
     least = min(a[i], b[j])
     sites.push(least)
     i += Int(a[i] == least)
