@@ -231,8 +231,8 @@ fn Explorer.call(edit self, place: Place, callee: Function) -> Place {
 fn Explorer.leave(edit self, returned: ValueId) {
   for frame in @sites_of(:variable(@program.return_address())) {
     call = @calls.place_of(frame)
-    for variable in @flow.live[call.address + 1] {
-      @registers[variable] = @heap.load([frame], u32(Int(variable)), edit @pool)
+    for saved in @pool.summary(@heap.summary_at(frame)).slots {
+      @registers[Variable.at(@program.variable_names, Int(saved.key))] = saved.value
     }
 
     if @program.instructions[call.address].to is not none { @assign(call.address, returned) }

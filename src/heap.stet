@@ -26,11 +26,13 @@ pub fn AbstractHeap.allocate(edit self, site: Site, take slots: List<Slot>, edit
   }
 }
 
+pub fn AbstractHeap.summary_at(self, site: Site) -> SummaryId { @entries[@position(site)].summary }
+
 // Reads a slot of an object that was made at one of these sites.
 pub fn AbstractHeap.load(self, sites: [Site], key: u32, edit pool: Pool) -> ValueId {
   var loaded = nothing_id
   for site in sites {
-    value = pool.summary(@entries[@position(site)].summary).get(key)
+    value = pool.summary(@summary_at(site)).get(key)
     loaded = pool.values.join(loaded, value)
   }
 
