@@ -169,6 +169,10 @@ fn Reader.operand(edit self, node: json.Node) -> Operand {
 
 fn Reader.variable(edit self, node: json.Node) -> Variable {
   name = name_in(node)
+  if name == "null" or name.to_int() is not none {
+    fail node.error("names a variable, so it can't be a constant in quotes")
+  }
+
   @variables.get_or_insert_by(name, () => {
     @program.variable_names.push(name)
     Variable.at(@program.variable_names, @program.variable_names.size - 1)

@@ -106,3 +106,10 @@ test "functions are kept apart, and calls have to match them" {
   expect problem([stop, `{"op":"function","name":"f","params":["a","a"]}`])
     == `2: "params": has a name twice`
 }
+
+test "a constant in quotes isn't taken for a variable that's never set" {
+  refusal = `1: "value": names a variable, so it can't be a constant in quotes`
+  expect problem([`{"op":"return","value":"7"}`]) == refusal
+  expect problem([`{"op":"return","value":"null"}`]) == refusal
+  expect problem([`{"op":"return","value":"%7"}`]) == "accepted"
+}
