@@ -68,13 +68,18 @@ test "a program that may go wrong exits with 1" with scenarios {
   })
 }
 
-const loop_example: [u8] = embed "../examples/loop.jsonl"
-const loop_report: [u8] = embed "../examples/loop.txt"
+const examples = embed "../examples/"
 
-test "the report shows what collection gained" with scenarios {
+fn example(name: Str) -> Text {
+  (_, bytes) = examples.first_where(((file, _)) => file == name) else panic("no such example")
+  bytes.utf8_lossy()
+}
+
+test "the examples' reports show what collection gained" with scenarios {
+  name = each("loop", "factory")
   with_tool(() => {
-    expect run_command("", input: loop_example.utf8_lossy())
-      == CommandResult { stdout: loop_report.utf8_lossy() }
+    expect run_command("", input: example("{name}.jsonl"))
+      == CommandResult { stdout: example("{name}.txt") }
   })
 }
 

@@ -27,3 +27,43 @@ expect_text err 'no such file or folder'
 
 expect_exit 0 "$PROGRAM" --help
 expect_text out usage
+
+# 30,000 calls of one factory, in 90,000 records. Each object dies before the next is made.
+awk 'BEGIN {
+  for (i = 1; i <= 30000; i++) {
+    print "{\"op\":\"call\",\"to\":\"b\",\"function\":\"box\",\"args\":[" i "]}"
+    print "{\"op\":\"load\",\"to\":\"n\",\"object\":\"b\",\"field\":\"item\"}"
+    print "{\"op\":\"div\",\"to\":\"n\",\"left\":1,\"right\":\"n\"}"
+  }
+}' > calls
+cat >> calls <<'END'
+{"op":"return","value":null}
+{"op":"function","name":"box","params":["item"]}
+{"op":"new","to":"made"}
+{"op":"store","object":"made","field":"item","value":"item"}
+{"op":"return","value":"made"}
+END
+expect_exit 0 "$PROGRAM" calls
+expect_text out 'b {object@90003} -> n {30000}'
+expect_text out 'False warnings that collection eliminated: 29999'
+expect_text out 'Stored states: 60001 '
+
+# Each of 40 functions calls the next twice, so there are a trillion chains of calls.
+awk 'BEGIN {
+  for (i = 1; i <= 40; i++) {
+    call = "{\"op\":\"call\",\"function\":\"f" i "\",\"args\":[]}"
+    print call
+    print call
+    print "{\"op\":\"return\",\"value\":null}"
+    print "{\"op\":\"function\",\"name\":\"f" i "\",\"params\":[]}"
+  }
+  print "{\"op\":\"return\",\"value\":null}"
+}' > chains
+expect_exit 3 "$PROGRAM" chains
+expect_text out 'state limit of 100000'
+expect_text out 'nothing is known to be safe'
+
+if [ -w /dev/full ]; then
+  expect_exit 4 sh -c '"$PROGRAM" in > /dev/full'
+  expect_text err 'the output is incomplete'
+fi
