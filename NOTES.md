@@ -17,3 +17,16 @@
 5. The analysis never stores more states than its limit. If it needs more, it says so and claims
    nothing is safe.
 6. Collection never makes a prediction worse.
+
+## Other rules
+- A record is refused if it has a member that its op doesn't take, or the same member twice.
+- A name can't be empty, or have spaces or control characters. A variable can't be named `null` or
+  an integer.
+- Blank lines are skipped, but count in line numbers.
+- After a warning, only the values that wouldn't have gone wrong go on, so one mistake isn't
+  reported again at each later use of that variable.
+- A row's values are joined over all the calls that reach it. `{}` means that nothing is written,
+  because the instruction always goes wrong or the call never returns.
+- A "without collection" row appears only where it differs from the row above.
+- The analysis without collection still removes the frames of calls that have returned.
+- Each of the two analyses may store as many states as the limit. Needing exactly that many is fine.

@@ -1,3 +1,110 @@
 # heaps
-Predicts which values can reach each instruction of a small program. It's being built: SPEC.md says
-what it will do.
+Predicts which values can reach each instruction of a small program, for every input, and warns
+where a run could go wrong. All the objects made at one place share one summary. Before states are
+merged, the summaries that no live variable reaches are collected, so the next object made there
+starts clean. The report shows which false warnings that eliminated.
+
+    stet build
+    tmp/main examples/factory.jsonl
+
+That program calls a factory twice, and the first box is dead before the second is made:
+
+```text
+ line  instruction             possible values
+    1  empty = box(null)       -> empty {object@7}
+    2  full = box(6)           -> full {object@7}
+    3  n = full.item           full {object@7} -> n {6}
+         without collection:   full {object@7} -> n {null, 6}
+    4  n = n * 7               n {6} -> n {42}
+         without collection:   n {null, 6} -> n {42}
+    5  return n                n {42}
+
+    6  function box(item)
+    7  made = new(item: item)  item {null, 6} -> made {object@7}
+    8  return made             made {object@7}
+
+No warnings: no run of this program can go wrong.
+
+False warnings that collection eliminated: 1
+  line 4: n may be null, but an integer is needed
+
+Stored states: 5 (5 without collection)
+```
+
+A row shows the variables that an instruction reads and, after `->`, the one that it writes.
+`object@7` is any object made on line 7. With no file, the program is read from standard input.
+`--max-states N` sets the state limit, which is 100,000 by default.
+
+| Exit code | Meaning |
+|-|-|
+| 0 | No run can go wrong |
+| 1 | There are warnings |
+| 2 | The options or the records can't be used |
+| 3 | The state limit was reached, so nothing is predicted and nothing is known to be safe |
+| 4 | The report couldn't be written |
+
+## Instruction records
+Each line is a JSON object whose `"op"` is one of those below. An *operand* is a variable's name, a
+64-bit integer or `null`. `"to"` names the variable that gets the result.
+
+| `"op"` | Other members | What it does |
+|-|-|-|
+| `set` | `to`, `value` | Copies an operand |
+| `input` | `to` | Reads any integer |
+| `add`, `sub`, `mul`, `div` | `to`, `left`, `right` | Integer arithmetic, which wraps. `div` rounds toward 0 |
+| `less` | `to`, `left`, `right` | Compares integers, and gives 1 or 0 |
+| `equal` | `to`, `left`, `right` | Compares any values, objects by identity, and gives 1 or 0 |
+| `new` | `to`, optional `fields` | Makes an object. `fields` maps names to operands |
+| `load` | `to`, `object`, `field` | Reads a field |
+| `store` | `object`, `field`, `value` | Writes a field |
+| `label` | `name` | Names the next instruction, within its function |
+| `jump` | `label` | Goes to a label |
+| `branch` | `if`, `label` | Goes to a label, unless the operand is 0 or null |
+| `assert` | `value` | Goes wrong if the operand is 0 or null |
+| `print` | `value` | Only reads the operand, so that the report shows it |
+| `function` | `name`, `params` | Begins a function, with a list of parameter names |
+| `call` | `function`, `args`, optional `to` | Calls a function with a list of operands. It may recurse |
+| `return` | `value` | Returns, or ends the run if it's in the main code |
+
+The main code comes first, and then the functions. Each ends with a `return` or a `jump`. Every call
+has its own variables, and a variable or a field is null until it's written. A run also goes wrong,
+and stops, if it divides by 0, computes with anything but an integer, or uses a field of anything
+but an object.
+
+## How it works
+One state is stored for each place where paths merge, in each chain of calls. Recursive calls don't
+lengthen the chain. A summary counts its objects as one or many, and a write replaces the old value
+only if it can mean just one object. A set lists up to eight nonzero integers, and beyond that has
+them all. The analysis then runs again without collection, to compare.
+
+| In src/ | |
+|-|-|
+| records, program, flow | Reading a program, and finding its live variables and merges |
+| value, value_pool, faults | Sets of values, and what can go wrong with them |
+| summary, heap, calls | Summaries, the collector, and frames, which are summaries too |
+| analysis, prediction | The search for a fixed point, and its result |
+| findings, report, main | The comparison, and the command |
+
+90,000 records of factory calls take 0.2 s. Two shapes cost more. Without collection every state
+keeps every earlier summary, so 12,000 loops that each make an object take 2 s and 700 MB, and
+30,000 take 9 s and 4 GB. And 30 functions that all call each other take 2 s, and 45 take 18 s.
+
+## What's proved
+- Joining two sets of values, narrowing one at a branch, and computing or comparing with them never
+  leave out a value that their members could give. Arithmetic on two single integers is only tested.
+- A write loses no value from the heap, except in the written field when there's one target and its
+  summary is counted as one object. That the count is right is only tested.
+- If a predicted value would make its instruction go wrong, the instruction has a warning. A warning
+  that still stands is never listed as eliminated.
+- No more states are stored than the limit allows, and the verdict is "safe" only if the analysis
+  finished and has no warnings. Turning that into text and an exit code is only tested.
+
+## What's only tested
+That every value of a real run appears in the prediction isn't proved as a whole. Reading, liveness,
+calls, merging heaps, the collector and the search are tested on thousands of random programs:
+- An interpreter runs each one, and every value and every crash has to be in the printed report.
+- A slow, plain analyzer that collects after every step has to give exactly the same predictions,
+  with collection and without.
+- Collection must never make a prediction worse.
+
+Each load and store checks at run time that its objects' summaries are still there.
