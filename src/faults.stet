@@ -11,14 +11,23 @@ pub table Fault      | message: Str {
   failed_assertion   | "may be 0 or null, which fails the assertion"
 }
 
-// Whether a real run stops if the operand at this position has this value.
-pub spec fn goes_wrong(operation: Operation, position: Int, operand: Concrete) -> Bool {
-  match operation {
-    :load(_) | :store(_) => position == 0 and operand is not :object(_)
-    :compute(operator) =>
-      operand is not :integer(integer) or (operator is :div and position == 1 and integer == 0)
-    :assert => operand is :null | :integer(0)
-    else => false
+// The fault that stops a real run if the operand at this position has this value.
+pub spec fn fault_met(operation: Operation, position: Int, operand: Concrete) -> Fault? {
+  match (operation, position, operand) {
+    (:load(_) | :store(_), 0, :null) => :null_for_object
+    (:load(_) | :store(_), 0, :integer(_)) => :integer_for_object
+    (:compute(_), _, :null) => :null_for_integer
+    (:compute(_), _, :object(_)) => :object_for_integer
+    (:compute(:div), 1, :integer(0)) => :zero_divisor
+    (:assert, _, :null | :integer(0)) => :failed_assertion
+    else => none
+  }
+}
+
+// Whether some member of the set would meet this fault.
+pub spec fn may_meet(operation: Operation, position: Int, value: Value, fault: Fault) -> Bool {
+  any operand: Concrete {
+    value.has(operand) and fault_met(operation, position, operand) == fault
   }
 }
 
@@ -33,15 +42,17 @@ pub table accepted(operation: Operation, position: Int) -> Filter {
 
 // The analysis follows every run that goes on, and none that stops.
 pub proof fn accepts_what_goes_on(operation: Operation, position: Int, operand: Concrete) {
-  claim accepted(operation, position).passes(operand) != goes_wrong(operation, position, operand)
+  claim accepted(operation, position).passes(operand)
+    == (fault_met(operation, position, operand) is none)
 }
 
 // The faults that an operand with one of these values may cause.
 pub fn possible(operation: Operation, position: Int, value: Value) -> List<Fault> {
-  claim every operand: Concrete {
-    if value.has(operand) and goes_wrong(operation, position, operand) { not result.is_empty() }
+  claim every fault: Fault {
+    result.has(fault) == may_meet(operation, position, value, fault)
   }
 
+  proof value.shows_a_member_of_each_kind()
   filter = accepted(operation, position)
   needs_integer = filter is :integer | :divisor
   Fault.all.filter(fault => match fault {

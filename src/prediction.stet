@@ -13,17 +13,16 @@ pub data Prediction {
 
 pub data Warning { address: Address, position: Size, fault: Fault }
 
+// Whether a predicted value of the warning's operand would meet its fault.
+pub spec fn Prediction.calls_for(self, program: Program, warning: Warning) -> Bool {
+  @reaches.get(warning.address) is some(some(reach))
+    and reach.operands.get(warning.position) is some(value)
+    and program.instructions.get(warning.address) is some(instruction)
+    and faults.may_meet(instruction.operation, warning.position, value, warning.fault)
+}
+
 pub fn Prediction.warnings(self, program: Program) -> List<Warning> {
-  // Each fault that a predicted value may cause has a warning.
-  claim every address, found in @reaches {
-    if found is some(reach) and program.instructions.get(address) is some(instruction) {
-      every position, value in reach.operands {
-        every fault in faults.possible(instruction.operation, position, value) {
-          result.has(Warning { address, position, fault })
-        }
-      }
-    }
-  }
+  claim every warning: Warning { result.has(warning) == @calls_for(program, warning) }
 
   var warnings = List<Warning>()
   for address, found in @reaches {

@@ -21,6 +21,7 @@ pub type Value {
   pub readonly nonzero: Nonzero = :listed([]),
   pub readonly sites: List<Site> = [],
 }
+  claim if @nonzero is :listed(listed) { not listed.has(0) }
 
 // The kinds of value that an instruction accepts, or that take one side of a branch.
 pub table Filter | null: Bool | zero: Bool | nonzero: Bool | objects: Bool {
@@ -64,6 +65,14 @@ pub fn Value.has(self, concrete: Concrete) -> Bool {
 }
 
 pub fn Value.has_nonzero(self) -> Bool { @nonzero is not :listed([]) }
+
+// Names a member for each of the set's parts that isn't empty.
+pub proof fn Value.shows_a_member_of_each_kind(self) {
+  claim @has(:null) == @has_null and @has(:integer(0)) == @has_zero
+  claim if @nonzero is :all { @has(:integer(1)) }
+  claim if @nonzero is :listed([first, ..]) { first != 0 and @has(:integer(first)) }
+  claim if @sites is [first, ..] { @has(:object(first)) }
+}
 
 pub spec fn Value.covers(self, other: Value) -> Bool {
   every concrete: Concrete {
