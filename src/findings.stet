@@ -24,13 +24,48 @@ pub table Verdict | exit_code: u8 {
 }
 
 pub fn examine(program: Program, max_states: StateLimit) -> Outcome {
-  claim if result.verdict() is :safe {
-    analysis.analyze(program, Flow.new(program), :on, max_states) returns found
-      and found.warnings(program).is_empty()
+  // The findings are those of an analysis with collection that finished, and there are findings
+  // whenever it does.
+  claim match result {
+    :finished(findings) => analysis.analyze(
+      program,
+      Flow.new(program),
+      :on,
+      max_states,
+    ) returns found and findings.prediction == found
+    :out_of_states(limit) =>
+      limit == max_states and analysis.analyze(program, Flow.new(program), :on, max_states) fails _
+  }
+
+  claim if result is :finished(findings) {
+    match findings.comparison {
+      some(comparison) => analysis.analyze(
+        program,
+        Flow.new(program),
+        :off,
+        max_states,
+      ) returns found and comparison.uncollected == found
+      none => analysis.analyze(program, Flow.new(program), :off, max_states) fails _
+    }
+  }
+
+  claim if result is :finished(findings) {
+    every warning: Warning {
+      findings.warnings.has(warning) == findings.prediction.calls_for(program, warning)
+    }
   }
 
   claim if result is :finished(findings) and findings.comparison is some(comparison) {
-    every warning in comparison.eliminated { not findings.warnings.has(warning) }
+    every warning: Warning {
+      comparison.eliminated.has(warning)
+        == (comparison.uncollected.calls_for(program, warning)
+          and not findings.warnings.has(warning))
+    }
+  }
+
+  claim if result.verdict() is :safe {
+    analysis.analyze(program, Flow.new(program), :on, max_states) returns found
+      and every warning: Warning { not found.calls_for(program, warning) }
   }
 
   flow = Flow.new(program)
@@ -49,6 +84,9 @@ pub fn examine(program: Program, max_states: StateLimit) -> Outcome {
 }
 
 pub fn Outcome.verdict(self) -> Verdict {
+  claim (result.exit_code == 0) == (self is :finished(findings) and findings.warnings.is_empty())
+  claim (result.exit_code == 3) == (self is :out_of_states(_))
+
   match self {
     :finished(findings) => if findings.warnings.is_empty() { :safe } else { :may_go_wrong }
     :out_of_states(_) => :unknown
