@@ -139,7 +139,7 @@ fn Explorer.merge(edit self, place: Place) {
   if edit @stored.get(place) is some(stored) {
     var changed = stored.state.heap.join(@heap, edit @pool)
     for i, variable in @flow.live[place.address] {
-      joined = @pool.values.join(stored.state.variables[i], @registers[variable])
+      joined = @pool.join_values(stored.state.variables[i], @registers[variable])
       changed = changed or joined != stored.state.variables[i]
       stored.state.variables[i] = joined
     }
@@ -169,7 +169,7 @@ fn Explorer.step(edit self, place: Place) -> Place? {
 
   match instruction.operation {
     :set => @assign(address, @value_of(operands[0]))
-    :input => @assign(address, @pool.values.add(Value.any_integer()))
+    :input => @assign(address, @pool.add_value(Value.any_integer()))
     :compute(operator) => {
       @combine(address, (left, right) => value.compute(operator, left, right))
     }
@@ -209,7 +209,7 @@ fn slot(key: Int, value: ValueId) -> Slot { Slot { key: u32(key), value } }
 fn Explorer.allocate(edit self, address: Address, site: Site, take slots: List<Slot>) -> ValueId {
   if @heap.has(site) { @collect(address) }
   @heap.allocate(site, slots, edit @pool)
-  @pool.values.add(Value.of(:object(site)))
+  @pool.add_value(Value.of(:object(site)))
 }
 
 // Saves the variables that the caller will need in a frame, and returns the callee's entry.
@@ -254,7 +254,7 @@ fn Explorer.narrow(edit self, operand: Operand, filter: Filter) -> Bool {
   if filter is :anything { return true }
 
   whole = @value_of(operand)
-  kept = @pool.values.only(whole, filter)
+  kept = @pool.only(whole, filter)
   if operand is :variable(variable) { @registers[variable] = kept }
   kept != nothing_id
 }
@@ -262,7 +262,7 @@ fn Explorer.narrow(edit self, operand: Operand, filter: Filter) -> Bool {
 fn Explorer.value_of(edit self, operand: Operand) -> ValueId {
   match operand {
     :variable(variable) => @registers[variable]
-    :integer(integer) => @pool.values.add(Value.of(:integer(integer)))
+    :integer(integer) => @pool.add_value(Value.of(:integer(integer)))
     :null => null_id
   }
 }
@@ -278,21 +278,21 @@ fn Explorer.combine(edit self, address: Address, result_of: fn(Value, Value) -> 
   left = @value_of(operands[0])
   right = @value_of(operands[1])
   combined = result_of(@pool.values.get(left), @pool.values.get(right))
-  @assign(address, @pool.values.add(combined))
+  @assign(address, @pool.add_value(combined))
 }
 
 fn Explorer.observe(edit self, address: Address) {
   @seen[address].is_reached = true
   for i, operand in @program.instructions[address].operands {
     read = @value_of(operand)
-    @seen[address].operands[i] = @pool.values.join(@seen[address].operands[i], read)
+    @seen[address].operands[i] = @pool.join_values(@seen[address].operands[i], read)
   }
 }
 
 fn Explorer.assign(edit self, address: Address, written: ValueId) {
   variable = @program.instructions[address].to else panic("this instruction has a variable")
   @registers[variable] = written
-  @seen[address].written = @pool.values.join(@seen[address].written, written)
+  @seen[address].written = @pool.join_values(@seen[address].written, written)
 }
 
 fn Explorer.prediction(self) -> Prediction {

@@ -19,10 +19,10 @@ pub fn AbstractHeap.has(self, site: Site) -> Bool {
 pub fn AbstractHeap.allocate(edit self, site: Site, take slots: List<Slot>, edit pool: Pool) {
   at = @place_for(site)
   if @has(site) {
-    another = pool.add(Summary { count: :many, slots })
+    another = pool.add(Summary(:many, slots))
     @entries[at].summary = pool.join(@entries[at].summary, another)
   } else {
-    @entries.insert(at, Entry { site, summary: pool.add(Summary { count: :one, slots }) })
+    @entries.insert(at, Entry { site, summary: pool.add(Summary(:one, slots)) })
   }
 }
 
@@ -33,7 +33,7 @@ pub fn AbstractHeap.load(self, sites: [Site], key: u32, edit pool: Pool) -> Valu
   var loaded = nothing_id
   for site in sites {
     value = pool.summary(@summary_at(site)).get(key)
-    loaded = pool.values.join(loaded, value)
+    loaded = pool.join_values(loaded, value)
   }
 
   loaded

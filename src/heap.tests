@@ -7,12 +7,12 @@ const next: u32 = 1
 type Bench { heap: AbstractHeap = AbstractHeap.new(), pool: Pool = Pool.new() }
 
 fn Bench.make(edit self, site: Site, key: u32, held: Concrete) {
-  value = @pool.values.add(Value.of(held))
+  value = @pool.add_value(Value.of(held))
   @heap.allocate(site, [Slot { key, value }], edit @pool)
 }
 
 fn Bench.write(edit self, sites: [Site], integer: Int) {
-  value = @pool.values.add(Value.of(:integer(integer)))
+  value = @pool.add_value(Value.of(:integer(integer)))
   @heap.store(sites, item, value, edit @pool)
 }
 
@@ -69,7 +69,7 @@ test "collection keeps a chain from a root, and removes a cycle that only points
   bench.make(1, next, :object(3))
   bench.make(3, next, :object(1))
   bench.make(3, item, :object(4))
-  root = bench.pool.values.add(Value.of(:object(4)))
+  root = bench.pool.add_value(Value.of(:object(4)))
   var collector = Collector.new()
   collector.collect(edit bench.heap, [root], 0, bench.pool)
 

@@ -1,17 +1,39 @@
 // A summary stands for all of the objects that were made at one site.
-import ./value { Concrete }
+import ./value { Concrete, Filter, Value }
 import ./value_pool { ValueId, ValuePool, null_id }
 
 pub type Count = one | many
 
 pub data Slot { key: u32, value: ValueId }
 
-// The slots are sorted by key. A key that has no slot holds null.
-pub data Summary { count: Count, slots: List<Slot> }
+// A key that has no slot holds null.
+pub type Summary { pub readonly count: Count, pub readonly slots: List<Slot> }
+  claim is_in_order(@slots)
+
+spec fn is_in_order(slots: [Slot]) -> Bool {
+  every j in 0..slots.size {
+    every i in 0..j { slots[i].key < slots[j].key }
+  }
+}
+
+pub fn Summary.new(count: Count, take slots: List<Slot>) -> Summary {
+  require every i in 1..slots.size { slots[i - 1].key < slots[i].key }
+
+  Summary { count, slots }
+}
 
 pub fn Summary.get(self, key: u32) -> ValueId {
+  claim every slot in @slots { slot.key != key or result == slot.value }
+  claim result == null_id or any slot in @slots { slot.key == key }
+
   slot = @slots.first_where(each => each.key == key) else return null_id
   slot.value
+}
+
+// Whether this has every value of the other, and stands for many objects if the other does.
+spec fn Summary.covers(self, other: Summary, values: ValuePool) -> Bool {
+  (@count is :many or other.count is :one)
+    and every key: u32 { values.covers(@get(key), other.get(key)) }
 }
 
 fn Summary.set(edit self, key: u32, value: ValueId) {
@@ -55,8 +77,31 @@ fn Summary.write(
 // The summary for a place that either of two paths may reach. Only one of them is taken, so one
 // object on each path is still one object.
 fn Summary.join(self, other: Summary, edit values: ValuePool) -> Summary {
+  claim values.extends(old values)
+  claim result.covers(self, values) and result.covers(other, values)
+  claim (result.count is :one) == (@count is :one and other.count is :one)
+
   var slots = List<Slot>(), i = 0, j = 0
   while i < @slots.size or j < other.slots.size {
+    invariant is_in_order(slots) and values.extends(old values)
+    invariant every done in slots {
+      (i == @slots.size or done.key < @slots[i].key)
+        and (j == other.slots.size or done.key < other.slots[j].key)
+        and values.covers(done.value, @get(done.key))
+        and values.covers(done.value, other.get(done.key))
+    }
+
+    invariant every taken in @slots[..i] {
+      any done in slots { done.key == taken.key }
+    }
+
+    invariant every taken in other.slots[..j] {
+      any done in slots { done.key == taken.key }
+    }
+
+    invariant every taken in @slots[..i] { j == other.slots.size or taken.key < other.slots[j].key }
+    invariant every taken in other.slots[..j] { i == @slots.size or taken.key < @slots[i].key }
+
     takes_ours = i < @slots.size and (j == other.slots.size or @slots[i].key <= other.slots[j].key)
     key = if takes_ours { @slots[i].key } else { other.slots[j].key }
     takes_theirs = j < other.slots.size and other.slots[j].key == key
@@ -74,9 +119,34 @@ pub type SummaryId = distinct u32
 
 // Keeps each distinct Summary once, along with the values in them.
 pub type Pool {
-  pub values: ValuePool = ValuePool.new(),
+  pub readonly values: ValuePool = ValuePool.new(),
   summaries: Set<Summary> = Set(),
   joins: Map<(SummaryId, SummaryId), SummaryId> = Map(),
+}
+  // A remembered join is as good as a new one.
+  claim every pair, joined in @joins { is_join(@summaries, @values, joined, pair.0, pair.1) }
+
+spec fn is_join(
+  summaries: Set<Summary>,
+  values: ValuePool,
+  joined: SummaryId,
+  a: SummaryId,
+  b: SummaryId,
+) -> Bool {
+  Int(a) < summaries.size and Int(b) < summaries.size and Int(joined) < summaries.size and {
+    (both, ours, theirs) =
+      (summaries.key_at(Int(joined)), summaries.key_at(Int(a)), summaries.key_at(Int(b)))
+    both.covers(ours, values)
+      and both.covers(theirs, values)
+      and (both.count is :one or ours.count is :many or theirs.count is :many)
+  }
+}
+
+// Whether each id of the earlier pool still means the same.
+pub spec fn Pool.extends(self, earlier: Pool) -> Bool {
+  @values.extends(earlier.values)
+    and @summaries.size >= earlier.summaries.size
+    and every i in 0..earlier.summaries.size { @summaries.key_at(i) == earlier.summaries.key_at(i) }
 }
 
 pub spec fn Pool.holds(self, id: SummaryId, key: u32, concrete: Concrete) -> Bool {
@@ -87,7 +157,26 @@ pub spec fn Pool.is_single(self, id: SummaryId) -> Bool {
   Int(id) < @summaries.size and @summaries.key_at(Int(id)).count is :one
 }
 
+pub spec fn Pool.is_many(self, id: SummaryId) -> Bool {
+  Int(id) < @summaries.size and @summaries.key_at(Int(id)).count is :many
+}
+
+// Whether `wide` has every value of `narrow`, and stands for many objects if that does.
+pub spec fn Pool.covers(self, wide: SummaryId, narrow: SummaryId) -> Bool {
+  wide == narrow
+    or (Int(wide) < @summaries.size
+      and Int(narrow) < @summaries.size
+      and @summaries.key_at(Int(wide)).covers(@summaries.key_at(Int(narrow)), @values))
+}
+
 pub fn Pool.new() -> Pool { Pool {} }
+
+// The values can only be added to, and only through these, so that remembered joins stay right.
+pub fn Pool.add_value(edit self, take value: Value) -> ValueId { @values.add(value) }
+
+pub fn Pool.join_values(edit self, a: ValueId, b: ValueId) -> ValueId { @values.join(a, b) }
+
+pub fn Pool.only(edit self, id: ValueId, filter: Filter) -> ValueId { @values.only(id, filter) }
 
 pub fn Pool.summary(self, id: SummaryId) -> read Summary { @summaries.key_at(Int(id)) }
 
@@ -120,6 +209,9 @@ pub fn Pool.write(
 }
 
 pub fn Pool.join(edit self, a: SummaryId, b: SummaryId) -> SummaryId {
+  claim @extends(old self) and @covers(result, a) and @covers(result, b)
+  claim @is_many(result) == (@is_many(a) or @is_many(b))
+
   if a == b { return a }
   if @joins.get((a, b)) is some(known) { return known }
 

@@ -8,7 +8,8 @@ pub const nothing_id: ValueId = 0
 pub const null_id: ValueId = 1
 
 pub type ValuePool { values: Set<Value>, joins: Map<(ValueId, ValueId), ValueId> }
-  claim @values.size > 0 and @values.key_at(0) == Value.nothing()
+  claim @values.size > 1 and @values.key_at(0) == Value.nothing()
+  claim @values.key_at(1) == Value.of(:null)
   // A remembered join has every member of both sides.
   claim every pair, joined in @joins {
     Int(pair.0) < @values.size
@@ -20,6 +21,14 @@ pub type ValuePool { values: Set<Value>, joins: Map<(ValueId, ValueId), ValueId>
 
 pub spec fn ValuePool.has(self, id: ValueId, concrete: Concrete) -> Bool {
   Int(id) < @values.size and @values.key_at(Int(id)).has(concrete)
+}
+
+// Whether `wide` has every member of `narrow`. That stays true as the pool grows.
+pub spec fn ValuePool.covers(self, wide: ValueId, narrow: ValueId) -> Bool {
+  wide == narrow
+    or (Int(narrow) < @values.size and every concrete: Concrete {
+      if @has(narrow, concrete) { @has(wide, concrete) }
+    })
 }
 
 // Whether each id of the earlier pool still has the same value.
@@ -45,10 +54,7 @@ pub fn ValuePool.add(edit self, take value: Value) -> ValueId {
 }
 
 pub fn ValuePool.join(edit self, a: ValueId, b: ValueId) -> ValueId {
-  claim @extends(old self)
-  claim every concrete: Concrete {
-    if (old self).has(a, concrete) or (old self).has(b, concrete) { @has(result, concrete) }
-  }
+  claim @extends(old self) and @covers(result, a) and @covers(result, b)
 
   if a == b or b == nothing_id { return a }
   if a == nothing_id { return b }
@@ -60,5 +66,10 @@ pub fn ValuePool.join(edit self, a: ValueId, b: ValueId) -> ValueId {
 }
 
 pub fn ValuePool.only(edit self, id: ValueId, filter: Filter) -> ValueId {
+  claim @extends(old self)
+  claim every concrete: Concrete {
+    @has(result, concrete) == ((old self).has(id, concrete) and filter.passes(concrete))
+  }
+
   if @get(id).is_within(filter) { id } else { @add(@get(id).only(filter)) }
 }
