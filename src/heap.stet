@@ -1,22 +1,64 @@
 // An approximate heap, which has a summary for each site whose objects may exist.
-import ./summary { Pool, Slot, Summary, SummaryId }
+import ./summary { Count, Pool, Slot, Summary, SummaryId }
 import ./value { Concrete, Site }
 import ./value_pool { ValueId, nothing_id }
 
 type Entry { site: Site, summary: SummaryId }
 
-// The entries are sorted by site. They're one flat list, so a copy of the heap is one allocation.
+// The entries are one flat list, so a copy of the heap is one allocation.
 pub type AbstractHeap { entries: List<Entry> }
+  claim is_in_order(@entries)
+
+spec fn is_in_order(entries: [Entry]) -> Bool {
+  every j in 0..entries.size {
+    every i in 0..j { entries[i].site < entries[j].site }
+  }
+}
+
+pub spec fn AbstractHeap.find(self, site: Site) -> SummaryId? {
+  claim every entry in @entries { entry.site != site or result == entry.summary }
+  claim result is none or any entry in @entries { entry.site == site }
+
+  @entries.first_where(entry => entry.site == site)?.summary
+}
+
+// Whether this slot of an object from the site may hold the value.
+pub spec fn AbstractHeap.holds(self, site: Site, key: u32, held: Concrete, pool: Pool) -> Bool {
+  @find(site) is some(summary) and pool.holds(summary, key, held)
+}
+
+// How many objects the site's summary stands for, if it has one.
+pub spec fn AbstractHeap.count(self, site: Site, pool: Pool) -> Count? {
+  pool.count(try @find(site))
+}
 
 pub fn AbstractHeap.new() -> AbstractHeap { AbstractHeap { entries: [] } }
 
 pub fn AbstractHeap.has(self, site: Site) -> Bool {
+  claim result == (@find(site) is not none)
+
   @entries.get(@place_for(site)) is some(entry) and entry.site == site
 }
 
 // Makes an object whose slots are sorted by key. If the site already has a summary, the new object
 // has to share it.
 pub fn AbstractHeap.allocate(edit self, site: Site, take slots: List<Slot>, edit pool: Pool) {
+  claim pool.extends(old pool) and @has(site)
+  claim every other: Site { other == site or @find(other) == (old self).find(other) }
+
+  // A first object is counted as one, and a second makes it many.
+  claim @count(site, pool) == if (old self).has(site) { Count.many } else { :one }
+
+  // A first object starts clean, and a later one adds its values to those of the earlier ones.
+  claim every key: u32, held: Concrete {
+    is_given = pool.values.has(Summary(:one, old slots).get(key), held)
+    if not (old self).has(site) {
+      @holds(site, key, held, pool) == is_given
+    } else if is_given or (old self).holds(site, key, held, old pool) {
+      @holds(site, key, held, pool)
+    }
+  }
+
   at = @place_for(site)
   if @has(site) {
     another = pool.add(Summary(:many, slots))
@@ -26,10 +68,19 @@ pub fn AbstractHeap.allocate(edit self, site: Site, take slots: List<Slot>, edit
   }
 }
 
-pub fn AbstractHeap.summary_at(self, site: Site) -> SummaryId { @entries[@position(site)].summary }
+pub fn AbstractHeap.summary_at(self, site: Site) -> SummaryId {
+  claim @find(site) == result
+
+  @entries[@position(site)].summary
+}
 
 // Reads a slot of an object that was made at one of these sites.
 pub fn AbstractHeap.load(self, sites: [Site], key: u32, edit pool: Pool) -> ValueId {
+  claim pool.extends(old pool)
+  claim every site in sites, held: Concrete {
+    if @holds(site, key, held, old pool) { pool.values.has(result, held) }
+  }
+
   var loaded = nothing_id
   for site in sites {
     value = pool.summary(@summary_at(site)).get(key)
@@ -39,33 +90,60 @@ pub fn AbstractHeap.load(self, sites: [Site], key: u32, edit pool: Pool) -> Valu
   loaded
 }
 
-// Whether a write to `key` of an object from these sites has left every slot with all of its
-// values, apart from the written slot of the one and only object that can have been meant.
-spec fn loses_nothing_else(
-  before: [Entry],
-  after: [Entry],
-  pool_before: Pool,
-  pool_after: Pool,
-  sites: [Site],
-  key: u32,
-) -> Bool {
-  after.size == before.size and every at, entry in before {
-    after[at].site == entry.site and every slot: u32, held: Concrete {
-      is_replaced = slot == key and sites == [entry.site] and pool_before.is_single(entry.summary)
-      if pool_before.holds(entry.summary, slot, held) and not is_replaced {
-        pool_after.holds(after[at].summary, slot, held)
-      }
-    }
-  }
-}
-
 // Writes a slot of an object that was made at one of these sites.
 pub fn AbstractHeap.store(edit self, sites: [Site], key: u32, value: ValueId, edit pool: Pool) {
-  claim loses_nothing_else(old @entries, @entries, old pool, pool, sites, key)
+  claim pool.extends(old pool)
+  claim every other: Site { sites.has(other) or @find(other) == (old self).find(other) }
+  claim every site: Site { @has(site) == (old self).has(site) }
+  claim every site: Site {
+    if (old self).count(site, old pool) is some(count) { @count(site, pool) == count }
+  }
+
+  // Each possible target then holds the written value.
+  claim every site in sites, written: Concrete {
+    if (old pool).values.has(value, written) { @holds(site, key, written, pool) }
+  }
+
+  // It replaces the old value if only one object can be meant, and otherwise nothing is lost.
+  claim every site in sites, slot: u32, held: Concrete {
+    if slot == key and sites == [site] and (old self).count(site, old pool) == :one {
+      @holds(site, slot, held, pool) == pool.values.has(value, held)
+    } else if (old self).holds(site, slot, held, old pool) {
+      @holds(site, slot, held, pool)
+    }
+  }
 
   for done, site in sites {
     // Only a lone target can be replaced, and it's still as it was when it's written.
     invariant if done == 0 { @entries == old @entries and identical(pool, old pool) }
+    invariant pool.extends(old pool) and @entries.size == (old @entries).size
+    invariant every i, was in old @entries {
+      now = @entries[i]
+      now.site == was.site
+        and (sites[..done].has(was.site) or now.summary == was.summary)
+        and ((old pool).count(was.summary) is none
+          or pool.count(now.summary) == (old pool).count(was.summary))
+    }
+
+    invariant every earlier in sites[..done] { (old self).has(earlier) }
+    invariant every now in @entries, written: Concrete {
+      if sites[..done].has(now.site) and (old pool).values.has(value, written) {
+        pool.holds(now.summary, key, written)
+      }
+    }
+
+    invariant every i, was in old @entries {
+      every slot: u32, held: Concrete {
+        if done > 0
+            and slot == key
+            and sites == [was.site]
+            and (old pool).count(was.summary) == :one {
+          pool.holds(@entries[i].summary, slot, held) == pool.values.has(value, held)
+        } else if (old pool).holds(was.summary, slot, held) {
+          pool.holds(@entries[i].summary, slot, held)
+        }
+      }
+    }
 
     at = @position(site)
     @entries[at].summary =
@@ -73,14 +151,64 @@ pub fn AbstractHeap.store(edit self, sites: [Site], key: u32, value: ValueId, ed
   }
 }
 
+// Whether this has every summary and value of the other, and many objects wherever that has.
+pub spec fn AbstractHeap.covers(self, other: AbstractHeap, pool: Pool) -> Bool {
+  every site: Site {
+    if other.find(site) is some(narrow) { @find(site) is some(wide) and pool.covers(wide, narrow) }
+  }
+}
+
+spec fn is_joined(joined: [Entry], ours: [Entry], theirs: [Entry], pool: Pool) -> Bool {
+  is_in_order(joined)
+    and every entry in ours {
+      any both in joined {
+        both.site == entry.site and pool.covers(both.summary, entry.summary)
+      }
+    }
+    and every entry in theirs {
+      any both in joined {
+        both.site == entry.site and pool.covers(both.summary, entry.summary)
+      }
+    }
+    and every both in joined {
+      any entry in ours {
+        both.site == entry.site and (pool.is_many(entry.summary) or not pool.is_many(both.summary))
+      }
+        or any entry in theirs {
+          both.site == entry.site
+            and (pool.is_many(entry.summary) or not pool.is_many(both.summary))
+        }
+    }
+}
+
 // Merges in the heap from another path, and returns whether that changed this one.
 pub fn AbstractHeap.join(edit self, other: AbstractHeap, edit pool: Pool) -> Bool {
+  claim pool.extends(old pool) and result == (self != old self)
+  claim @covers(old self, pool) and @covers(other, pool)
+  claim every site: Site { @has(site) == ((old self).has(site) or other.has(site)) }
+  claim every site: Site {
+    (@count(site, pool) == :many)
+      == ((old self).count(site, pool) == :many or other.count(site, pool) == :many)
+  }
+
   if @entries == other.entries { return false }
 
   var joined = List<Entry>(), at = 0
   joined.reserve(max(@entries.size, other.entries.size))
-  for theirs in other.entries {
+  for done, theirs in other.entries {
+    invariant pool.extends(old pool)
+      and is_joined(joined, @entries[..at], other.entries[..done], pool)
+    invariant every entry in joined {
+      (at == @entries.size or entry.site < @entries[at].site)
+        and (done == other.entries.size or entry.site < other.entries[done].site)
+    }
+
     while at < @entries.size and @entries[at].site < theirs.site {
+      invariant is_joined(joined, @entries[..at], other.entries[..done], pool)
+      invariant every entry in joined {
+        (at == @entries.size or entry.site < @entries[at].site) and entry.site < theirs.site
+      }
+
       joined.push(@entries[at])
       at += 1
     }
@@ -130,6 +258,12 @@ pub fn Collector.collect(
 
   var kept = first
   for at in first..heap.entries.size {
+    invariant kept <= at and heap.entries.size == (old heap).entries.size
+    invariant heap.entries[at..] == (old heap).entries[at..] and is_in_order(heap.entries[..kept])
+    invariant every entry in heap.entries[..kept], later in (old heap).entries[at..] {
+      entry.site < later.site
+    }
+
     entry = heap.entries[at]
     heap.entries[kept] = entry
     kept += Int(@unreached[Int(entry.site)].take() is none)
@@ -153,6 +287,9 @@ fn Collector.mark(edit self, roots: [ValueId], pool: Pool) {
 }
 
 fn AbstractHeap.place_for(self, site: Site) -> Int {
+  claim 0 <= result <= @entries.size
+  claim every at, entry in @entries { (at < result) == (entry.site < site) }
+
   @entries.partition_point(entry => entry.site < site)
 }
 

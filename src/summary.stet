@@ -153,13 +153,11 @@ pub spec fn Pool.holds(self, id: SummaryId, key: u32, concrete: Concrete) -> Boo
   Int(id) < @summaries.size and @values.has(@summaries.key_at(Int(id)).get(key), concrete)
 }
 
-pub spec fn Pool.is_single(self, id: SummaryId) -> Bool {
-  Int(id) < @summaries.size and @summaries.key_at(Int(id)).count is :one
+pub spec fn Pool.count(self, id: SummaryId) -> Count? {
+  if Int(id) < @summaries.size { @summaries.key_at(Int(id)).count } else { none }
 }
 
-pub spec fn Pool.is_many(self, id: SummaryId) -> Bool {
-  Int(id) < @summaries.size and @summaries.key_at(Int(id)).count is :many
-}
+pub spec fn Pool.is_many(self, id: SummaryId) -> Bool { @count(id) == :many }
 
 // Whether `wide` has every value of `narrow`, and stands for many objects if that does.
 pub spec fn Pool.covers(self, wide: SummaryId, narrow: SummaryId) -> Bool {
@@ -194,13 +192,17 @@ pub fn Pool.write(
   value: ValueId,
   is_only_target: Bool,
 ) -> SummaryId {
-  claim every other: SummaryId, slot: u32, held: Concrete {
-    if (old self).holds(other, slot, held) { @holds(other, slot, held) }
+  claim @extends(old self) and @count(result) == (old self).count(id) and @count(result) is not none
+  claim every written: Concrete {
+    if (old @values).has(value, written) { @holds(result, key, written) }
   }
 
   claim every slot: u32, held: Concrete {
-    is_replaced = slot == key and is_only_target and (old self).is_single(id)
-    if (old self).holds(id, slot, held) and not is_replaced { @holds(result, slot, held) }
+    if slot == key and is_only_target and (old self).count(id) == :one {
+      @holds(result, slot, held) == @values.has(value, held)
+    } else if (old self).holds(id, slot, held) {
+      @holds(result, slot, held)
+    }
   }
 
   var summary = copy @summary(id)
