@@ -1,7 +1,9 @@
 // An approximate heap, which has a summary for each site whose objects may exist.
+part collector, proofs/marking
+
 import ./summary { Count, Pool, Slot, Summary, SummaryId }
 import ./value { Concrete, Site }
-import ./value_pool { ValueId, nothing_id }
+import ./value_pool { ValueId, nothing_id, null_id }
 
 type Entry { site: Site, summary: SummaryId }
 
@@ -225,65 +227,6 @@ pub fn AbstractHeap.join(edit self, other: AbstractHeap, edit pool: Pool) -> Boo
   changed = joined != @entries
   @entries = joined
   changed
-}
-
-// The tables that a collection works in. They're kept from one to the next, so that marking needs
-// no search and no allocation.
-pub type Collector {
-  // By site: the summaries that haven't been reached yet. It's all none between collections.
-  unreached: List<SummaryId?> = [],
-  // By value: the latest collection that followed it. Many slots may hold one large set of sites.
-  followed_in: List<Int> = [],
-  collections: Int = 0,
-  pending: List<ValueId> = [],
-}
-
-pub fn Collector.new() -> Collector { Collector {} }
-
-// Removes every summary that can't be reached from the roots. Those of the sites below `first_site`
-// are neither removed nor searched, so they mustn't lead to any of the others.
-pub fn Collector.collect(
-  edit self,
-  edit heap: AbstractHeap,
-  roots: [ValueId],
-  first_site: Site,
-  pool: Pool,
-) {
-  first = heap.place_for(first_site)
-  last = heap.entries[first..].last() else return
-  @unreached.grow_to(Int(last.site) + 1, none)
-  for entry in heap.entries[first..] { @unreached[Int(entry.site)] = entry.summary }
-
-  @mark(roots, pool)
-
-  var kept = first
-  for at in first..heap.entries.size {
-    invariant kept <= at and heap.entries.size == (old heap).entries.size
-    invariant heap.entries[at..] == (old heap).entries[at..] and is_in_order(heap.entries[..kept])
-    invariant every entry in heap.entries[..kept], later in (old heap).entries[at..] {
-      entry.site < later.site
-    }
-
-    entry = heap.entries[at]
-    heap.entries[kept] = entry
-    kept += Int(@unreached[Int(entry.site)].take() is none)
-  }
-
-  heap.entries.truncate(kept)
-}
-
-fn Collector.mark(edit self, roots: [ValueId], pool: Pool) {
-  @collections += 1
-  @followed_in.grow_to(pool.values.count(), 0)
-  @pending.extend(roots)
-  while @pending.pop() is some(id) {
-    if replace(edit @followed_in[Int(id)], @collections) == @collections { continue }
-    for site in pool.values.get(id).sites {
-      if @unreached[Int(site)].take() is some(summary) {
-        for slot in pool.summary(summary).slots { @pending.push(slot.value) }
-      }
-    }
-  }
 }
 
 fn AbstractHeap.place_for(self, site: Site) -> Int {

@@ -1,6 +1,6 @@
 // A summary stands for all of the objects that were made at one site.
 import ./value { Concrete, Filter, Value }
-import ./value_pool { ValueId, ValuePool, null_id }
+import ./value_pool { ValueId, ValuePool, nothing_id, null_id }
 
 pub type Count = one | many
 
@@ -149,8 +149,12 @@ pub spec fn Pool.extends(self, earlier: Pool) -> Bool {
     and every i in 0..earlier.summaries.size { @summaries.key_at(i) == earlier.summaries.key_at(i) }
 }
 
+pub spec fn Pool.value_at(self, id: SummaryId, key: u32) -> ValueId {
+  if Int(id) < @summaries.size { @summaries.key_at(Int(id)).get(key) } else { nothing_id }
+}
+
 pub spec fn Pool.holds(self, id: SummaryId, key: u32, concrete: Concrete) -> Bool {
-  Int(id) < @summaries.size and @values.has(@summaries.key_at(Int(id)).get(key), concrete)
+  @values.has(@value_at(id, key), concrete)
 }
 
 pub spec fn Pool.count(self, id: SummaryId) -> Count? {
