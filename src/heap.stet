@@ -53,7 +53,7 @@ pub fn AbstractHeap.allocate(edit self, site: Site, take slots: List<Slot>, edit
 
   // A first object starts clean, and a later one adds its values to those of the earlier ones.
   claim every key: u32, held: Concrete {
-    is_given = pool.values.has(Summary(:one, old slots).get(key), held)
+    is_given = pool.values.has(summary.value_at(old slots, key), held)
     if not (old self).has(site) {
       @holds(site, key, held, pool) == is_given
     } else if is_given or (old self).holds(site, key, held, old pool) {

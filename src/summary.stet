@@ -16,6 +16,11 @@ spec fn is_in_order(slots: [Slot]) -> Bool {
   }
 }
 
+// The value that these slots give a key.
+pub spec fn value_at(slots: [Slot], key: u32) -> ValueId {
+  slots.first_where(slot => slot.key == key)?.value else null_id
+}
+
 pub fn Summary.new(count: Count, take slots: List<Slot>) -> Summary {
   require every i in 1..slots.size { slots[i - 1].key < slots[i].key }
 
