@@ -5,10 +5,10 @@
 import ./calls { Calls, Place }
 import ./faults
 import ./flow { Flow }
-import ./heap { AbstractHeap, Collector }
+import ./heap { AbstractHeap, Collector, Search }
 import ./prediction { Prediction, Reach }
 import ./program { Address, Function, Operand, Program, Variable }
-import ./summary { Pool, Slot }
+import ./summary { Count, Pool, Slot }
 import ./value { Filter, Site, Value }
 import ./value_pool { ValueId, nothing_id, null_id }
 
@@ -21,6 +21,21 @@ pub data OutOfStates {}
 
 // `variables` has a value for each variable that's live at the place, in Flow's order.
 type State { place: Place, variables: List<ValueId>, heap: AbstractHeap }
+
+// Whether this has all the values of both states, and only the summaries that one of them has.
+spec fn State.is_merge_of(self, stored: State, path: State, pool: Pool) -> Bool {
+  @heap.covers(stored.heap, pool)
+    and @heap.covers(path.heap, pool)
+    and every site: Site {
+      @heap.has(site) == (stored.heap.has(site) or path.heap.has(site))
+    }
+    and every i, value in path.variables {
+      @variables.get(i) is some(merged)
+        and stored.variables.get(i) is some(earlier)
+        and pool.values.covers(merged, value)
+        and pool.values.covers(merged, earlier)
+    }
+}
 
 type Stored { state: State, is_queued: Bool }
 
@@ -49,6 +64,9 @@ type Explorer {
   seen: List<Seen>,
 }
   claim @stored.size <= @max_states
+  claim every place, stored in @stored {
+    not stored.is_queued or any turn in @queue.items() { turn.place == place }
+  }
 
 pub fn analyze(
   program: Program,
@@ -88,6 +106,11 @@ fn Turn.next_for(self, place: Place) -> Turn {
 }
 
 fn Explorer.run(edit self) {
+  // It doesn't finish while a state that has changed is still waiting to be explored.
+  claim if succeeds {
+    every _, stored in @stored { not stored.is_queued }
+  }
+
   while @queue.pop(comes_first) is some(turn) {
     @turn = turn
     place = turn.place
@@ -116,6 +139,8 @@ fn Explorer.live_values(self, address: Address) -> List<ValueId> {
 }
 
 fn Explorer.snapshot(self, place: Place) -> State {
+  claim result.heap == @heap and result.variables == @search_at(place.address).roots
+
   State { place, variables: @live_values(place.address), heap: @heap }
 }
 
@@ -124,9 +149,22 @@ fn Explorer.restore(edit self, take state: State) {
   @heap = take state.heap
 }
 
+// What a collection at this address has to search: the heap, from each live variable.
+spec fn Explorer.search_at(self, address: Address) -> Search {
+  Search {
+    heap: @heap,
+    roots: (@flow.live.get(address) else []).map(variable => @registers[variable]),
+    first_site: if @collection is :on { 0 } else { @calls.first_frame },
+    pool: @pool,
+  }
+}
+
 // Garbage can only be noticed when states merge, or when its site makes another object. So
 // collecting at those two moments is as good as collecting after every instruction.
 fn Explorer.collect(edit self, address: Address) {
+  claim (old self).search_at(address).leaves(@heap)
+  claim identical(self, Explorer { ..old self, heap: @heap, collector: @collector })
+
   // Frames are removed even without collection, as any analysis pops its stack.
   first_site: Site = if @collection is :on { 0 } else { @calls.first_frame }
   roots = @live_values(address)
@@ -135,10 +173,41 @@ fn Explorer.collect(edit self, address: Address) {
 
 // Merges the current path into the state that's stored for this place.
 fn Explorer.merge(edit self, place: Place) {
+  // The path is collected first. Then it's stored, along with all that was stored there before.
+  claim (old self).search_at(place.address).leaves(@heap)
+  claim if succeeds {
+    @stored.get(place) is some(now) and match (old @stored).get(place) {
+      none => now.is_queued and now.state == @snapshot(place)
+      some(was) =>
+        now.state.is_merge_of(was.state, @snapshot(place), @pool) and (now.is_queued or now == was)
+    }
+  }
+
+  claim every other: Place {
+    other == place or @stored.get(other) == (old @stored).get(other)
+  }
+
+  // It gives up only if it needs a new state, and there's no room for one.
+  claim fails == (not (old @stored).has(place) and (old @stored).size == @max_states)
+
   @collect(place.address)
   if edit @stored.get(place) is some(stored) {
     var changed = stored.state.heap.join(@heap, edit @pool)
+    spec pool_then = @pool
+    spec was = (old @stored)[place].state
     for i, variable in @flow.live[place.address] {
+      invariant @pool.extends(pool_then) and stored.state.variables.size == was.variables.size
+      invariant i <= was.variables.size and stored.state.variables[i..] == was.variables[i..]
+      invariant changed or stored.state == was
+      invariant stored.state.heap.covers(was.heap, @pool) and stored.state.heap.covers(@heap, @pool)
+      invariant every done in 0..i {
+        @pool.values.covers(stored.state.variables[done], was.variables[done])
+          and @pool.values.covers(
+            stored.state.variables[done],
+            @registers[@flow.live[place.address][done]],
+          )
+      }
+
       joined = @pool.join_values(stored.state.variables[i], @registers[variable])
       changed = changed or joined != stored.state.variables[i]
       stored.state.variables[i] = joined
@@ -207,6 +276,13 @@ fn slot(key: Int, value: ValueId) -> Slot { Slot { key: u32(key), value } }
 
 // Makes an object or a frame for the instruction at this address, and returns it.
 fn Explorer.allocate(edit self, address: Address, site: Site, take slots: List<Slot>) -> ValueId {
+  // With collection, it starts clean unless a live variable reaches an older one from its site.
+  claim if @collection is :on {
+    is_shared = (old @heap).has(site) and (old self).search_at(address).reaches(site)
+    @heap.count(site, @pool) == if is_shared { Count.many } else { :one }
+      and (is_shared or @heap.find(site) is some(made) and @pool.summary(made).slots == old slots)
+  }
+
   if @heap.has(site) { @collect(address) }
   @heap.allocate(site, slots, edit @pool)
   @pool.add_value(Value.of(:object(site)))

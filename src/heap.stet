@@ -52,13 +52,11 @@ pub fn AbstractHeap.allocate(edit self, site: Site, take slots: List<Slot>, edit
   claim @count(site, pool) == if (old self).has(site) { Count.many } else { :one }
 
   // A first object starts clean, and a later one adds its values to those of the earlier ones.
+  claim (old self).has(site)
+    or (@find(site) is some(made) and pool.summary(made).slots == old slots)
   claim every key: u32, held: Concrete {
     is_given = pool.values.has(summary.value_at(old slots, key), held)
-    if not (old self).has(site) {
-      @holds(site, key, held, pool) == is_given
-    } else if is_given or (old self).holds(site, key, held, old pool) {
-      @holds(site, key, held, pool)
-    }
+    if is_given or (old self).holds(site, key, held, old pool) { @holds(site, key, held, pool) }
   }
 
   at = @place_for(site)
