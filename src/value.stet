@@ -185,12 +185,26 @@ pub fn compare(left: Value, right: Value) -> Value {
 
 // Integers have 64 bits and wrap. Returns none for a division by zero.
 fn apply(operator: Operator, a: Int, b: Int) -> Int? {
+  claim (result is none) == (operator is :div and b == 0)
+  claim if result is some(answer) { (exact(operator, a, b) - answer) % (1 << 64) == 0 }
+
   match operator {
     :add => a +% b
     :sub => a -% b
     :mul => a *% b
     :div => if b == -1 { 0 -% a } else { a.checked_div(b) }
     :less => Int(a < b)
+  }
+}
+
+// The answer with no limit on its size.
+spec fn exact(operator: Operator, a: Int, b: Int) -> Int {
+  match operator {
+    :add => a + b
+    :sub => a - b
+    :mul => a * b
+    :div => if b == 0 { 0 } else { a / b }
+    :less => if a < b { 1 } else { 0 }
   }
 }
 
