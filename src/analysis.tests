@@ -1,3 +1,4 @@
+import ./odd_samples
 import ./plain
 import ./records
 import ./samples
@@ -188,6 +189,20 @@ test "an object that only a caller holds is kept, and a callee has its own varia
   ]) == ["\{1, 2}", "\{null}"]
 }
 
+test "a variable that a call overwrites doesn't keep its old object alive during the call" {
+  expect findings([
+    "a = call box 1",
+    "x = load item a",
+    "a = call box 2",
+    "x = load item a",
+    "print x",
+    "return null",
+    "function box item",
+    "made = new item:item",
+    "return made",
+  ]) == ["\{2}"]
+}
+
 test "a recursion ends, and its callers get their own variables back" {
   expect findings([
     "kept = set 5",
@@ -224,8 +239,7 @@ fn reach_text(reach: Reach, line_of: fn(Site) -> Int) -> Text {
   (reach.operands + [reach.written]).map(value => value.text(line_of)).join(" ")
 }
 
-test "it agrees exactly with the plain analyzer" (seed: u32, collection: Collection) {
-  lines = samples.program(seed)
+fn expect_agreement(lines: [Text], collection: Collection) {
   program = records.read(shorthand.to_json(lines))
   prediction = analyze(program, Flow.new(program), collection, max_states: 100_000)
   expected = plain.analyze(shorthand.parse(lines), collects: collection is :on)
@@ -234,5 +248,15 @@ test "it agrees exactly with the plain analyzer" (seed: u32, collection: Collect
   for address, found in prediction.reaches {
     expect found.map(reach => reach_text(reach, site => line_of[Int(site)]))
       == expected.get(line_of[address]).map(reach => reach_text(reach, site => Int(site)))
+  }
+}
+
+test "it agrees exactly with the plain analyzer" (seed: u32, collection: Collection) {
+  expect_agreement(samples.program(seed), collection)
+}
+
+test "it agrees with the plain analyzer on odd programs" (seed: u32, collection: Collection) {
+  for i in 0..4 {
+    expect_agreement(odd_samples.program(Int(seed) * 4 + i), collection)
   }
 }

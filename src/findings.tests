@@ -1,3 +1,4 @@
+import ./odd_samples
 import ./records
 import ./samples
 import ./shorthand
@@ -5,21 +6,28 @@ import ./value { Value }
 
 fn sample(seed: Int) -> Program { records.read(shorthand.to_json(samples.program(seed))) }
 
-fn examine_sample(seed: Int) -> (Prediction, Comparison) {
-  :finished(findings) = examine(sample(seed), max_states: 1000) else panic("a sample is small")
+fn examine_sample(seed: Int) -> (Prediction, Comparison) { examine_small(sample(seed)) }
+
+fn examine_small(program: Program) -> (Prediction, Comparison) {
+  :finished(findings) = examine(program, max_states: 1000) else panic("a sample is small")
   (findings.prediction, findings.comparison else panic("a sample is small"))
 }
 
 fn covers(wide: Value, narrow: Value) -> Bool { wide.join(narrow) == wide }
 
-test "collection never makes a prediction worse" (seed: u32) {
-  (prediction, comparison) = examine_sample(seed)
+fn expect_no_worse(lines: [Text]) {
+  (prediction, comparison) = examine_small(records.read(shorthand.to_json(lines)))
   for address, found in prediction.reaches {
     sharp = found else continue
     blurred = comparison.uncollected.reaches[address] else panic("it was reached")
     expect covers(blurred.written, sharp.written)
     for i, operand in sharp.operands { expect covers(blurred.operands[i], operand) }
   }
+}
+
+test "collection never makes a prediction worse" (seed: u32) {
+  expect_no_worse(samples.program(seed))
+  expect_no_worse(odd_samples.program(seed))
 }
 
 // The other tests on random programs would show little if this failed.

@@ -67,6 +67,8 @@ test "a faulty record is refused, with its line" {
     == `1: "fields": has a field with an invalid name`
   expect problem([`{"op":"new","to":"a","fields":{"f":1,"f":2}}`])
     == `1: has a duplicate key in an object`
+  expect problem([`{"op":"new","to":"a","fields":{"f":1,"\u0066":2}}`])
+    == `1: has a duplicate key in an object`
 }
 
 test "a run can't leave the code" {

@@ -1,6 +1,7 @@
 // Checks the printed report against real runs.
 import ./findings { examine }
 import ./machine { Crash, Sighting }
+import ./odd_samples
 import ./records
 import ./samples
 import ./shorthand
@@ -49,6 +50,10 @@ fn expect_sound(lines: [Text]) {
 
 test "every value and every crash of a real run is predicted" (seed: u32) {
   for i in 0..4 { expect_sound(samples.program(Int(seed) * 4 + i)) }
+}
+
+test "real runs of odd programs are predicted too" (seed: u32) {
+  for i in 0..4 { expect_sound(odd_samples.program(Int(seed) * 4 + i)) }
 }
 
 test "the check notices a value or a crash that the report lacks" {
