@@ -54,3 +54,61 @@ test "only a constant is sure to equal itself" {
   expect shown(compare(Value.of(:object(1)), Value.of(:object(1)))) == "\{0, 1}"
   expect shown(compare(Value.of(:object(1)), Value.of(:object(2)))) == "\{0}"
 }
+
+// The claims say that no member is lost, and the plain analyzer shares this module. So only the
+// tests from here on would notice a set that gains a member that it shouldn't have.
+const few: List<Concrete> = [
+  :null,
+  :integer(-2),
+  :integer(0),
+  :integer(1),
+  :integer(3),
+  :object(1),
+  :object(2),
+]
+
+// Each bit of the mask chooses one of those.
+fn subset(mask: Int) -> List<Concrete> {
+  List.filled_by(few.size, i => i).filter(i => (mask >> i) % 2 == 1).map(i => copy few[i])
+}
+
+fn spelled(member: Concrete) -> Text {
+  match member {
+    :null => "null"
+    :integer(integer) => "{integer}"
+    :object(site) => "object@{site}"
+  }
+}
+
+fn listing(members: [Concrete]) -> Text { "\{{members.map(spelled).join(", ")}}" }
+
+test "small sets are joined, compared and computed with exactly" {
+  for left_mask in 1..1 << few.size {
+    for right_mask in 1..1 << few.size {
+      (left, right) = (subset(left_mask), subset(right_mask))
+      expect shown(set_of(left).join(set_of(right))) == listing(subset(left_mask | right_mask))
+
+      var outcomes = List<Concrete>()
+      if left.any(a => right.any(b => a != b or a is :object(_))) { outcomes.push(:integer(0)) }
+      if left.any(a => right.has(a)) { outcomes.push(:integer(1)) }
+      expect shown(compare(set_of(left), set_of(right))) == listing(outcomes)
+
+      var products = List<Concrete>()
+      for a in left {
+        for b in right {
+          if (a, b) is (:integer(x), :integer(y)) { products.push(:integer(x * y)) }
+        }
+      }
+
+      expect compute(:mul, set_of(left), set_of(right)) == set_of(products)
+    }
+  }
+}
+
+test "sets with every integer are compared and printed exactly" {
+  nonzero = Value.any_integer().only(:divisor)
+  expect shown(compare(nonzero, nonzero)) == "\{0, 1}"
+  expect shown(compare(nonzero, set_of([:integer(5)]))) == "\{0, 1}"
+  expect shown(compare(nonzero, set_of([:null, :integer(0), :object(1)]))) == "\{0}"
+  expect shown(nonzero.join(set_of([:null, :object(1)]))) == "\{null, any integer but 0, object@1}"
+}
