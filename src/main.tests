@@ -111,6 +111,13 @@ test "at the state limit, it says so, predicts nothing and exits with 3" with sc
   })
 }
 
+test "each analysis reports its own number of states" with scenarios {
+  with_tool(() => {
+    result = run_command("--max-states 3", input: shorthand.to_json(stale_branch))
+    expect result.stdout.ends_with("\nStored states: 2 (3 without collection)\n")
+  })
+}
+
 test "the prediction stands if only the comparison reaches the limit" with scenarios {
   with_tool(() => {
     result = run_command("--max-states 2", input: shorthand.to_json(stale_branch))

@@ -1,10 +1,11 @@
-// Checks the printed report against real runs.
+// Checks the printed report against real runs, and against the plain analyzer.
 import ./findings { examine }
 import ./machine { Crash, Sighting }
 import ./odd_samples
+import ./plain
 import ./records
 import ./samples
-import ./shorthand
+import ./shorthand { Record, is_variable }
 
 fn report_for(lines: [Text]) -> Text {
   program = records.read(shorthand.to_json(lines))
@@ -68,4 +69,92 @@ test "the check notices a value or a crash that the report lacks" {
     was: "an integer",
     needed: "a divisor",
   })
+}
+
+// The warnings that README.md's rules give for what the plain analyzer found, as they're printed.
+fn plain_warnings(code: [Record], reaches: Map<Int, Reach>) -> List<Text> {
+  var warnings = List<Text>()
+  for at, record in code {
+    reach = reaches.get(at + 1) else continue
+    for position, value in reach.operands {
+      needs_object = record.op is "load" | "store" and position == 0
+      needs_integer = record.op is "add" | "sub" | "mul" | "div" | "less"
+      rules: List<(Bool, Str)> = [
+        (needs_object and value.has_null, "null, but an object is needed"),
+        (
+          needs_object and value.only(:integer) != Value.nothing(),
+          "an integer, but an object is needed",
+        ),
+        (needs_integer and value.has_null, "null, but an integer is needed"),
+        (needs_integer and value.sites.size > 0, "an object, but an integer is needed"),
+        (record.op == "div" and position == 1 and value.has_zero, "0, which can't be a divisor"),
+        (
+          record.op == "assert" and (value.has_null or value.has_zero),
+          "0 or null, which fails the assertion",
+        ),
+      ]
+
+      for (applies, problem) in rules {
+        if applies {
+          warnings.push("  line {at + 1}: {record.operands[position]} may be {problem}\n")
+        }
+      }
+    }
+  }
+
+  warnings
+}
+
+fn plain_row(record: Record, found: Reach?) -> Text {
+  reach = found else return "unreachable"
+  var parts = List<Text>()
+  for i, operand in record.operands {
+    if is_variable(operand) {
+      parts.push_unique("{operand} {reach.operands[i].text(site => Int(site))}")
+    }
+  }
+
+  if record.to is some(to) {
+    parts.push("-> {to} {reach.written.text(site => Int(site))}")
+  }
+
+  if parts.is_empty() { "reached" } else { parts.join(" ") }
+}
+
+fn expect_exact(lines: [Text]) {
+  code = shorthand.parse(lines)
+  (sharp, blurred) = (plain.analyze(code, collects: true), plain.analyze(code, collects: false))
+  (rows, some(rest)) = report_for(lines).cut_text(
+    "\n\n{if plain_warnings(code, sharp).is_empty() { "No warnings" } else { "Warnings" }}"
+  ) else panic("the verdict is wrong")
+
+  // A row's last column follows the last two spaces in it.
+  var expected: List<Text> = ["possible values"]
+  for at, record in code {
+    if record.op is "label" | "function" { continue }
+    expected.push(plain_row(record, sharp.get(at + 1)))
+    without = plain_row(record, blurred.get(at + 1))
+    if without != expected.last() { expected.push(without) }
+  }
+
+  printed = rows.lines().filter(row => not row.is_empty() and not row.contains("  function "))
+  expect printed.map(row => last_column(row)) == expected
+
+  warnings = plain_warnings(code, sharp)
+  eliminated = plain_warnings(code, blurred).filter(warning => not warnings.has(warning))
+  standing: Text = if warnings.is_empty() {
+    "no run of this program can go wrong.\n"
+  } else {
+    "{warnings.size}\n{warnings.join("")}"
+  }
+
+  expect rest.cut_text("\nStored states").0
+    == ": {standing}\nFalse warnings that collection eliminated: {eliminated.size}\n{eliminated.join("")}"
+}
+
+fn last_column(row: Str) -> Text { (row.split_text("  ").last() else "").trim_start() }
+
+test "the report has exactly the plain analyzer's values and warnings" (seed: u32) {
+  expect_exact(samples.program(seed))
+  expect_exact(odd_samples.program(seed))
 }
