@@ -68,11 +68,8 @@ pub fn Collector.collect(
   first = heap.place_for(first_site)
   last = heap.entries[first..].last() else return
   @unreached.grow_to(Int(last.site) + 1, none)
-  for done, entry in heap.entries[first..] {
+  for entry in heap.entries[first..] {
     invariant Int(last.site) < @unreached.size and search.allows(@unreached)
-    invariant every filled in heap.entries[first..first + done] {
-      @unreached[Int(filled.site)] == filled.summary
-    }
 
     @unreached[Int(entry.site)] = entry.summary
   }
@@ -88,7 +85,6 @@ pub fn Collector.collect(
       entry.site < later.site
     }
 
-    invariant @unreached.size == marks.size
     invariant every i in 0..marks.size {
       is_ahead = at < heap.entries.size and i >= Int(heap.entries[at].site)
       @unreached[i] == if is_ahead { marks[i] } else { none }
@@ -119,11 +115,11 @@ fn Marker.mark(
   search: ProofOnly<Search>,
 ) {
   proved require search.roots == roots and identical(search.pool, pool) and search.allows(unreached)
-  proved require every site: Site { is_marked(unreached, site) != search.covers(site) }
+  proved require every site: Site { is_marked(unreached, site) != search.may_remove(site) }
 
   claim search.allows(unreached)
   claim every site: Site {
-    if search.covers(site) { is_marked(unreached, site) == search.reaches(site) }
+    if search.may_remove(site) { is_marked(unreached, site) == search.reaches(site) }
   }
 
   @collections += 1

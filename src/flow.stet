@@ -97,11 +97,6 @@ fn predecessors(program: Program) -> List<List<Address>> {
 
   var before = List.filled(program.instructions.size, List<Address>())
   for address, instruction in program.instructions {
-    invariant before.size == program.instructions.size
-    invariant every from in 0..address, to in 0..before.size {
-      not can_follow(program, from, to) or before[to].has(from)
-    }
-
     if instruction.operation.falls_through() { before[address + 1].push(address) }
     if instruction.operation is :jump(target) | :branch(target) { before[target].push(address) }
   }
@@ -125,11 +120,7 @@ fn reads_of(program: Program) -> SideTable<Variable, List<Address>> {
 
   var reads = SideTable<Variable, List<Address>>.filled(program.variable_names, [])
   for address, instruction in program.instructions {
-    invariant reads.items.size == program.variable_names.size and has_reads(program, reads, address)
-
     for done, operand in instruction.operands {
-      invariant reads.items.size == program.variable_names.size
-        and has_reads(program, reads, address)
       invariant every seen in instruction.operands[..done] {
         seen is not :variable(variable)
           or (Int(variable) < reads.items.size and reads[variable].has(address))

@@ -2,7 +2,7 @@
 part of heap
 
 // Whether the site has a summary that the search may remove.
-spec fn Search.covers(self, site: Site) -> Bool { site >= @first_site and @heap.has(site) }
+spec fn Search.may_remove(self, site: Site) -> Bool { site >= @first_site and @heap.has(site) }
 
 spec fn is_marked(unreached: [SummaryId?], site: Site) -> Bool {
   unreached.get(Int(site)) is not some(some(_))
@@ -11,7 +11,7 @@ spec fn is_marked(unreached: [SummaryId?], site: Site) -> Bool {
 // Whether each summary in the table is the heap's own for that site.
 spec fn Search.allows(self, unreached: [SummaryId?]) -> Bool {
   every i, summary in unreached {
-    summary is none or (i < 1 << 32 and @covers(Site(i)) and @heap.find(Site(i)) == summary)
+    summary is none or (i < 1 << 32 and @may_remove(Site(i)) and @heap.find(Site(i)) == summary)
   }
 }
 
@@ -29,7 +29,7 @@ spec fn Search.is_followed(self, value: ValueId, unreached: [SummaryId?]) -> Boo
 
 spec fn Search.has_only_found_reached(self, unreached: [SummaryId?], pending: [ValueId]) -> Bool {
   every value in pending { @reaches_all_of(value) } and every site: Site {
-    if @covers(site) and is_marked(unreached, site) { @reaches(site) }
+    if @may_remove(site) and is_marked(unreached, site) { @reaches(site) }
   }
 }
 
@@ -52,14 +52,8 @@ spec fn Search.has_missed_nothing(
     }
 }
 
-pub proof fn roots_are_reached(search: Search) {
+proof fn roots_are_reached(search: Search) {
   claim every root in search.roots { search.reaches_all_of(root) }
-
-  prove every root in search.roots, site: Site {
-    if search.pool.values.has(root, :object(site)) { search.reaches(site) }
-  } by {
-    prove search.reaches_in(Steps { count: 0 }.count, site)
-  }
 }
 
 pub proof fn next_is_reached(search: Search, from: Site, key: u32, site: Site) {
@@ -75,7 +69,7 @@ pub proof fn next_is_reached(search: Search, from: Site, key: u32, site: Site) {
 }
 
 proof fn slots_are_reached(search: Search, from: Site, summary: SummaryId) {
-  require search.reaches(from), search.covers(from), search.heap.find(from) == summary
+  require search.reaches(from), search.may_remove(from), search.heap.find(from) == summary
   claim if search.pool.count(summary) is not none {
     every slot in search.pool.summary(summary).slots { search.reaches_all_of(slot.value) }
   }
@@ -84,7 +78,6 @@ proof fn slots_are_reached(search: Search, from: Site, summary: SummaryId) {
   prove every slot in search.pool.summary(summary).slots, site: Site {
     if search.pool.values.has(slot.value, :object(site)) { search.reaches(site) }
   } by {
-    prove search.pool.value_at(summary, slot.key) == slot.value
     next_is_reached(search, from, slot.key, site)
   }
 }

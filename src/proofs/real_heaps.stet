@@ -3,7 +3,7 @@
 // The claims in heap.stet restate the analysis's rules. These say why the rules are safe. Each
 // function takes any real heap that the summaries describe, does one operation to both, and claims
 // that the summaries still describe it. Nothing calls them.
-import ../heap { AbstractHeap, Collector, Search, Steps, next_is_reached, roots_are_reached }
+import ../heap { AbstractHeap, Collector, Search, Steps, next_is_reached }
 import ../summary { Pool, Slot, Summary }
 import ../value { Concrete, Site }
 import ../value_pool { ValueId }
@@ -187,9 +187,7 @@ proof fn live_objects_are_reached(search: Search, real: RealHeap, variables: [Re
 
   decreases steps
 
-  if steps <= 0 {
-    roots_are_reached(search)
-  } else {
+  if steps > 0 {
     live_objects_are_reached(search, real, variables, steps - 1)
     prove every from: Object, key: u32, object: Object {
       if real.reaches_in(steps - 1, from, variables) and real.field(from, key) == :object(object) {
