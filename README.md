@@ -81,30 +81,58 @@ them all. The analysis then runs again without collection, to compare.
 |-|-|
 | records, program, flow | Reading a program, and finding its live variables and merges |
 | value, value_pool, faults | Sets of values, and what can go wrong with them |
-| summary, heap, calls | Summaries, the collector, and frames, which are summaries too |
+| summary, heap, collector, calls | Summaries, the collector, and frames, which are summaries too |
 | analysis, prediction | The search for a fixed point, and its result |
 | findings, report, main | The comparison, and the command |
+| proofs/ | Why marking is right, and why the heap's operations are safe for real heaps |
 
 90,000 records of factory calls take 0.2 s. Two shapes cost more. Without collection every state
 keeps every earlier summary, so 12,000 loops that each make an object take 2 s and 700 MB, and
 30,000 take 9 s and 4 GB. And 30 functions that all call each other take 2 s, and 45 take 18 s.
 
 ## What's proved
-- Joining two sets of values, narrowing one at a branch, and computing or comparing with them never
-  leave out a value that their members could give. Arithmetic on two single integers is only tested.
-- A write loses no value from the heap, except in the written field when there's one target and its
-  summary is counted as one object. That the count is right is only tested.
-- If a predicted value would make its instruction go wrong, the instruction has a warning. A warning
-  that still stands is never listed as eliminated.
-- No more states are stored than the limit allows, and the verdict is "safe" only if the analysis
-  finished and has no warnings. Turning that into text and an exit code is only tested.
+Each of these is about one operation, for the calls of it that return. That the search puts them
+together rightly is only tested.
+
+- **Values.** Joining two sets, narrowing one at a branch, and computing or comparing with them
+  never leave out a value that their members could give. Arithmetic on two integers gives the exact
+  answer, wrapped to 64 bits.
+- **Real heaps.** Say that the summaries *describe* a real heap if each object's summary has all of
+  its values, and each site with two objects is counted as many. Then they still do after making an
+  object, writing a field or merging with another path, and after a collection they describe every
+  object that the roots can get to. Reading a field gives a set with the real value in it.
+- **Counts.** The first object at a site is counted as one, and a second makes it many. After a
+  merge it's many just if it was on either path.
+- **Writes.** Each possible target then holds the written value. That replaces the old value if
+  there's one target and it's counted as one object. Nothing else is lost.
+- **Collection.** It keeps every summary that a root reaches, unchanged, and removes all the others.
+  A path is collected from its live variables before it's stored or merged. A new object starts
+  clean unless a live variable reaches an older one from its site.
+- **Liveness.** A variable counts as live wherever some path reads it before writing it.
+- **Merges.** A stored state keeps all the values of both states. If it has changed it's queued, and
+  the search doesn't finish while one is queued.
+- **Warnings.** An operand has a warning of a fault just if one of its predicted values would meet
+  that fault. The eliminated warnings are just those that are given only without collection.
+- **The limit.** No more states are stored than it allows, and a merge gives up only when it needs
+  one more. The verdict is "safe" only if the analysis finished and no predicted value would meet a
+  fault.
 
 ## What's only tested
-That every value of a real run appears in the prediction isn't proved as a whole. Reading, liveness,
-calls, merging heaps, the collector and the search are tested on thousands of random programs:
+That every value of a real run appears in the prediction isn't proved as a whole. These have no
+proof: reading the records, which operations each instruction uses and with what, calls and
+returns, finding the places where paths merge, recording what reaches an instruction, and printing
+the report and exiting with the verdict's code. Nor is it proved that the search ends, that a set
+has no needless value, or that no dead variable counts as live.
+
+They're tested by examples, and on two kinds of random program, typical ones and odd ones:
 - An interpreter runs each one, and every value and every crash has to be in the printed report.
 - A slow, plain analyzer that collects after every step has to give exactly the same predictions,
-  with collection and without.
+  with collection and without, and the printed values and warnings have to be exactly its own.
 - Collection must never make a prediction worse.
 
-Each load and store checks at run time that its objects' summaries are still there.
+The plain analyzer shares the sets of values with the real one. So joining, comparing and
+multiplying those are also tested against lists, for every pair of sets drawn from seven values.
+
+## What's checked at run time
+- Each load, store and return checks that its objects' summaries are still there.
+- Each new object and frame checks that its slots are in order, with no key twice.

@@ -117,7 +117,7 @@ pub fn load(
   heap.load(sites, key, edit pool)
 }
 
-// This fails if a write can ever replace a value that another real object still holds.
+// So a write never replaces a value that another real object still holds.
 pub fn store(
   edit heap: AbstractHeap,
   edit pool: Pool,
