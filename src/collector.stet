@@ -109,7 +109,7 @@ pub fn Collector.collect(
 // Takes each summary that the roots reach out of `unreached`, which starts with them all.
 fn Marker.mark(
   edit self,
-  edit unreached: List<SummaryId?>,
+  edit unreached: [SummaryId?],
   roots: [ValueId],
   pool: Pool,
   search: ProofOnly<Search>,
