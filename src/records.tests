@@ -115,3 +115,11 @@ test "a constant in quotes isn't taken for a variable that's never set" {
   expect problem([`{"op":"return","value":"null"}`]) == refusal
   expect problem([`{"op":"return","value":"%7"}`]) == "accepted"
 }
+
+// Python writes these escapes for a name whose bytes aren't UTF-8.
+test "names that differ only in half a surrogate pair aren't taken for one name" {
+  expect problem([`{"op":"set","to":"v\udc80","value":0}`, `{"op":"return","value":"v\udc81"}`])
+    == "1: has half of a surrogate pair, which isn't a character"
+  expect listing([`{"op":"return","value":"\ud83d\ude00"}`, ""]) == ["1: return 😀"]
+  expect listing([`{"op":"return","value":"\\udc80"}`]) == [`1: return \udc80`]
+}
