@@ -19,7 +19,8 @@
 6. Collection never makes a prediction worse.
 
 ## Other rules
-- A record is refused if it has a member that its op doesn't take, or the same member twice.
+- A record is refused if it has a member that its op doesn't take, the same member twice, or an
+  escape for half of a surrogate pair.
 - A name can't be empty, or have spaces or control characters. A variable can't be named `null` or
   an integer.
 - Blank lines are skipped, but count in line numbers.

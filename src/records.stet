@@ -34,6 +34,11 @@ pub fn read(source: [u8]) -> Program fails InvalidProgram {
     line += 1
     if text.trim().is_empty() { continue }
 
+    // The parser reads every such half as U+FFFD, so two different names could become one.
+    if json.has_lone_surrogate(text) {
+      fail InvalidProgram { line, problem: "has half of a surrogate pair, which isn't a character" }
+    }
+
     reader.add_record(line, json.parse(text).root()) catch json.Error(e) {
       fail InvalidProgram { line, problem: "{e}" }
     }
