@@ -123,3 +123,10 @@ test "names that differ only in half a surrogate pair aren't taken for one name"
   expect listing([`{"op":"return","value":"\ud83d\ude00"}`, ""]) == ["1: return 😀"]
   expect listing([`{"op":"return","value":"\\udc80"}`]) == [`1: return \udc80`]
 }
+
+test "an integer in quotes is refused however large it is" {
+  digits = each("9223372036854775808", "-9223372036854775809", "18446744073709551615")
+  expect problem([`{"op":"return","value":"` + digits + `"}`])
+    == `1: "value": names a variable, so it can't be a constant in quotes`
+  expect problem([`{"op":"return","value":"` + digits + `x"}`]) == "accepted"
+}
