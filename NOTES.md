@@ -22,7 +22,7 @@
 - A record is refused if it has a member that its op doesn't take, the same member twice, or an
   escape for half of a surrogate pair.
 - A name can't be empty, or have spaces or control characters. A variable can't be named `null` or
-  an integer.
+  an integer of any size.
 - Blank lines are skipped, but count in line numbers.
 - After a warning, only the values that wouldn't have gone wrong go on, so one mistake isn't
   reported again at each later use of that variable.

@@ -174,7 +174,7 @@ fn Reader.operand(edit self, node: json.Node) -> Operand {
 
 fn Reader.variable(edit self, node: json.Node) -> Variable {
   name = name_in(node)
-  if name == "null" or name.to_int() is not none {
+  if name == "null" or spells_integer(name) {
     fail node.error("names a variable, so it can't be a constant in quotes")
   }
 
@@ -256,4 +256,10 @@ fn name_in(node: json.Node) -> Text {
 // Names are printed in the report, so they mustn't be able to forge a line of it.
 fn is_name(text: Str) -> Bool {
   not text.is_empty() and not text.chars.any(c => c.is_space() or c.is_unsafe_to_print())
+}
+
+// It may be too large for 64 bits, which is when JSON writers tend to add the quotes.
+fn spells_integer(text: Str) -> Bool {
+  _ = text.parse_int() catch e { return e is not :malformed }
+  true
 }
