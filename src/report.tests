@@ -158,3 +158,16 @@ test "the report has exactly the plain analyzer's values and warnings" (seed: u3
   expect_exact(samples.program(seed))
   expect_exact(odd_samples.program(seed))
 }
+
+test "a variable that's used twice in one instruction has each warning once" {
+  expect report_for(["n = mul n n", "return n"])
+    .contains("\nWarnings: 1\n  line 1: n may be null, but an integer is needed\n\n")
+  expect report_for([
+    "label top",
+    "box = new",
+    "store item box 6",
+    "n = load item box",
+    "n = mul n n",
+    "jump top",
+  ]).contains("eliminated: 1\n  line 5: n may be null, but an integer is needed\n\n")
+}
