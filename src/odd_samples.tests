@@ -1,6 +1,6 @@
 // Makes small random programs in the shapes that samples.tests leaves out: functions with any
 // number of parameters in any order, objects with many fields, loops back to an entry, code that
-// never returns, unset variables and the largest integers.
+// never returns, unset variables, an operand that's used twice and the largest integers.
 import random
 
 const variables: List<Text> = ["a", "b", "c", "d", "e"]
@@ -10,6 +10,7 @@ const constants: List<Text> = [
   "null", "0", "1", "2", "3", "-1", "9223372036854775807", "-9223372036854775808",
 ]
 
+const operators: List<Text> = ["add", "sub", "mul", "div", "less"]
 const label_count = 2
 
 type Writer { rng: random.Rng, parameters: List<List<Text>> = [], lines: List<Text> = [] }
@@ -55,7 +56,7 @@ fn Writer.statement(edit self) -> List<Text> {
     return [if @rng.below(4) == 0 { call } else { "{to} = {call}" }]
   }
 
-  match @rng.below(14) {
+  match @rng.below(15) {
     0..=1 => ["{to} = {@allocation()}"]
     2..=3 => ["{to} = {@allocation()}", "{other} = load {@pick(fields)} {to}"]
     4 => ["{to} = {@allocation()}", "store {@pick(fields)} {to} {@operand()}"]
@@ -63,12 +64,16 @@ fn Writer.statement(edit self) -> List<Text> {
     6 => ["{to} = input"]
     7 => ["{to} = equal {@operand()} {@operand()}"]
     8 => {
-      op = @pick(["add", "sub", "mul", "div", "less"])
+      op = @pick(operators)
       ["{to} = set {@pick(constants)}", "{other} = {op} {to} {@pick(constants + [to])}"]
     }
     9 => ["go = input", "branch {@label()} go"]
     10 => ["branch {@label()} {@operand()}"]
     11 => variables.map(variable => "print {variable}")
+    12 => {
+      twice = @operand()
+      ["{to} = {@pick(operators)} {twice} {twice}"]
+    }
     else => [
       @pick([
         "{to} = load {@pick(fields)} {@operand()}",

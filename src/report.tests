@@ -72,6 +72,7 @@ test "the check notices a value or a crash that the report lacks" {
 }
 
 // The warnings that README.md's rules give for what the plain analyzer found, as they're printed.
+// None is given twice.
 fn plain_warnings(code: [Record], reaches: Map<Int, Reach>) -> List<Text> {
   var warnings = List<Text>()
   for at, record in code {
@@ -96,7 +97,7 @@ fn plain_warnings(code: [Record], reaches: Map<Int, Reach>) -> List<Text> {
 
       for (applies, problem) in rules {
         if applies {
-          warnings.push("  line {at + 1}: {record.operands[position]} may be {problem}\n")
+          warnings.push_unique("  line {at + 1}: {record.operands[position]} may be {problem}\n")
         }
       }
     }
