@@ -26,6 +26,7 @@
 - Blank lines are skipped, but count in line numbers.
 - After a warning, only the values that wouldn't have gone wrong go on, so one mistake isn't
   reported again at each later use of that variable.
+- An operand that's used twice, as in `n * n`, has each of its warnings once.
 - A row's values are joined over all the calls that reach it. `{}` means that nothing is written,
   because the instruction always goes wrong or the call never returns.
 - A "without collection" row appears only where it differs from the row above.

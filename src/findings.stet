@@ -9,13 +9,13 @@ pub type Outcome = finished(Findings) | out_of_states(StateLimit)
 
 pub data Findings {
   prediction: Prediction,
-  warnings: List<Warning>,
+  warnings: Set<Warning>,
   comparison: Comparison?,  // It's none if the analysis without collection ran out of states.
 }
 
 // `eliminated` are the warnings that are given only without collection. The prediction with
 // collection covers every real run, so they're all false.
-pub data Comparison { uncollected: Prediction, eliminated: List<Warning> }
+pub data Comparison { uncollected: Prediction, eliminated: Set<Warning> }
 
 pub table Verdict | exit_code: u8 {
   safe            | 0
@@ -78,8 +78,7 @@ pub fn examine(program: Program, max_states: StateLimit) -> Outcome {
     return :finished(Findings { prediction, warnings, comparison: none })
   }
 
-  remaining = Set.of(warnings)
-  eliminated = uncollected.warnings(program).filter(warning => not remaining.has(warning))
+  eliminated = uncollected.warnings(program).difference(warnings)
   :finished(Findings { prediction, warnings, comparison: Comparison { uncollected, eliminated } })
 }
 

@@ -95,11 +95,11 @@ fn variable_text(program: Program, name: Str, value: Value) -> Text {
   "{name} {value.text(site => program.instructions[Int(site)].line)}"
 }
 
-fn write_warnings(edit out: Text, program: Program, title: Str, warnings: [Warning]) {
+fn write_warnings(edit out: Text, program: Program, title: Str, warnings: Set<Warning>) {
   out.add("\n{title}: {warnings.size}\n")
   for warning in warnings {
     instruction = program.instructions[warning.address]
-    operand = program.operand_text(instruction.operands[warning.position])
+    operand = program.operand_text(warning.operand)
     out.add("  line {instruction.line}: {operand} {warning.fault.message}\n")
   }
 }
