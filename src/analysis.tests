@@ -1,3 +1,4 @@
+import tasks
 import ./odd_samples
 import ./plain
 import ./records
@@ -259,4 +260,19 @@ test "it agrees with the plain analyzer on odd programs" (seed: u32, collection:
   for i in 0..4 {
     expect_agreement(odd_samples.program(Int(seed) * 4 + i), collection)
   }
+}
+
+// Returns how many states are stored. The test fails if that takes more memory than this.
+fn states_within(megabytes: Int, lines: [Text], collection: Collection) -> Int {
+  program = records.read(shorthand.to_json(lines))
+  flow = Flow.new(program)
+  tasks.isolated(limits: tasks.Limits { memory: megabytes << 20 }, () => {
+    analyze(program, flow, collection, max_states: 100_000).stored_states
+  })
+}
+
+test "walking a list of 500 cells, each made on its own line, takes little memory" {
+  cells: List<Text> = List.filled(500, "list = new next:list")
+  walk: List<Text> = ["label top", "list = load next list", "branch top list", "return null"]
+  expect states_within(16, cells + walk, :on) == 2
 }
