@@ -1,3 +1,4 @@
+import random
 import tasks
 import ./odd_samples
 import ./plain
@@ -275,4 +276,28 @@ test "walking a list of 500 cells, each made on its own line, takes little memor
   cells: List<Text> = List.filled(500, "list = new next:list")
   walk: List<Text> = ["label top", "list = load next list", "branch top list", "return null"]
   expect states_within(16, cells + walk, :on) == 2
+}
+
+// The walk meets one more site in each round, so it needs a few new sets in each, and not hundreds.
+test "a walk takes little memory, in whatever order the list's cells were made" (
+  seed: u32,
+  recurses: Bool,
+) {
+  var order = List.filled_by(400, cell => cell), rng = random.new(seed)
+  var lines = order.map(cell => "c{cell} = new")
+  rng.shuffle(edit order)
+  for cell in order {
+    lines.extend(["store next c{cell} list", "list = set c{cell}"])
+  }
+
+  if recurses {
+    lines.extend(["call walk list", "return null", "function walk list"])
+  }
+
+  lines.extend(["label top", "list = load next list", "branch more list", "return null"])
+  lines.push("label more")
+  lines.extend(
+    if recurses { ["call walk list", "return null"] } else { ["print list", "jump top"] }
+  )
+  expect states_within(8, lines, :on) == if recurses { 4 } else { 2 }
 }
