@@ -74,20 +74,23 @@ pub fn AbstractHeap.summary_at(self, site: Site) -> SummaryId {
   @entries[@position(site)].summary
 }
 
-// Reads a slot of an object that was made at one of these sites.
+// Reads a slot of an object that was made at one of these sites, which are sorted.
 pub fn AbstractHeap.load(self, sites: [Site], key: u32, edit pool: Pool) -> ValueId {
   claim pool.extends(old pool)
   claim every site in sites, held: Concrete {
     if @holds(site, key, held, old pool) { pool.values.has(result, held) }
   }
 
-  var loaded = nothing_id
-  for site in sites {
-    value = pool.summary(@summary_at(site)).get(key)
-    loaded = pool.join_values(loaded, value)
-  }
+  first = sites.first() else return nothing_id
+  if sites.size == 1 { return pool.summary(@summary_at(first)).get(key) }
 
-  loaded
+  // The pool keeps every partial join. So the sites are split by the highest bit in which they
+  // differ, and a load that has gained a site, wherever it is, finds most of its joins there.
+  bit = (u32(first) ^ u32(sites[sites.size - 1])).bit_width() - 1
+  split = sites.partition_point(site => u32(site) >> bit == u32(first) >> bit)
+  low = @load(sites[..split], key, edit pool)
+  high = @load(sites[split..], key, edit pool)
+  pool.join_values(low, high)
 }
 
 // Writes a slot of an object that was made at one of these sites.

@@ -181,7 +181,11 @@ pub fn Pool.new() -> Pool { Pool {} }
 // The values can only be added to, and only through these, so that remembered joins stay right.
 pub fn Pool.add_value(edit self, take value: Value) -> ValueId { @values.add(value) }
 
-pub fn Pool.join_values(edit self, a: ValueId, b: ValueId) -> ValueId { @values.join(a, b) }
+pub fn Pool.join_values(edit self, a: ValueId, b: ValueId) -> ValueId {
+  claim @extends(old self) and @values.covers(result, a) and @values.covers(result, b)
+
+  @values.join(a, b)
+}
 
 pub fn Pool.only(edit self, id: ValueId, filter: Filter) -> ValueId { @values.only(id, filter) }
 
