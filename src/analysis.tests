@@ -301,3 +301,12 @@ test "a walk takes little memory, in whatever order the list's cells were made" 
   )
   expect states_within(8, lines, :on) == if recurses { 4 } else { 2 }
 }
+
+test "4,000 loops that each make an object take little memory, even without collection" {
+  var lines = List<Text>()
+  for i in 0..4000 {
+    lines.extend(["label l{i}", "box = new", "go = input", "branch l{i} go"])
+  }
+
+  expect states_within(32, lines + ["return null"], :off) == 4000
+}
