@@ -310,3 +310,29 @@ test "4,000 loops that each make an object take little memory, even without coll
 
   expect states_within(32, lines + ["return null"], :off) == 4000
 }
+
+// Stored states and waiting branches are all nearly the same here, so they should share their
+// parts.
+test "thousands of states take little memory, wherever they arise" (seed: u32) {
+  var rng = random.new(seed), main = List<Text>(), exits = List<Text>(), functions = List<Text>()
+  collection: Collection = if rng.below(2) == 0 { :on } else { :off }
+  kinds = rng.sample([0, 1, 2, 3], rng.between(1, 4))
+  for i in 0..3000 {
+    main.push("list = new next:list")
+    match kinds[rng.below(kinds.size)] {
+      0 => main.extend(["label l{i}", "box = new", "go = input", "branch l{i} go"])
+      1 => main.extend(["go = input", "branch l{i} go", "box = new", "label l{i}"])
+      2 => {
+        main.extend(["go = input", "branch l{i} go"])
+        exits.extend(["label l{i}", "return list"])
+      }
+      else => {
+        // Each function comes before the last, so its site isn't at either end of the heap.
+        main.push("list = call f{i} list")
+        functions = ["function f{i} list", "list = new next:list", "return list"] + functions
+      }
+    }
+  }
+
+  _ = states_within(28, main + ["return list"] + exits + functions, collection)
+}
