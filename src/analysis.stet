@@ -5,7 +5,7 @@
 import ./calls { Calls, Place }
 import ./faults
 import ./flow { Flow }
-import ./heap { AbstractHeap, Collector, Search }
+import ./heap { AbstractHeap, Collector, Search, Snapshot }
 import ./prediction { Prediction, Reach }
 import ./program { Address, Function, Operand, Program, Variable }
 import ./summary { Count, Pool, Slot }
@@ -20,16 +20,20 @@ pub type StateLimit = Int where it >= 1
 pub data OutOfStates {}
 
 // `variables` has a value for each variable that's live at the place, in Flow's order.
-type State { place: Place, variables: List<ValueId>, heap: AbstractHeap }
+type State { place: Place, variables: List<ValueId>, snapshot: Snapshot }
 
-// Whether this has all the values of both states, and only the summaries that one of them has.
-spec fn State.is_merge_of(self, stored: State, path: State, pool: Pool) -> Bool {
-  @heap.covers(stored.heap, pool)
-    and @heap.covers(path.heap, pool)
+spec fn State.is_copy_of(self, path: Search) -> Bool {
+  @snapshot.heap == path.heap and @variables == path.roots
+}
+
+// Whether this has all the values of both, and only the summaries that one of them has.
+spec fn State.is_merge_of(self, stored: State, path: Search, pool: Pool) -> Bool {
+  @snapshot.heap.covers(stored.snapshot.heap, pool)
+    and @snapshot.heap.covers(path.heap, pool)
     and every site: Site {
-      @heap.has(site) == (stored.heap.has(site) or path.heap.has(site))
+      @snapshot.heap.has(site) == (stored.snapshot.heap.has(site) or path.heap.has(site))
     }
-    and every i, value in path.variables {
+    and every i, value in path.roots {
       @variables.get(i) is some(merged)
         and stored.variables.get(i) is some(earlier)
         and pool.values.covers(merged, value)
@@ -55,6 +59,8 @@ type Explorer {
   // Only the live variables' registers mean anything.
   registers: SideTable<Variable, ValueId>,
   heap: AbstractHeap = AbstractHeap.new(),
+  // The last snapshot that was taken or restored, which the next will have most in common with.
+  latest: Snapshot = Snapshot.empty(),
   // The branches and returns that haven't been followed yet.
   forks: List<State> = [],
   stored: Map<Place, Stored> = Map(),
@@ -138,15 +144,18 @@ fn Explorer.live_values(self, address: Address) -> List<ValueId> {
   @flow.live[address].map(variable => @registers[variable])
 }
 
-fn Explorer.snapshot(self, place: Place) -> State {
-  claim result.heap == @heap and result.variables == @search_at(place.address).roots
+fn Explorer.save(edit self, place: Place) -> State {
+  claim result.place == place and result.is_copy_of(@search_at(place.address))
+  claim identical(self, Explorer { ..old self, latest: @latest })
 
-  State { place, variables: @live_values(place.address), heap: @heap }
+  @latest = @heap.snapshot(@latest)
+  State { place, variables: @live_values(place.address), snapshot: @latest }
 }
 
 fn Explorer.restore(edit self, take state: State) {
   for i, variable in @flow.live[state.place.address] { @registers[variable] = state.variables[i] }
-  @heap = take state.heap
+  @heap = state.snapshot.restore()
+  @latest = take state.snapshot
 }
 
 // What a collection at this address has to search: the heap, from each live variable.
@@ -177,9 +186,11 @@ fn Explorer.merge(edit self, place: Place) {
   claim (old self).search_at(place.address).leaves(@heap)
   claim if succeeds {
     @stored.get(place) is some(now) and match (old @stored).get(place) {
-      none => now.is_queued and now.state == @snapshot(place)
-      some(was) =>
-        now.state.is_merge_of(was.state, @snapshot(place), @pool) and (now.is_queued or now == was)
+      none => now.is_queued
+        and now.state.place == place
+        and now.state.is_copy_of(@search_at(place.address))
+      some(was) => now.state.is_merge_of(was.state, @search_at(place.address), @pool)
+        and (now.is_queued or now == was)
     }
   }
 
@@ -192,14 +203,17 @@ fn Explorer.merge(edit self, place: Place) {
 
   @collect(place.address)
   if edit @stored.get(place) is some(stored) {
-    var changed = stored.state.heap.join(@heap, edit @pool)
+    var merged = stored.state.snapshot.restore()
+    var changed = merged.join(@heap, edit @pool)
+    if changed { stored.state.snapshot = merged.snapshot(@latest) }
+
     spec pool_then = @pool
     spec was = (old @stored)[place].state
     for i, variable in @flow.live[place.address] {
       invariant @pool.extends(pool_then) and stored.state.variables.size == was.variables.size
       invariant i <= was.variables.size and stored.state.variables[i..] == was.variables[i..]
       invariant changed or stored.state == was
-      invariant stored.state.heap.covers(was.heap, @pool) and stored.state.heap.covers(@heap, @pool)
+      invariant merged.covers(was.snapshot.heap, @pool) and merged.covers(@heap, @pool)
       invariant every done in 0..i {
         @pool.values.covers(stored.state.variables[done], was.variables[done])
           and @pool.values.covers(
@@ -217,7 +231,7 @@ fn Explorer.merge(edit self, place: Place) {
     stored.is_queued = true
   } else {
     if @stored.size >= @max_states { fail OutOfStates {} }
-    state = @snapshot(place)
+    state = @save(place)
     @stored[place] = Stored { state, is_queued: true }
   }
 
@@ -312,7 +326,8 @@ fn Explorer.leave(edit self, returned: ValueId) {
     }
 
     if @program.instructions[call.address].to is not none { @assign(call.address, returned) }
-    @forks.push(@snapshot(call.at(call.address + 1)))
+    state = @save(call.at(call.address + 1))
+    @forks.push(state)
   }
 }
 
@@ -320,7 +335,10 @@ fn Explorer.leave(edit self, returned: ValueId) {
 // it was.
 fn Explorer.fork(edit self, condition: Operand, target: Place) {
   whole = @value_of(condition)
-  if @narrow(condition, :truthy) { @forks.push(@snapshot(target)) }
+  if @narrow(condition, :truthy) {
+    state = @save(target)
+    @forks.push(state)
+  }
 
   if condition is :variable(variable) { @registers[variable] = whole }
 }

@@ -1,5 +1,5 @@
 // An approximate heap, which has a summary for each site whose objects may exist.
-part collector, proofs/marking
+part collector, snapshots, proofs/marking
 
 import ./summary { Count, Pool, Slot, Summary, SummaryId }
 import ./value { Concrete, Site }
@@ -7,7 +7,6 @@ import ./value_pool { ValueId, nothing_id, null_id }
 
 type Entry { site: Site, summary: SummaryId }
 
-// The entries are one flat list, so a copy of the heap is one allocation.
 pub type AbstractHeap { entries: List<Entry> }
   claim is_in_order(@entries)
 
@@ -84,13 +83,20 @@ pub fn AbstractHeap.load(self, sites: [Site], key: u32, edit pool: Pool) -> Valu
   first = sites.first() else return nothing_id
   if sites.size == 1 { return pool.summary(@summary_at(first)).get(key) }
 
-  // The pool keeps every partial join. So the sites are split by the highest bit in which they
-  // differ, and a load that has gained a site, wherever it is, finds most of its joins there.
-  bit = (u32(first) ^ u32(sites[sites.size - 1])).bit_width() - 1
-  split = sites.partition_point(site => u32(site) >> bit == u32(first) >> bit)
+  // The pool keeps every partial join. With this split, a load that has gained a site, wherever it
+  // is, finds most of its joins there.
+  middle = roundest_site(first, sites[sites.size - 1])
+  split = sites.partition_point(site => site < middle)
   low = @load(sites[..split], key, edit pool)
   high = @load(sites[split..], key, edit pool)
   pool.join_values(low, high)
+}
+
+// The site above `low`, and up to `high`, that ends in the most zero bits. It's a place to split a
+// range that seldom moves when the range does.
+fn roundest_site(low: Site, high: Site) -> Site {
+  bit = (u32(low) ^ u32(high)).bit_width() - 1
+  Site((u32(high) >> bit) << bit)
 }
 
 // Writes a slot of an object that was made at one of these sites.
