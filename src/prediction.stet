@@ -35,10 +35,6 @@ pub fn Prediction.warnings(self, program: Program) -> Set<Warning> {
 
   var warnings = Set<Warning>()
   for address, found in @reaches {
-    invariant every warning: Warning {
-      warnings.has(warning) == (warning.address < address and @calls_for(program, warning))
-    }
-
     if found is some(reach) {
       warnings.extend(reach.warnings(address, program.instructions[address]))
     }

@@ -24,6 +24,7 @@ pub fn AbstractHeap.snapshot(self, earlier: Snapshot) -> Snapshot {
 
   var pieces = List<Piece>(), at = 0
   while at < @entries.size {
+    // Wherever the cuts fall, the pieces so far spell the entries so far.
     invariant entries_of(pieces) == @entries[..at]
 
     end = @piece_end(at)
