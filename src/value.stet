@@ -41,6 +41,12 @@ pub spec fn Filter.passes(self, concrete: Concrete) -> Bool {
   }
 }
 
+// A branch keeps each value on the side that a real run would take, and only there.
+pub proof fn each_value_takes_its_own_side(concrete: Concrete) {
+  claim Filter.falsy.passes(concrete) == (concrete is :null | :integer(0))
+  claim Filter.truthy.passes(concrete) == (concrete is not (:null | :integer(0)))
+}
+
 pub fn Value.nothing() -> Value { Value {} }
 
 pub fn Value.any_integer() -> Value { Value { has_zero: true, nonzero: :all } }
