@@ -5,7 +5,15 @@
   integers, objects, jumps and calls. README.md defines it.
 - Finding the warnings that collection eliminated takes a second analysis, without collection.
   SPEC.md doesn't say what to do if only that one reaches the state limit. The predictions don't
-  depend on it, so they stand, and the report says that the comparison is missing.
+  depend on it, so they stand, and the report says that the comparison is missing. It may then
+  say "no run can go wrong" and exit with 0, though a limit was reached. The alternative is to exit
+  with 3.
+- SPEC.md asks for few stored states, but each chain of calls has its own. So 15 functions that each
+  call the next twice, in 61 records, reach the default limit. Telling apart only the last few calls
+  would finish, with blurrier predictions.
+- SPEC.md limits states, and not time or memory. README.md lists the shapes that are costly well
+  inside the limit. If memory runs out there's no report, even if only the comparison needed it.
+  Should there be limits on those too, or an option to skip the comparison?
 
 ## Rules that must always hold
 1. Every value seen in a real run appears in the prediction.
@@ -31,4 +39,6 @@
   because the instruction always goes wrong or the call never returns.
 - A "without collection" row appears only where it differs from the row above.
 - The analysis without collection still removes the frames of calls that have returned.
+- Only the states at merges count as stored. A branch or a return that's waiting to be followed
+  doesn't count toward the limit.
 - Each of the two analyses may store as many states as the limit. Needing exactly that many is fine.

@@ -82,13 +82,23 @@ them all. The analysis then runs again without collection, to compare.
 | records, program, flow | Reading a program, and finding its live variables and merges |
 | value, value_pool, faults | Sets of values, and what can go wrong with them |
 | summary, heap, collector, calls | Summaries, the collector, and frames, which are summaries too |
+| snapshots | The copies of heaps that states hold, which share their parts |
 | analysis, prediction | The search for a fixed point, and its result |
 | findings, report, main | The comparison, and the command |
 | proofs/ | Why marking is right, and why the heap's operations are safe for real heaps |
 
-90,000 records of factory calls take 0.2 s. Two shapes cost more. Without collection every state
-keeps every earlier summary, so 12,000 loops that each make an object take 2 s and 700 MB, and
-30,000 take 9 s and 4 GB. And 30 functions that all call each other take 2 s, and 45 take 18 s.
+90,000 records of factory calls take 0.2 s. The state limit bounds neither time nor memory, and
+these shapes cost more. Doubling one costs about four times as much, or more where that's noted.
+
+| Shape | Time | Memory |
+|-|-|-|
+| 30,000 loops that each make an object | 6 s | 130 MB |
+| A walk over a list whose 10,000 cells were made on different lines | 12 s | 950 MB |
+| Objects from 10,000 lines, all passed to one function | 0.5 s | 430 MB |
+| 20,000 fields written to one object, one at a time | 3 s | 3 GB |
+| 10,000 variables that are all live across as many merges | 3 s | 1.7 GB |
+| 4,000 lines that may each add a cell to one list (time grows tenfold) | 19 s | 170 MB |
+| 45 functions that all call each other (30 take 2 s) | 19 s | 80 MB |
 
 ## What's proved
 Each of these is about one operation, for the calls of it that return. That the search puts them
@@ -109,13 +119,13 @@ together rightly is only tested.
   A path is collected from its live variables before it's stored or merged. A new object starts
   clean unless a live variable reaches an older one from its site.
 - **Liveness.** A variable counts as live wherever some path reads it before writing it.
-- **Merges.** A stored state keeps all the values of both states. If it has changed it's queued, and
-  the search doesn't finish while one is queued.
+- **Merges.** A stored state keeps all the values of both states, and gives back just the heap that
+  was put in it. If it has changed it's queued, and the search doesn't finish while one is queued.
 - **Warnings.** An operand has a warning of a fault just if one of its predicted values would meet
   that fault. The eliminated warnings are just those that are given only without collection.
-- **The limit.** No more states are stored than it allows, and a merge gives up only when it needs
-  one more. The verdict is "safe" only if the analysis finished and no predicted value would meet a
-  fault.
+- **The limit.** No more states are stored at merges than it allows, and a merge gives up only when
+  it needs one more. The verdict is "safe" only if the analysis with collection finished and no
+  predicted value would meet a fault.
 
 ## What's only tested
 That every value of a real run appears in the prediction isn't proved as a whole. These have no
@@ -132,6 +142,8 @@ They're tested by examples, and on two kinds of random program, typical ones and
 
 The plain analyzer shares the sets of values with the real one. So joining, comparing and
 multiplying those are also tested against lists, for every pair of sets drawn from seven values.
+
+Programs with thousands of states, and walks over long lists, are tested under a limit on memory.
 
 ## What's checked at run time
 - Each load, store and return checks that its objects' summaries are still there.
