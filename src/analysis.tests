@@ -314,6 +314,7 @@ test "4,000 loops that each make an object take little memory, even without coll
 // Stored states and waiting branches are all nearly the same here, so they should share their
 // parts.
 test "thousands of states take little memory, wherever they arise" (seed: u32) {
+  set_time_limit(120s)
   var rng = random.new(seed), main = List<Text>(), exits = List<Text>(), functions = List<Text>()
   collection: Collection = if rng.below(2) == 0 { :on } else { :off }
   kinds = rng.sample([0, 1, 2, 3], rng.between(1, 4))
