@@ -1,32 +1,27 @@
 # Notes
 
 ## Open questions
-- SPEC.md gives no format for instruction records. I chose JSON Lines, and a small language of
-  integers, objects, jumps and calls. README.md defines it.
-- Finding the warnings that collection eliminated takes a second analysis, without collection.
-  SPEC.md doesn't say what to do if only that one reaches the state limit. The predictions don't
-  depend on it, so they stand, and the report says that the comparison is missing. It may then
-  say "no run can go wrong" and exit with 0, though a limit was reached. The alternative is to exit
-  with 3.
-- SPEC.md asks for few stored states, but each chain of calls has its own. So 15 functions that each
-  call the next twice, in 61 records, reach the default limit. Telling apart only the last few calls
-  would finish, with blurrier predictions.
-- SPEC.md limits states, and not time or memory. README.md lists the shapes that are costly well
-  inside the limit. If memory runs out there's no report, even if only the comparison needed it.
-  Should there be limits on those too, or an option to skip the comparison?
+- A program with no calls can reach the state limit at `--call-depth 0`. Rule 7 could be read as
+  asking for the same message as without the option, but at depth 0 the message is to suggest only
+  `--max-states`. I took rule 7 to be about reports, which that message stands in place of, so depth
+  0 never suggests a smaller depth.
 
 ## Rules that must always hold
-1. Every value seen in a real run appears in the prediction.
-2. If a real run can go wrong at an instruction, that instruction has a warning. So a warning that
-   is listed as eliminated really is false.
+1. At every call depth, every value seen in a real run appears in the prediction.
+2. At every call depth, if a real run can go wrong at an instruction, that instruction has a
+   warning. So a warning that is listed as eliminated really is false.
 3. A write replaces a summary's old value only when that summary stands for exactly one object.
 4. Before states are merged, every summary that no live variable reaches is removed, and no other.
    The next object made at that place starts clean.
 5. The analysis never stores more states than its limit. If it needs more, it says so and claims
    nothing is safe.
 6. Collection never makes a prediction worse.
+7. A call depth that's at least as long as the longest chain of calls gives exactly the report that
+   leaving out the option gives.
+8. Skipping the comparison changes no prediction, warning or exit code.
 
 ## Other rules
+- The records are JSON Lines, and stay in the format that README.md defines.
 - A record is refused if it has a member that its op doesn't take, the same member twice, or an
   escape for half of a surrogate pair.
 - A name can't be empty, or have spaces or control characters. A variable can't be named `null` or
@@ -42,3 +37,17 @@
 - Only the states at merges count as stored. A branch or a return that's waiting to be followed
   doesn't count toward the limit.
 - Each of the two analyses may store as many states as the limit. Needing exactly that many is fine.
+- If only the comparison reaches the state limit, the predictions, the warnings and the exit code
+  stand, and the report says that the comparison is unknown.
+- There are no limits on time or memory. README.md lists the costly shapes.
+- Long chains of calls are met by `--call-depth N`. The command never picks a depth by itself, so
+  without the option the whole chain counts.
+- Chains that end in the same N calls count as one, in both analyses. A recursive call doesn't
+  lengthen the chain, so it pushes no other call out of it.
+- A function returns to each call that may be waiting for it. The caller goes on in its own chain,
+  with its own variables.
+- A depth that's negative, missing or not a whole number is refused, with exit code 2.
+- The message for the state limit suggests a larger `--max-states` or a smaller `--call-depth`. At
+  depth 0 it suggests only the first.
+- With `--no-comparison`, the analysis without collection isn't run. The report has no "without
+  collection" rows, says "not compared" for the eliminated warnings, and gives one count of states.
