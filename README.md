@@ -33,7 +33,11 @@ Stored states: 5 (5 without collection)
 
 A row shows the variables that an instruction reads and, after `->`, the one that it writes.
 `object@7` is any object made on line 7. With no file, the program is read from standard input.
-`--max-states N` sets the state limit, which is 100,000 by default.
+
+| Option | What it does |
+|-|-|
+| `--max-states N` | Sets the state limit, which is 100,000 by default |
+| `--no-comparison` | Skips the analysis without collection. The predictions, the warnings and the exit code stay the same |
 
 | Exit code | Meaning |
 |-|-|

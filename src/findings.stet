@@ -7,11 +7,10 @@ import ./program { Program }
 // An analysis that stopped early may have missed any value, so it has no findings at all.
 pub type Outcome = finished(Findings) | out_of_states(StateLimit)
 
-pub data Findings {
-  prediction: Prediction,
-  warnings: Set<Warning>,
-  comparison: Comparison?,  // It's none if the analysis without collection ran out of states.
-}
+pub data Findings { prediction: Prediction, warnings: Set<Warning>, comparison: Comparing }
+
+// What came of the analysis without collection.
+pub type Comparing = finished(Comparison) | out_of_states | skipped
 
 // `eliminated` are the warnings that are given only without collection. The prediction with
 // collection covers every real run, so they're all false.
@@ -23,7 +22,7 @@ pub table Verdict | exit_code: u8 {
   unknown         | 3
 }
 
-pub fn examine(program: Program, max_states: StateLimit) -> Outcome {
+pub fn examine(program: Program, max_states: StateLimit, compares: Bool = true) -> Outcome {
   // The findings are those of an analysis with collection that finished, and there are findings
   // whenever it does.
   claim match result {
@@ -39,15 +38,17 @@ pub fn examine(program: Program, max_states: StateLimit) -> Outcome {
 
   claim if result is :finished(findings) {
     match findings.comparison {
-      some(comparison) => analysis.analyze(
-        program,
-        Flow.new(program),
-        :off,
-        max_states,
-      ) returns found and comparison.uncollected == found
-      none => analysis.analyze(program, Flow.new(program), :off, max_states) fails _
+      :finished(comparison) => compares
+        and analysis.analyze(program, Flow.new(program), :off, max_states) returns found
+        and comparison.uncollected == found
+      :out_of_states =>
+        compares and analysis.analyze(program, Flow.new(program), :off, max_states) fails _
+      :skipped => not compares
     }
   }
+
+  // A comparison that's skipped costs nothing.
+  claim before analysis.analyze(collection: collection) { compares or collection is :on }
 
   claim if result is :finished(findings) {
     every warning: Warning {
@@ -55,7 +56,7 @@ pub fn examine(program: Program, max_states: StateLimit) -> Outcome {
     }
   }
 
-  claim if result is :finished(findings) and findings.comparison is some(comparison) {
+  claim if result is :finished(findings) and findings.comparison is :finished(comparison) {
     every warning: Warning {
       comparison.eliminated.has(warning)
         == (comparison.uncollected.calls_for(program, warning)
@@ -74,12 +75,17 @@ pub fn examine(program: Program, max_states: StateLimit) -> Outcome {
   }
 
   warnings = prediction.warnings(program)
+  if not compares {
+    return :finished(Findings { prediction, warnings, comparison: :skipped })
+  }
+
   uncollected = analysis.analyze(program, flow, :off, max_states) catch _ {
-    return :finished(Findings { prediction, warnings, comparison: none })
+    return :finished(Findings { prediction, warnings, comparison: :out_of_states })
   }
 
   eliminated = uncollected.warnings(program).difference(warnings)
-  :finished(Findings { prediction, warnings, comparison: Comparison { uncollected, eliminated } })
+  comparison = Comparison { uncollected, eliminated }
+  :finished(Findings { prediction, warnings, comparison: :finished(comparison) })
 }
 
 pub fn Outcome.verdict(self) -> Verdict {

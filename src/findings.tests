@@ -10,7 +10,8 @@ fn examine_sample(seed: Int) -> (Prediction, Comparison) { examine_small(sample(
 
 fn examine_small(program: Program) -> (Prediction, Comparison) {
   :finished(findings) = examine(program, max_states: 1000) else panic("a sample is small")
-  (findings.prediction, findings.comparison else panic("a sample is small"))
+  :finished(comparison) = findings.comparison else panic("a sample is small")
+  (findings.prediction, comparison)
 }
 
 fn covers(wide: Value, narrow: Value) -> Bool { wide.join(narrow) == wide }
@@ -45,4 +46,13 @@ test "a limit gives the whole prediction or none of it" (seed: u32) {
 
   expect examine(sample(seed), whole.stored_states) is :finished(findings)
     and findings.prediction == whole
+}
+
+type SmallLimit = Int where 1 <= it <= 40
+
+test "skipping the comparison changes nothing else" (seed: u32, limit: SmallLimit) {
+  expect examine(sample(seed), limit, compares: false) == match examine(sample(seed), limit) {
+    :finished(findings) => Outcome.finished(Findings { ..findings, comparison: :skipped })
+    :out_of_states(reached) => Outcome.out_of_states(reached)
+  }
 }

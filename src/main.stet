@@ -1,4 +1,4 @@
-// heaps [--max-states N] [FILE]
+// heaps [--max-states N] [--no-comparison] [FILE]
 //
 // Reads a program's instruction records, and prints the values that can reach each instruction.
 import cli
@@ -13,6 +13,7 @@ import ./report
 data Options {
   file: cli.File?,  // instruction records, one on each line; without it, standard input is read
   max_states: StateLimit = 100_000,  // stop if more states than this have to be stored
+  no_comparison: Bool,  // skip the second analysis, which shows what collection gained
 }
 
 Options is cli.Cli { file as "FILE", max_states as "--max-states N" }
@@ -36,7 +37,7 @@ fn main() -> u8 {
     return report_error(exit_bad_input, "line {e.line}: {e.problem}")
   }
 
-  outcome = examine(program, options.max_states)
+  outcome = examine(program, options.max_states, compares: not options.no_comparison)
   io.with_stdout(add => add(report.write(program, outcome))) catch e {
     return report_error(exit_output_lost, "the output is incomplete: {e}")
   }

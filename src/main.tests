@@ -134,3 +134,40 @@ test "the prediction stands if only the comparison reaches the limit" with scena
       """)
   })
 }
+
+test "without the comparison, the report has only what collection predicts" with scenarios {
+  with_tool(() => {
+    expect run_command("--no-comparison", input: example("factory.jsonl")) == CommandResult {
+      stdout: """
+         line  instruction             possible values
+            1  empty = box(null)       -> empty \{object@7}
+            2  full = box(6)           -> full \{object@7}
+            3  n = full.item           full \{object@7} -> n \{6}
+            4  n = n * 7               n \{6} -> n \{42}
+            5  return n                n \{42}
+
+            6  function box(item)
+            7  made = new(item: item)  item \{null, 6} -> made \{object@7}
+            8  return made             made \{object@7}
+
+        No warnings: no run of this program can go wrong.
+
+        False warnings that collection eliminated: not compared
+
+        Stored states: 5
+
+        """,
+    }
+  })
+}
+
+test "without the comparison, only the analysis with collection meets the limit" with scenarios {
+  input = shorthand.to_json(stale_branch)
+  with_tool(() => {
+    result = run_command("--no-comparison --max-states 2", input: input)
+    expect result.exit_code == 0
+    expect result.stdout.ends_with("eliminated: not compared\n\nStored states: 2\n")
+    expect run_command("--no-comparison --max-states 1", input: input)
+      == run_command("--max-states 1", input: input)
+  })
+}

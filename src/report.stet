@@ -34,12 +34,16 @@ fn findings_text(program: Program, findings: Findings) -> Text {
 
   title = "False warnings that collection eliminated"
   states = "Stored states: {findings.prediction.stored_states}"
-  if findings.comparison is some(comparison) {
-    write_warnings(edit out, program, title, comparison.eliminated)
-    out.add("\n{states} ({comparison.uncollected.stored_states} without collection)\n")
-  } else {
-    out.add("\n{title}: unknown\n")
-    out.add("\n{states} (without collection, the analysis reached its state limit)\n")
+  match findings.comparison {
+    :finished(comparison) => {
+      write_warnings(edit out, program, title, comparison.eliminated)
+      out.add("\n{states} ({comparison.uncollected.stored_states} without collection)\n")
+    }
+    :out_of_states => {
+      out.add("\n{title}: unknown\n")
+      out.add("\n{states} (without collection, the analysis reached its state limit)\n")
+    }
+    :skipped => out.add("\n{title}: not compared\n\n{states}\n")
   }
 
   out
@@ -61,7 +65,7 @@ fn write_values(edit out: Text, program: Program, findings: Findings) {
     values = reach_text(program, instruction, findings.prediction.reaches[address])
     write_row(edit out, "{instruction.line}", codes[address].pad_end(width), values)
 
-    comparison = findings.comparison else continue
+    :finished(comparison) = findings.comparison else continue
     blurred = reach_text(program, instruction, comparison.uncollected.reaches[address])
     if blurred != values {
       write_row(edit out, "", blurred_label.pad_end(width), blurred)
