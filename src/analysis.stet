@@ -2,7 +2,7 @@
 //
 // States are stored only where paths merge, one for each such place in each context. Between those,
 // the variables are in registers and one heap is edited in place.
-import ./calls { Calls, Place }
+import ./calls { Calls, Depth, Place }
 import ./faults
 import ./flow { Flow }
 import ./heap { AbstractHeap, Collector, Search, Snapshot }
@@ -79,6 +79,7 @@ pub fn analyze(
   flow: Flow,
   collection: Collection,
   max_states: StateLimit,
+  depth: Depth? = none,
 ) -> Prediction fails OutOfStates {
   claim if succeeds { result.stored_states <= max_states }
 
@@ -87,7 +88,7 @@ pub fn analyze(
     flow,
     collection,
     max_states,
-    calls: Calls.new(first_frame: Site(program.instructions.size)),
+    calls: Calls.new(first_frame: Site(program.instructions.size), depth: depth),
     registers: SideTable.filled(program.variable_names, null_id),
     seen: program.instructions.map(each => Seen { operands: each.operands.map(_ => nothing_id) }),
   }

@@ -3,13 +3,13 @@ import tasks
 import ./odd_samples
 import ./plain
 import ./records
-import ./samples
+import ./samples { SmallDepth }
 import ./shorthand
 
 // The values that reach each print, and then the warnings.
-fn findings(lines: [Text], collection: Collection = :on) -> List<Text> {
+fn findings(lines: [Text], collection: Collection = :on, depth: Depth? = none) -> List<Text> {
   program = records.read(shorthand.to_json(lines))
-  prediction = analyze(program, Flow.new(program), collection, max_states: 1000)
+  prediction = analyze(program, Flow.new(program), collection, max_states: 1000, depth: depth)
   var found = List<Text>()
   for address, instruction in program.instructions {
     if instruction.operation is not :print { continue }
@@ -237,14 +237,74 @@ test "twenty functions that all call each other share one context" {
   expect analyze(program, Flow.new(program), :on, max_states: 1000).stored_states == 2 + 20 * 21
 }
 
+test "chains that end in the same calls count as one" {
+  lines: List<Text> = [
+    "a = call outer 1",
+    "b = call outer 2",
+    "c = call inner 3",
+    "print b",
+    "print c",
+    "return null",
+    "function outer x",
+    "y = call inner x",
+    "return y",
+    "function inner x",
+    "return x",
+  ]
+
+  expect findings(lines, depth: 0) == ["\{1, 2, 3}", "\{1, 2, 3}"]
+  expect findings(lines, depth: 1) == ["\{1, 2}", "\{3}"]
+  expect findings(lines, depth: 2) == ["\{2}", "\{3}"]
+}
+
+test "callers that share a callee go on in their own chains, with their own variables" {
+  expect findings(
+    [
+      "a = call outer 1",
+      "b = call outer 2",
+      "print a",
+      "print b",
+      "return null",
+      "function outer x",
+      "call inner",
+      "return x",
+      "function inner",
+      "x = set 9",
+      "return x",
+    ],
+    depth: 1,
+  ) == ["\{1}", "\{2}"]
+}
+
+test "a recursive call pushes no other call out of the chain" {
+  expect findings(
+    [
+      "a = call even 1",
+      "b = call even 2",
+      "print b",
+      "return null",
+      "function even x",
+      "go = input",
+      "branch done go",
+      "x = call odd x",
+      "label done",
+      "return x",
+      "function odd x",
+      "x = call even x",
+      "return x",
+    ],
+    depth: 1,
+  ) == ["\{2}"]
+}
+
 fn reach_text(reach: Reach, line_of: fn(Site) -> Int) -> Text {
   (reach.operands + [reach.written]).map(value => value.text(line_of)).join(" ")
 }
 
-fn expect_agreement(lines: [Text], collection: Collection) {
+fn expect_agreement(lines: [Text], collection: Collection, depth: Depth? = none) {
   program = records.read(shorthand.to_json(lines))
-  prediction = analyze(program, Flow.new(program), collection, max_states: 100_000)
-  expected = plain.analyze(shorthand.parse(lines), collects: collection is :on)
+  prediction = analyze(program, Flow.new(program), collection, max_states: 100_000, depth: depth)
+  expected = plain.analyze(shorthand.parse(lines), collects: collection is :on, depth: depth)
 
   line_of = program.instructions.map(instruction => instruction.line)
   for address, found in prediction.reaches {
@@ -261,6 +321,40 @@ test "it agrees with the plain analyzer on odd programs" (seed: u32, collection:
   for i in 0..4 {
     expect_agreement(odd_samples.program(Int(seed) * 4 + i), collection)
   }
+}
+
+test "it agrees with the plain analyzer at each depth" (
+  seed: u32,
+  collection: Collection,
+  depth: SmallDepth,
+) {
+  expect_agreement(samples.layered(seed), collection, depth)
+  expect_agreement(samples.program(seed), collection, depth)
+  expect_agreement(odd_samples.program(seed), collection, depth)
+}
+
+fn predict(lines: [Text], depth: Depth?) -> Prediction {
+  program = records.read(shorthand.to_json(lines))
+  analyze(program, Flow.new(program), :on, max_states: 100_000, depth: depth)
+}
+
+// The tests at each depth would show little if this failed.
+test "each depth often matters in the layered programs" {
+  depth = each(0..=3)
+  all = List.filled_by(40, seed => samples.layered(seed))
+  expect all.count(lines => predict(lines, depth) != predict(lines, depth + 1)) >= 10
+}
+
+test "at depth 0, each place where paths merge has one state" (seed: u32) {
+  lines = samples.layered(seed)
+  flow = Flow.new(records.read(shorthand.to_json(lines)))
+  prediction = predict(lines, depth: 0)
+  var merges = 0
+  for address, reach in prediction.reaches {
+    merges += Int(flow.is_merge[address] and reach is not none)
+  }
+
+  expect prediction.stored_states == merges
 }
 
 // Returns how many states are stored. The test fails if that takes more memory than this.

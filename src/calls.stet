@@ -7,7 +7,12 @@
 import ./program { Address }
 import ./value { Site }
 
-// A chain of calls, leaving out the recursive ones. A context is larger than its caller's.
+// How many of a chain's last calls tell it apart from the others.
+pub type Depth = Int where it >= 0
+
+// A chain of calls, leaving out the recursive ones. If there's a depth, it's all the chains that
+// end in the same calls. Its number is one more than that of the first call that led to it, so it's
+// larger than its first caller's.
 pub type Context = distinct u32
 
 pub data Place { context: Context, address: Address }
@@ -17,15 +22,45 @@ pub const start = Place { context: 0, address: 0 }
 pub fn Place.at(self, address: Address) -> Place { Place { ..self, address } }
 
 // Numbers each place that makes a call. The sites below `first_frame` are for objects.
-pub type Calls { pub readonly first_frame: Site, places: Set<Place> }
+pub type Calls {
+  pub readonly first_frame: Site,
+  depth: Depth?,
+  places: Set<Place> = Set(),
+  // The context of the chains that end in each list of `depth` calls, with the latest first.
+  endings: Map<List<Address>, Context> = Map(),
+}
 
-pub fn Calls.new(first_frame: Site) -> Calls { Calls { first_frame, places: Set() } }
+pub fn Calls.new(first_frame: Site, depth: Depth?) -> Calls { Calls { first_frame, depth } }
 
-// Returns the site of a call's frame, and the context that the callee runs in.
+// Returns the site of a call's frame, and the context that the callee runs in. Callers that share
+// the callee's context still have their own frames, so each gets its own variables back.
 pub fn Calls.enter(edit self, call: Place, is_recursive: Bool) -> (Site, Context) {
   @places.add(call)
   number = @places.position(call) else panic("it was just added")
-  (@first_frame + Site(number), if is_recursive { call.context } else { Context(number + 1) })
+  frame = @first_frame + Site(number)
+  if is_recursive { return (frame, call.context) }
+
+  own = Context(number + 1)
+  ending = @ending(call) else return (frame, own)
+  (frame, @endings.get_or_insert(ending, own))
+}
+
+// The last `depth` calls of the chain that this call makes. Returns none if there's no depth or the
+// chain is shorter, since no other chain can then share its context.
+fn Calls.ending(self, call: Place) -> List<Address>? {
+  depth = try @depth
+  var ending = List<Address>(), next: Place? = call
+  while ending.size < depth {
+    place = try next
+    ending.push(place.address)
+    next = @first_call_into(place.context)
+  }
+
+  ending
+}
+
+fn Calls.first_call_into(self, context: Context) -> Place? {
+  if context == start.context { none } else { @places.key_at(Int(context) - 1) }
 }
 
 pub fn Calls.place_of(self, frame: Site) -> Place { @places.key_at(Int(frame - @first_frame)) }

@@ -14,12 +14,13 @@ type Summary { is_many: Bool, slots: Slots }
 // An object's site is its line. Frames are numbered from `first_frame`.
 type State { variables: Slots = Map(), heap: Map<Site, Summary> = Map() }
 
-// The positions of the calls that led here, and of this record.
+// The positions of the last calls that led here, and of this record.
 type Place { chain: List<Int>, at: Int }
 
 type Plain {
   records: [Record],
   collects: Bool,
+  depth: Int?,
   live: List<Set<Text>>,
   states: Map<Place, State> = Map(),
   frames: List<Place> = [],
@@ -31,8 +32,8 @@ const first_frame = 1_000_000
 const link = "return address"
 
 // Returns what reaches each line that can be reached.
-pub fn analyze(records: [Record], collects: Bool) -> Map<Int, Reach> {
-  var plain = Plain { records, collects, live: live_variables(records) }
+pub fn analyze(records: [Record], collects: Bool, depth: Int?) -> Map<Int, Reach> {
+  var plain = Plain { records, collects, depth, live: live_variables(records) }
   plain.arrive(Place { chain: [], at: 0 }, State {})
   while replace(edit plain.has_changed, false) {
     for place in plain.states.keys() { plain.step(place, plain.states[place]) }
@@ -218,6 +219,7 @@ fn Plain.call(edit self, place: Place, take state: State, arguments: [Value]) {
   function = find_function(@records, place.at)
   state.variables = Map.of_pairs([(link, Value.of(:object(frame)))])
   for i, parameter in @records[function].operands { state.variables[parameter] = arguments[i] }
-  chain = if @is_recursive(place.at) { place.chain } else { place.chain + [place.at] }
+  var chain = if @is_recursive(place.at) { place.chain } else { place.chain + [place.at] }
+  if @depth is some(depth) and chain.size > depth { chain.remove(0) }
   @arrive(Place { chain, at: function + 1 }, state)
 }

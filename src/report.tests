@@ -124,7 +124,10 @@ fn plain_row(record: Record, found: Reach?) -> Text {
 
 fn expect_exact(lines: [Text]) {
   code = shorthand.parse(lines)
-  (sharp, blurred) = (plain.analyze(code, collects: true), plain.analyze(code, collects: false))
+  (sharp, blurred) = (
+    plain.analyze(code, collects: true, depth: none),
+    plain.analyze(code, collects: false, depth: none),
+  )
   (rows, some(rest)) = report_for(lines).cut_text(
     "\n\n{if plain_warnings(code, sharp).is_empty() { "No warnings" } else { "Warnings" }}"
   ) else panic("the verdict is wrong")

@@ -7,12 +7,21 @@ const integers: List<Text> = ["i", "j", "0", "1", "2", "-1", "5"]
 const anything: List<Text> = ["a", "b", "c", "i", "j", "x", "x", "null", "0", "3"]
 const label_count = 3
 
-type Writer { rng: random.Rng, function_count: Int, lines: List<Text> = [] }
+const opening: List<Text> = [
+  "a = new item:0",
+  "b = new item:1 next:a",
+  "c = set b",
+  "i = set 1",
+  "j = set 4",
+]
+
+// The depths to try, which are small enough to cut the chains of `layered` programs.
+pub type SmallDepth = Int where 0 <= it <= 3
+
+type Writer { rng: random.Rng, function_count: Int, lines: List<Text> = opening }
 
 pub fn program(seed: Int) -> List<Text> {
   var writer = Writer { rng: random.new(seed), function_count: seed % 4 }
-  writer.lines.extend(["a = new item:0", "b = new item:1 next:a", "c = set b"])
-  writer.lines.extend(["i = set 1", "j = set 4"])
   writer.add_body(max_size: 20)
   for function in 0..writer.function_count {
     writer.lines.extend(["function f{function} a b i", "c = set a", "j = set 2"])
@@ -21,6 +30,44 @@ pub fn program(seed: Int) -> List<Text> {
   }
 
   writer.lines
+}
+
+// The functions of `program` mostly recurse, so its chains are short. These mostly call later ones,
+// so that there are many chains, of up to `function_count` calls.
+pub fn layered(seed: Int, function_count: Int = 5) -> List<Text> {
+  var writer = Writer { rng: random.new(seed), function_count: 0 }
+  writer.add_layer(0, function_count)
+  for function in 0..function_count {
+    writer.lines.extend(["function f{function} a b i", "c = set a", "j = set 2"])
+    writer.add_layer(function + 1, function_count)
+  }
+
+  writer.lines
+}
+
+fn Writer.add_layer(edit self, next: Int, function_count: Int) {
+  @lines.push("label l0")
+  for _ in 0..@rng.between(1, 3) {
+    var lines = if @rng.below(2) == 0 { @statement() } else { List<Text>() }
+    if next < function_count {
+      callee = if @rng.below(3) == 0 { @rng.between(next, function_count - 1) } else { next }
+      lines.push(@call(callee))
+    }
+
+    @lines.extend(lines)
+  }
+
+  if next > 0 and @rng.below(6) == 0 {
+    callee = @rng.between(max(next - 2, 0), next - 1)
+    recursion = @call(callee)
+    @lines.extend(["go = input", "branch l1 go", recursion])
+  }
+
+  @lines.extend(["label l1", "label l2", "return {@pick(objects)}"])
+}
+
+fn Writer.call(edit self, callee: Int) -> Text {
+  "{@pick(objects)} = call f{callee} {@pick(objects)} {@pick(objects)} {@pick(integers)}"
 }
 
 fn Writer.add_body(edit self, max_size: Int) {
