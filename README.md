@@ -37,6 +37,7 @@ A row shows the variables that an instruction reads and, after `->`, the one tha
 | Option | What it does |
 |-|-|
 | `--max-states N` | Sets the state limit, which is 100,000 by default |
+| `--call-depth N` | Counts chains of calls that end in the same N calls as one. Without it, the whole chain counts |
 | `--no-comparison` | Skips the analysis without collection. The predictions, the warnings and the exit code stay the same |
 
 | Exit code | Meaning |

@@ -1,11 +1,12 @@
 // Analyzes a program with collection and without it, and compares the two.
 import ./analysis { StateLimit }
+import ./calls { Depth }
 import ./flow { Flow }
 import ./prediction { Prediction, Warning }
 import ./program { Program }
 
 // An analysis that stopped early may have missed any value, so it has no findings at all.
-pub type Outcome = finished(Findings) | out_of_states(StateLimit)
+pub type Outcome = finished(Findings) | out_of_states(StateLimit, Depth?)
 
 pub data Findings { prediction: Prediction, warnings: Set<Warning>, comparison: Comparing }
 
@@ -22,7 +23,12 @@ pub table Verdict | exit_code: u8 {
   unknown         | 3
 }
 
-pub fn examine(program: Program, max_states: StateLimit, compares: Bool = true) -> Outcome {
+pub fn examine(
+  program: Program,
+  max_states: StateLimit,
+  depth: Depth? = none,
+  compares: Bool = true,
+) -> Outcome {
   // The findings are those of an analysis with collection that finished, and there are findings
   // whenever it does.
   claim match result {
@@ -31,18 +37,20 @@ pub fn examine(program: Program, max_states: StateLimit, compares: Bool = true) 
       Flow.new(program),
       :on,
       max_states,
+      depth,
     ) returns found and findings.prediction == found
-    :out_of_states(limit) =>
-      limit == max_states and analysis.analyze(program, Flow.new(program), :on, max_states) fails _
+    :out_of_states(limit, its_depth) => limit == max_states
+      and its_depth == depth
+      and analysis.analyze(program, Flow.new(program), :on, max_states, depth) fails _
   }
 
   claim if result is :finished(findings) {
     match findings.comparison {
       :finished(comparison) => compares
-        and analysis.analyze(program, Flow.new(program), :off, max_states) returns found
+        and analysis.analyze(program, Flow.new(program), :off, max_states, depth) returns found
         and comparison.uncollected == found
       :out_of_states =>
-        compares and analysis.analyze(program, Flow.new(program), :off, max_states) fails _
+        compares and analysis.analyze(program, Flow.new(program), :off, max_states, depth) fails _
       :skipped => not compares
     }
   }
@@ -65,13 +73,13 @@ pub fn examine(program: Program, max_states: StateLimit, compares: Bool = true) 
   }
 
   claim if result.verdict() is :safe {
-    analysis.analyze(program, Flow.new(program), :on, max_states) returns found
+    analysis.analyze(program, Flow.new(program), :on, max_states, depth) returns found
       and every warning: Warning { not found.calls_for(program, warning) }
   }
 
   flow = Flow.new(program)
-  prediction = analysis.analyze(program, flow, :on, max_states) catch _ {
-    return :out_of_states(max_states)
+  prediction = analysis.analyze(program, flow, :on, max_states, depth) catch _ {
+    return :out_of_states(max_states, depth)
   }
 
   warnings = prediction.warnings(program)
@@ -79,7 +87,7 @@ pub fn examine(program: Program, max_states: StateLimit, compares: Bool = true) 
     return :finished(Findings { prediction, warnings, comparison: :skipped })
   }
 
-  uncollected = analysis.analyze(program, flow, :off, max_states) catch _ {
+  uncollected = analysis.analyze(program, flow, :off, max_states, depth) catch _ {
     return :finished(Findings { prediction, warnings, comparison: :out_of_states })
   }
 
@@ -90,10 +98,10 @@ pub fn examine(program: Program, max_states: StateLimit, compares: Bool = true) 
 
 pub fn Outcome.verdict(self) -> Verdict {
   claim (result.exit_code == 0) == (self is :finished(findings) and findings.warnings.is_empty())
-  claim (result.exit_code == 3) == (self is :out_of_states(_))
+  claim (result.exit_code == 3) == (self is :out_of_states(_, _))
 
   match self {
     :finished(findings) => if findings.warnings.is_empty() { :safe } else { :may_go_wrong }
-    :out_of_states(_) => :unknown
+    :out_of_states(_, _) => :unknown
   }
 }

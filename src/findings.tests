@@ -1,6 +1,6 @@
 import ./odd_samples
 import ./records
-import ./samples
+import ./samples { SmallDepth }
 import ./shorthand
 import ./value { Value }
 
@@ -8,16 +8,17 @@ fn sample(seed: Int) -> Program { records.read(shorthand.to_json(samples.program
 
 fn examine_sample(seed: Int) -> (Prediction, Comparison) { examine_small(sample(seed)) }
 
-fn examine_small(program: Program) -> (Prediction, Comparison) {
-  :finished(findings) = examine(program, max_states: 1000) else panic("a sample is small")
+fn examine_small(program: Program, depth: Depth? = none) -> (Prediction, Comparison) {
+  :finished(findings) =
+    examine(program, max_states: 1000, depth: depth) else panic("a sample is small")
   :finished(comparison) = findings.comparison else panic("a sample is small")
   (findings.prediction, comparison)
 }
 
 fn covers(wide: Value, narrow: Value) -> Bool { wide.join(narrow) == wide }
 
-fn expect_no_worse(lines: [Text]) {
-  (prediction, comparison) = examine_small(records.read(shorthand.to_json(lines)))
+fn expect_no_worse(lines: [Text], depth: Depth? = none) {
+  (prediction, comparison) = examine_small(records.read(shorthand.to_json(lines)), depth)
   for address, found in prediction.reaches {
     sharp = found else continue
     blurred = comparison.uncollected.reaches[address] else panic("it was reached")
@@ -31,6 +32,10 @@ test "collection never makes a prediction worse" (seed: u32) {
   expect_no_worse(odd_samples.program(seed))
 }
 
+test "collection never makes a prediction worse at any depth" (seed: u32, depth: SmallDepth) {
+  expect_no_worse(samples.layered(seed), depth)
+}
+
 // The other tests on random programs would show little if this failed.
 test "collection often matters in the random programs" {
   all = List.filled_by(200, seed => examine_sample(seed))
@@ -41,7 +46,7 @@ test "collection often matters in the random programs" {
 test "a limit gives the whole prediction or none of it" (seed: u32) {
   (whole, _) = examine_sample(seed)
   for limit in 1..whole.stored_states {
-    expect examine(sample(seed), limit) == :out_of_states(limit)
+    expect examine(sample(seed), limit) == :out_of_states(limit, none)
   }
 
   expect examine(sample(seed), whole.stored_states) is :finished(findings)
@@ -50,9 +55,14 @@ test "a limit gives the whole prediction or none of it" (seed: u32) {
 
 type SmallLimit = Int where 1 <= it <= 40
 
-test "skipping the comparison changes nothing else" (seed: u32, limit: SmallLimit) {
-  expect examine(sample(seed), limit, compares: false) == match examine(sample(seed), limit) {
+test "skipping the comparison changes nothing else" (
+  seed: u32,
+  limit: SmallLimit,
+  depth: SmallDepth?,
+) {
+  program = sample(seed)
+  expect examine(program, limit, depth, compares: false) == match examine(program, limit, depth) {
     :finished(findings) => Outcome.finished(Findings { ..findings, comparison: :skipped })
-    :out_of_states(reached) => Outcome.out_of_states(reached)
+    :out_of_states(_, _) => Outcome.out_of_states(limit, depth)
   }
 }

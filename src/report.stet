@@ -1,4 +1,5 @@
 // Writes an analysis's findings for a person to read.
+import ./calls { Depth }
 import ./findings { Findings, Outcome }
 import ./prediction { Reach, Warning }
 import ./program { Instruction, Program }
@@ -11,14 +12,15 @@ const blurred_label = "  without collection:"
 pub fn write(program: Program, outcome: Outcome) -> Text {
   match outcome {
     :finished(findings) => findings_text(program, findings)
-    :out_of_states(limit) => limit_text(limit)
+    :out_of_states(limit, depth) => limit_text(limit, depth)
   }
 }
 
-fn limit_text(limit: Int) -> Text {
+fn limit_text(limit: Int, depth: Depth?) -> Text {
+  or_less_depth = if depth == 0 { "" } else { " or a smaller --call-depth" }
   """
     The analysis reached its state limit of {limit}, and stopped before it had seen every path.
-    It makes no predictions, and nothing is known to be safe. Try a larger --max-states.
+    It makes no predictions, and nothing is known to be safe. Try a larger --max-states{or_less_depth}.
 
     """
 }

@@ -4,12 +4,12 @@ import ./machine { Crash, Sighting }
 import ./odd_samples
 import ./plain
 import ./records
-import ./samples
+import ./samples { SmallDepth }
 import ./shorthand { Record, is_variable }
 
-fn report_for(lines: [Text]) -> Text {
+fn report_for(lines: [Text], depth: Depth? = none) -> Text {
   program = records.read(shorthand.to_json(lines))
-  write(program, examine(program, max_states: 1000))
+  write(program, examine(program, max_states: 1000, depth: depth))
 }
 
 fn predicts(report: Str, sighting: Sighting) -> Bool {
@@ -36,8 +36,8 @@ fn warns_of(report: Str, crash: Crash) -> Bool {
   warnings.contains("line {crash.line}: {crash.operand} {message}")
 }
 
-fn expect_sound(lines: [Text]) {
-  report = report_for(lines)
+fn expect_sound(lines: [Text], depth: Depth? = none) {
+  report = report_for(lines, depth)
   code = shorthand.parse(lines)
   var sightings = Set<Sighting>()
   for seed in 0..8 {
@@ -55,6 +55,20 @@ test "every value and every crash of a real run is predicted" (seed: u32) {
 
 test "real runs of odd programs are predicted too" (seed: u32) {
   for i in 0..4 { expect_sound(odd_samples.program(Int(seed) * 4 + i)) }
+}
+
+test "real runs are predicted at every depth" (seed: u32, depth: SmallDepth) {
+  expect_sound(samples.layered(seed), depth)
+  expect_sound(samples.program(seed), depth)
+  expect_sound(odd_samples.program(seed), depth)
+}
+
+// A chain has at most one call of each function, since it leaves out the recursive calls.
+test "a depth as long as the longest chain gives the same report as none" (seed: u32, extra: u8) {
+  function_count = Int(seed) % 6
+  lines = samples.layered(seed, function_count)
+  expect report_for(lines, function_count) == report_for(lines)
+  expect report_for(lines, function_count + Int(extra)) == report_for(lines)
 }
 
 test "the check notices a value or a crash that the report lacks" {
@@ -122,13 +136,13 @@ fn plain_row(record: Record, found: Reach?) -> Text {
   if parts.is_empty() { "reached" } else { parts.join(" ") }
 }
 
-fn expect_exact(lines: [Text]) {
+fn expect_exact(lines: [Text], depth: Depth? = none) {
   code = shorthand.parse(lines)
   (sharp, blurred) = (
-    plain.analyze(code, collects: true, depth: none),
-    plain.analyze(code, collects: false, depth: none),
+    plain.analyze(code, collects: true, depth: depth),
+    plain.analyze(code, collects: false, depth: depth),
   )
-  (rows, some(rest)) = report_for(lines).cut_text(
+  (rows, some(rest)) = report_for(lines, depth).cut_text(
     "\n\n{if plain_warnings(code, sharp).is_empty() { "No warnings" } else { "Warnings" }}"
   ) else panic("the verdict is wrong")
 
@@ -161,6 +175,10 @@ fn last_column(row: Str) -> Text { (row.split_text("  ").last() else "").trim_st
 test "the report has exactly the plain analyzer's values and warnings" (seed: u32) {
   expect_exact(samples.program(seed))
   expect_exact(odd_samples.program(seed))
+}
+
+test "the depth applies to both analyses" (seed: u32, depth: SmallDepth) {
+  expect_exact(samples.layered(seed, function_count: 3), depth)
 }
 
 test "a variable that's used twice in one instruction has each warning once" {

@@ -61,7 +61,9 @@ awk 'BEGIN {
 }' > chains
 expect_exit 3 "$PROGRAM" chains
 expect_text out 'state limit of 100000'
-expect_text out 'nothing is known to be safe'
+expect_text out 'nothing is known to be safe. Try a larger --max-states or a smaller --call-depth.'
+expect_exit 0 "$PROGRAM" --call-depth 1 chains
+expect_text out 'Stored states: 239 (239 without collection)'
 
 if [ -w /dev/full ]; then
   expect_exit 4 sh -c '"$PROGRAM" in > /dev/full'
