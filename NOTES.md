@@ -35,7 +35,7 @@
 - A "without collection" row appears only where it differs from the row above.
 - The analysis without collection still removes the frames of calls that have returned.
 - Only the states at merges count as stored. A branch or a return that's waiting to be followed
-  doesn't count toward the limit.
+  doesn't count toward the limit, and nor does a return that's kept for later callers.
 - Each of the two analyses may store as many states as the limit. Needing exactly that many is fine.
 - If only the comparison reaches the state limit, the predictions, the warnings and the exit code
   stand, and the report says that the comparison is unknown.

@@ -89,6 +89,7 @@ them all. The analysis then runs again without collection, to compare.
 | summary, heap, collector, calls | Summaries, the collector, and frames, which are summaries too |
 | snapshots | The copies of heaps that states hold, which share their parts |
 | analysis, prediction | The search for a fixed point, and its result |
+| shared_calls | Calls and returns where a depth lets several chains share a state |
 | findings, report, main | The comparison, and the command |
 | proofs/ | Why marking is right, and why the heap's operations are safe for real heaps |
 

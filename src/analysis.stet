@@ -2,6 +2,8 @@
 //
 // States are stored only where paths merge, one for each such place in each context. Between those,
 // the variables are in registers and one heap is edited in place.
+part shared_calls
+
 import ./calls { Calls, Depth, Place }
 import ./faults
 import ./flow { Flow }
@@ -55,6 +57,7 @@ type Explorer {
   max_states: StateLimit,
   pool: Pool = Pool.new(),
   calls: Calls,
+  shared_callees: Map<Place, SharedCallee> = Map(),  // By their entries.
   collector: Collector = Collector.new(),
   // Only the live variables' registers mean anything.
   registers: SideTable<Variable, ValueId>,
@@ -149,8 +152,13 @@ fn Explorer.save(edit self, place: Place) -> State {
   claim result.place == place and result.is_copy_of(@search_at(place.address))
   claim identical(self, Explorer { ..old self, latest: @latest })
 
+  snapshot = @snapshot()
+  State { place, variables: @live_values(place.address), snapshot }
+}
+
+fn Explorer.snapshot(edit self) -> Snapshot {
   @latest = @heap.snapshot(@latest)
-  State { place, variables: @live_values(place.address), snapshot: @latest }
+  @latest
 }
 
 fn Explorer.restore(edit self, take state: State) {
@@ -279,7 +287,7 @@ fn Explorer.step(edit self, place: Place) -> Place? {
     :assert | :print => {}
     :call(function) => return @call(place, @program.functions[function])
     :leave => {
-      @leave(@value_of(operands[0]))
+      @leave(place, @value_of(operands[0]))
       return none
     }
   }
@@ -310,26 +318,49 @@ fn Explorer.call(edit self, place: Place, callee: Function) -> Place {
   saved = @flow.live[place.address + 1].filter(variable => variable != instruction.to)
   slots = saved.map(variable => slot(Int(variable), @registers[variable]))
   (site, context) = @calls.enter(place, @flow.is_recursive[place.address])
-  frame = @allocate(place.address, site, slots)
+  entry = Place { context, address: callee.entry }
+  return_address = if @calls.is_shared(context) {
+    @call_shared(place, entry, slots)
+  } else {
+    @allocate(place.address, site, slots)
+  }
 
   for variable in @flow.live[callee.entry] { @registers[variable] = null_id }
   for i, parameter in callee.parameters { @registers[parameter] = arguments[i] }
-  @registers[@program.return_address()] = frame
-  Place { context, address: callee.entry }
+  @registers[@program.return_address()] = return_address
+  entry
 }
 
 // Saves a path for each call that this may be returning to.
-fn Explorer.leave(edit self, returned: ValueId) {
-  for frame in @sites_of(:variable(@program.return_address())) {
-    call = @calls.place_of(frame)
-    for saved in @pool.summary(@heap.summary_at(frame)).slots {
-      @registers[Variable.at(@program.variable_names, Int(saved.key))] = saved.value
-    }
+fn Explorer.leave(edit self, place: Place, returned: ValueId) {
+  if @calls.is_shared(place.context) { return @leave_shared(place, returned) }
 
-    if @program.instructions[call.address].to is not none { @assign(call.address, returned) }
-    state = @save(call.at(call.address + 1))
-    @forks.push(state)
+  for frame in @sites_of(:variable(@program.return_address())) {
+    snapshot = @snapshot()
+    @return_to(
+      @calls.place_of(frame),
+      @pool.summary(@heap.summary_at(frame)).slots,
+      returned,
+      snapshot,
+    )
   }
+}
+
+// Saves the path that goes on after a call, with the caller's variables and the callee's heap.
+fn Explorer.return_to(
+  edit self,
+  call: Place,
+  slots: [Slot],
+  returned: ValueId,
+  take snapshot: Snapshot,
+) {
+  for saved in slots {
+    @registers[Variable.at(@program.variable_names, Int(saved.key))] = saved.value
+  }
+
+  if @program.instructions[call.address].to is not none { @assign(call.address, returned) }
+  place = call.at(call.address + 1)
+  @forks.push(State { place, variables: @live_values(place.address), snapshot })
 }
 
 // Saves the path on which the condition is true, if there is one, and leaves the current path as

@@ -276,6 +276,30 @@ test "callers that share a callee go on in their own chains, with their own vari
   ) == ["\{1}", "\{2}"]
 }
 
+// The callee has already returned once when the second call is made, and that heap has no box.
+test "a caller gets back an object that's new to a shared callee, with what the callee wrote" {
+  lines: List<Text> = [
+    "call outer null",
+    "box = new item:1",
+    "call outer box",
+    "x = load item box",
+    "print x",
+    "return null",
+    "function outer target",
+    "call inner target",
+    "return null",
+    "function inner target",
+    "branch write target",
+    "return null",
+    "label write",
+    "store item target 2",
+    "return null",
+  ]
+
+  expect findings(lines, each(Collection.all), each(0, 1)) == ["\{1, 2}"]
+  expect findings(lines, depth: 2) == ["\{2}"]
+}
+
 test "a recursive call pushes no other call out of the chain" {
   expect findings(
     [

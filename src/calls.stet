@@ -3,7 +3,8 @@
 //
 // A call saves the caller's live variables in a frame, which is a summary in the heap like any
 // other, and passes the frame as the return address. So frames are counted and collected as objects
-// are, and the frames of a recursion share a summary.
+// are, and the frames of a recursion share a summary. The exception is a call into a shared
+// context, whose frame is kept by shared_calls.stet.
 import ./program { Address }
 import ./value { Site }
 
@@ -28,12 +29,12 @@ pub type Calls {
   places: Set<Place> = Set(),
   // The context of the chains that end in each list of `depth` calls, with the latest first.
   endings: Map<List<Address>, Context> = Map(),
+  shared: Set<Context> = Set(),
 }
 
 pub fn Calls.new(first_frame: Site, depth: Depth?) -> Calls { Calls { first_frame, depth } }
 
-// Returns the site of a call's frame, and the context that the callee runs in. Callers that share
-// the callee's context still have their own frames, so each gets its own variables back.
+// Returns the site of a call's frame, and the context that the callee runs in.
 pub fn Calls.enter(edit self, call: Place, is_recursive: Bool) -> (Site, Context) {
   @places.add(call)
   number = @places.position(call) else panic("it was just added")
@@ -42,8 +43,13 @@ pub fn Calls.enter(edit self, call: Place, is_recursive: Bool) -> (Site, Context
 
   own = Context(number + 1)
   ending = @ending(call) else return (frame, own)
-  (frame, @endings.get_or_insert(ending, own))
+  context = copy @endings.get_or_insert(ending, own)
+  @shared.add(context)
+  (frame, context)
 }
+
+// Whether the context's chains are at least as long as the depth, so that there may be several.
+pub fn Calls.is_shared(self, context: Context) -> Bool { @shared.has(context) }
 
 // The last `depth` calls of the chain that this call makes. Returns none if there's no depth or the
 // chain is shorter, since no other chain can then share its context.

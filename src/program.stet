@@ -54,6 +54,11 @@ pub data Program {
 // A hidden variable, which a call sets and a return reads. It's null in the main code.
 pub fn Program.return_address(self) -> Variable { Variable.at(@variable_names, 0) }
 
+// The entry of the function that this address is in, which mustn't be in the main code.
+pub fn Program.entry_of(self, address: Address) -> Address {
+  @functions[@functions.partition_point(function => function.entry <= address) - 1].entry
+}
+
 pub fn Operation.falls_through(self) -> Bool { self is not (:jump(_) | :leave) }
 
 pub fn Program.operand_text(self, operand: Operand) -> Text {

@@ -65,6 +65,23 @@ expect_text out 'nothing is known to be safe. Try a larger --max-states or a sma
 expect_exit 0 "$PROGRAM" --call-depth 1 chains
 expect_text out 'Stored states: 239 (239 without collection)'
 
+# Each of 100 functions calls five of the next ten, and holds an object of its own while it does.
+awk 'BEGIN {
+  print "{\"op\":\"call\",\"function\":\"f1\",\"args\":[null]}"
+  print "{\"op\":\"return\",\"value\":null}"
+  for (i = 1; i <= 100; i++) {
+    print "{\"op\":\"function\",\"name\":\"f" i "\",\"params\":[\"a\"]}"
+    print "{\"op\":\"new\",\"to\":\"b\",\"fields\":{\"next\":\"a\"}}"
+    for (j = 1; j <= 5; j++) {
+      callee = i + 1 + (i * 7 + j * 3) % 10
+      if (callee <= 100) print "{\"op\":\"call\",\"function\":\"f" callee "\",\"args\":[\"b\"]}"
+    }
+    print "{\"op\":\"return\",\"value\":\"b\"}"
+  }
+}' > layers
+expect_exit 0 timeout 30 "$PROGRAM" --call-depth 1 layers
+expect_text out 'no run of this program can go wrong'
+
 if [ -w /dev/full ]; then
   expect_exit 4 sh -c '"$PROGRAM" in > /dev/full'
   expect_text err 'the output is incomplete'

@@ -1,0 +1,53 @@
+// Calls and returns in the contexts that several chains may share.
+//
+// Such a callee meets its callers one by one. If their frames were in the heap, each new one would
+// change every state below the callee, and would have to pass through them all before it could be
+// returned to. But a frame is never written, so it ends up the same in every state that has it. So
+// these frames are kept once, beside the callee's returns, which gives the same predictions.
+//
+// The return address then holds the objects that the waiting callers hold, to keep them alive.
+part of analysis
+
+// `held` is the objects in the saved variables, and in those of the caller's own callers.
+type Frame { slots: List<Slot>, held: ValueId }
+
+// A path that got to a return. `held` is the callers' objects that it has summaries for.
+type Exit { returned: ValueId, held: ValueId, snapshot: Snapshot }
+
+// A function in one context. A path to a call or a return comes from one stored state, which only
+// grows, so the latest path covers the earlier ones.
+type SharedCallee { frames: Map<Place, Frame> = Map(), exits: Map<Address, Exit> = Map() }
+
+// Keeps a call's frame, and returns to it by the exits that are already known. Returns the callee's
+// return address.
+fn Explorer.call_shared(edit self, call: Place, entry: Place, take slots: List<Slot>) -> ValueId {
+  var held = nothing_id
+  for saved in slots {
+    objects = @pool.only(saved.value, :object)
+    held = @pool.join_values(held, objects)
+  }
+
+  frame = Frame { slots, held }
+  edit callee = @shared_callees.get_or_insert(entry, SharedCallee {})
+  if callee.frames.get(call) == frame { return held }
+
+  callee.frames[call] = frame
+  for exit in callee.exits.values() { @pair(call, frame, exit) }
+  held
+}
+
+// Keeps the current path as an exit, and returns by it to each frame that's already known.
+fn Explorer.leave_shared(edit self, place: Place, returned: ValueId) {
+  exit = Exit { returned, held: @registers[@program.return_address()], snapshot: @snapshot() }
+  edit callee = @shared_callees[place.at(@program.entry_of(place.address))]
+  callee.exits[place.address] = exit
+  for call, frame in copy callee.frames { @pair(call, frame, exit) }
+}
+
+// If the exit lacks some of the frame's objects, they're still on their way through the callee, and
+// will make a new exit when they arrive.
+fn Explorer.pair(edit self, call: Place, frame: Frame, exit: Exit) {
+  if @pool.join_values(exit.held, frame.held) == exit.held {
+    @return_to(call, frame.slots, exit.returned, exit.snapshot)
+  }
+}
