@@ -109,10 +109,11 @@ fn comes_first(a: Turn, b: Turn) -> Bool {
   a.place.address < b.place.address
 }
 
-// A change that flows backward waits for the next round, so that many of them travel together.
-fn Turn.next_for(self, place: Place) -> Turn {
-  is_behind = place.context == @place.context and place.address <= @place.address
-  Turn { round: @round + Int(is_behind), place }
+// A change that flows backward waits for the next round, so that many of them travel together. So
+// does one that flows into a shared callee whose callers can go on without it.
+fn Explorer.turn_for(self, place: Place) -> Turn {
+  is_behind = place.context == @turn.place.context and place.address <= @turn.place.address
+  Turn { round: @turn.round + Int(is_behind or @has_exit_from(place)), place }
 }
 
 fn Explorer.run(edit self) {
@@ -244,7 +245,7 @@ fn Explorer.merge(edit self, place: Place) {
     @stored[place] = Stored { state, is_queued: true }
   }
 
-  @queue.push(@turn.next_for(place), comes_first)
+  @queue.push(@turn_for(place), comes_first)
 }
 
 // Runs one instruction. Returns the next place, or none if this path ends here.

@@ -51,3 +51,8 @@ fn Explorer.pair(edit self, call: Place, frame: Frame, exit: Exit) {
     @return_to(call, frame.slots, exit.returned, exit.snapshot)
   }
 }
+
+// Whether this is the entry of a shared callee that has already got to a return.
+fn Explorer.has_exit_from(self, place: Place) -> Bool {
+  @shared_callees.get(place) is some(callee) and not callee.exits.is_empty()
+}

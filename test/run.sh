@@ -47,6 +47,9 @@ expect_exit 0 "$PROGRAM" calls
 expect_text out 'b {object@90003} -> n {30000}'
 expect_text out 'False warnings that collection eliminated: 29999'
 expect_text out 'Stored states: 60001 '
+expect_exit 0 timeout 30 "$PROGRAM" --call-depth 0 calls
+expect_text out 'b {object@90003} -> n {any integer but 0}'
+expect_text out 'Stored states: 30002 '
 
 # Each of 40 functions calls the next twice, so there are a trillion chains of calls.
 awk 'BEGIN {
@@ -81,6 +84,21 @@ awk 'BEGIN {
 }' > layers
 expect_exit 0 timeout 30 "$PROGRAM" --call-depth 1 layers
 expect_text out 'no run of this program can go wrong'
+
+# Objects from 4,000 lines are passed to one function, which returns each to all of its callers.
+awk 'BEGIN {
+  for (i = 1; i <= 4000; i++) {
+    print "{\"op\":\"new\",\"to\":\"b\"}"
+    print "{\"op\":\"call\",\"function\":\"same\",\"args\":[\"b\"]}"
+  }
+}' > callers
+cat >> callers <<'END'
+{"op":"return","value":null}
+{"op":"function","name":"same","params":["item"]}
+{"op":"return","value":"item"}
+END
+expect_exit 0 timeout 30 "$PROGRAM" --call-depth 0 callers
+expect_text out 'Stored states: 4002 '
 
 if [ -w /dev/full ]; then
   expect_exit 4 sh -c '"$PROGRAM" in > /dev/full'
