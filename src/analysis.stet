@@ -211,6 +211,7 @@ fn Explorer.merge(edit self, place: Place) {
   // It gives up only if it needs a new state, and there's no room for one.
   claim fails == (not (old @stored).has(place) and (old @stored).size == @max_states)
 
+  turn = @turn_for(place)
   @collect(place.address)
   if edit @stored.get(place) is some(stored) {
     var merged = stored.state.snapshot.restore()
@@ -245,7 +246,7 @@ fn Explorer.merge(edit self, place: Place) {
     @stored[place] = Stored { state, is_queued: true }
   }
 
-  @queue.push(@turn_for(place), comes_first)
+  @queue.push(turn, comes_first)
 }
 
 // Runs one instruction. Returns the next place, or none if this path ends here.

@@ -36,6 +36,11 @@ pub fn Calls.new(first_frame: Site, depth: Depth?) -> Calls { Calls { first_fram
 
 // Returns the site of a call's frame, and the context that the callee runs in.
 pub fn Calls.enter(edit self, call: Place, is_recursive: Bool) -> (Site, Context) {
+  claim @place_of(result.0) == call
+
+  // A recursive call leaves the chain as it is, whatever the depth.
+  claim if is_recursive { result.1 == call.context }
+
   @places.add(call)
   number = @places.position(call) else panic("it was just added")
   frame = @first_frame + Site(number)

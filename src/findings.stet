@@ -96,6 +96,23 @@ pub fn examine(
   :finished(Findings { prediction, warnings, comparison: :finished(comparison) })
 }
 
+// Skipping the comparison changes no prediction, warning or exit code.
+pub fn comparing_changes_nothing_else(
+  program: Program,
+  max_states: StateLimit,
+  depth: Depth?,
+) -> Bool {
+  claim result
+
+  compared = examine(program, max_states, depth, compares: true)
+  alone = examine(program, max_states, depth, compares: false)
+  compared.verdict() == alone.verdict() and match (compared, alone) {
+    (:finished(ours), :finished(theirs)) =>
+      ours.prediction == theirs.prediction and ours.warnings == theirs.warnings
+    else => compared == alone
+  }
+}
+
 pub fn Outcome.verdict(self) -> Verdict {
   claim (result.exit_code == 0) == (self is :finished(findings) and findings.warnings.is_empty())
   claim (result.exit_code == 3) == (self is :out_of_states(_, _))

@@ -21,18 +21,35 @@ type SharedCallee { frames: Map<Place, Frame> = Map(), exits: Map<Address, Exit>
 // Keeps a call's frame, and returns to it by the exits that are already known. Returns the callee's
 // return address.
 fn Explorer.call_shared(edit self, call: Place, entry: Place, take slots: List<Slot>) -> ValueId {
-  var held = nothing_id
-  for saved in slots {
-    objects = @pool.only(saved.value, :object)
-    held = @pool.join_values(held, objects)
-  }
-
+  held = objects_in(slots, edit @pool)
   frame = Frame { slots, held }
   edit callee = @shared_callees.get_or_insert(entry, SharedCallee {})
   if callee.frames.get(call) == frame { return held }
 
   callee.frames[call] = frame
   for exit in callee.exits.values() { @pair(call, frame, exit) }
+  held
+}
+
+fn objects_in(slots: [Slot], edit pool: Pool) -> ValueId {
+  // No object that a caller has saved is left out, and so collected while the caller waits.
+  claim every saved in slots, site: Site {
+    if (old pool).values.has(saved.value, :object(site)) { pool.values.has(result, :object(site)) }
+  }
+
+  var held = nothing_id
+  for done, saved in slots {
+    invariant pool.extends(old pool)
+    invariant every earlier in slots[..done], site: Site {
+      if (old pool).values.has(earlier.value, :object(site)) {
+        pool.values.has(held, :object(site))
+      }
+    }
+
+    objects = pool.only(saved.value, :object)
+    held = pool.join_values(held, objects)
+  }
+
   held
 }
 
