@@ -19,9 +19,13 @@ fn covers(wide: Value, narrow: Value) -> Bool { wide.join(narrow) == wide }
 
 fn expect_no_worse(lines: [Text], depth: Depth? = none) {
   (prediction, comparison) = examine_small(records.read(shorthand.to_json(lines)), depth)
-  for address, found in prediction.reaches {
+  expect_within(prediction, comparison.uncollected)
+}
+
+fn expect_within(narrow: Prediction, wide: Prediction) {
+  for address, found in narrow.reaches {
     sharp = found else continue
-    blurred = comparison.uncollected.reaches[address] else panic("it was reached")
+    blurred = wide.reaches[address] else panic("it was reached")
     expect covers(blurred.written, sharp.written)
     for i, operand in sharp.operands { expect covers(blurred.operands[i], operand) }
   }
@@ -34,6 +38,11 @@ test "collection never makes a prediction worse" (seed: u32) {
 
 test "collection never makes a prediction worse at any depth" (seed: u32, depth: SmallDepth) {
   expect_no_worse(samples.layered(seed), depth)
+}
+
+test "a larger depth never makes a prediction worse" (seed: u32, depth: SmallDepth) {
+  program = records.read(shorthand.to_json(samples.layered(seed)))
+  expect_within(examine_small(program, depth + 1).0, examine_small(program, depth).0)
 }
 
 // The other tests on random programs would show little if this failed.
