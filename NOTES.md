@@ -46,7 +46,8 @@
   lengthen the chain, so it pushes no other call out of it.
 - A function returns to each call that may be waiting for it. The caller goes on in its own chain,
   with its own variables.
-- A depth that's negative, missing or not a whole number is refused, with exit code 2.
+- A depth that's negative, missing or not a whole number is refused, with exit code 2. It's written
+  in digits alone, and may be of any size.
 - The message for the state limit suggests a larger `--max-states` or a smaller `--call-depth`. At
   depth 0 it suggests only the first.
 - With `--no-comparison`, the analysis without collection isn't run. The report has no "without

@@ -48,6 +48,31 @@ A row shows the variables that an instruction reads and, after `->`, the one tha
 | 3 | The state limit was reached, so nothing is predicted and nothing is known to be safe |
 | 4 | The report couldn't be written |
 
+## Programs with many calls
+Each chain of calls has its own states, so 16 functions that each call the next twice already reach
+the state limit. If yours does, **try `--call-depth 1` first.** A function's states are then told
+apart only by the line that called it. If that gives warnings that you doubt, try 2. With 0, each
+place where paths merge has one state. A depth as long as the longest chain changes nothing.
+
+**A small depth blurs values.** It never loses a real value or a warning, but callers that share a
+state get each other's results and heaps, and that can add false warnings. If `outer` only passes
+its argument through `inner`, then at depth 1 `outer(0)` and `outer(5)` both give `{0, 5}`. At depth
+0, the two boxes above both hold `{null, 6}`, so collection no longer eliminates the false warning.
+
+**It can also cost time,** since a shared function is explored again when a caller brings it new
+values or objects. Each further level has more states, though. These are the times for 100 functions
+that each call five of the next ten, which get no prediction without a depth:
+
+| Depth | States | With only integers | If each function holds an object while it calls |
+|-|-|-|-|
+| 0 | 600 | 0.01 s | 0.3 s |
+| 1 | 2,800 | 0.03 s | 1.3 s |
+| 2 | 13,000 | 0.1 s | 8 s |
+| 3 | 60,000 | 1 s | 43 s |
+
+`--no-comparison` about halves those. A program that fits without a depth can be slower with one, as
+the last rows of the table under "How it works" show.
+
 ## Instruction records
 Each line is a JSON object whose `"op"` is one of those below. An *operand* is a variable's name, a
 64-bit integer or `null`. `"to"` names the variable that gets the result.
@@ -78,9 +103,11 @@ but an object.
 
 ## How it works
 One state is stored for each place where paths merge, in each chain of calls. Recursive calls don't
-lengthen the chain. A summary counts its objects as one or many, and a write replaces the old value
-only if it can mean just one object. A set lists up to eight nonzero integers, and beyond that has
-them all. The analysis then runs again without collection, to compare.
+lengthen the chain. Where a depth makes several chains one, a function returns to each call that may
+be waiting for it, and the caller goes on in its own chain, with its own variables. A summary counts
+its objects as one or many, and a write replaces the old value only if it can mean just one object.
+A set lists up to eight nonzero integers, and beyond that has them all. The analysis then runs again
+without collection, to compare, unless that's skipped.
 
 | In src/ | |
 |-|-|
@@ -104,7 +131,11 @@ these shapes cost more. Doubling one costs about four times as much, or more whe
 | 20,000 fields written to one object, one at a time | 3 s | 3 GB |
 | 10,000 variables that are all live across as many merges | 3 s | 1.7 GB |
 | 4,000 lines that may each add a cell to one list (time grows tenfold) | 19 s | 170 MB |
-| 45 functions that all call each other (30 take 2 s) | 19 s | 80 MB |
+| 45 functions that all call each other (30 take 2 s, and 45 take 0.1 s at depth 1) | 19 s | 80 MB |
+| At depth 1, 400 functions that each hold an object and call five later ones (time grows sevenfold) | 70 s | 510 MB |
+| At depth 1, a chain of 20,000 functions that each hold an object (20 s and 180 MB with no depth) | 5 s | 2 GB |
+| At depth 0, objects from 10,000 lines, all passed to one function | 9 s | 2 GB |
+| At depth 0, 2,000 calls of one function, each holding a new object (time grows eightfold) | 36 s | 90 MB |
 
 ## What's proved
 Each of these is about one operation, for the calls of it that return. That the search puts them
@@ -132,25 +163,32 @@ together rightly is only tested.
 - **The limit.** No more states are stored at merges than it allows, and a merge gives up only when
   it needs one more. The verdict is "safe" only if the analysis with collection finished and no
   predicted value would meet a fault.
+- **The options.** Both analyses are given the same depth. Skipping the comparison changes no
+  prediction, warning or verdict, and the analysis without collection then isn't run.
 
 ## What's only tested
 That every value of a real run appears in the prediction isn't proved as a whole. These have no
 proof: reading the records, which operations each instruction uses and with what, calls and
-returns, finding the places where paths merge, recording what reaches an instruction, and printing
-the report and exiting with the verdict's code. Nor is it proved that the search ends, that a set
-has no needless value, or that no dead variable counts as live.
+returns, which chains a depth counts as one, finding the places where paths merge, recording what
+reaches an instruction, and printing the report and exiting with the verdict's code. Nor is it
+proved that the search ends, that a set has no needless value, or that no dead variable counts as
+live.
 
-They're tested by examples, and on two kinds of random program, typical ones and odd ones:
+They're tested by examples, and on typical and odd random programs. With depths from 0 to 3, there
+are also random programs that have many chains of calls:
 - An interpreter runs each one, and every value and every crash has to be in the printed report.
 - A slow, plain analyzer that collects after every step has to give exactly the same predictions,
   with collection and without, and the printed values and warnings have to be exactly its own.
-- Collection must never make a prediction worse.
+- Collection must never make a prediction worse, and nor must a larger depth.
+- A depth as long as the longest chain has to give the same report as no depth.
 
 The plain analyzer shares the sets of values with the real one. So joining, comparing and
 multiplying those are also tested against lists, for every pair of sets drawn from seven values.
 
 Programs with thousands of states, and walks over long lists, are tested under a limit on memory.
+Programs with many calls are tested at depths 0 and 1 under a limit on time.
 
 ## What's checked at run time
-- Each load, store and return checks that its objects' summaries are still there.
-- Each new object and frame checks that its slots are in order, with no key twice.
+- Each load and store checks that its objects' summaries are still there, and so does each return
+  to a frame in the heap.
+- Each new object or frame in the heap checks that its slots are in order, with no key twice.
