@@ -1,10 +1,11 @@
 # Notes
 
 ## Open questions
-- A program with no calls can reach the state limit at `--call-depth 0`. Rule 7 could be read as
-  asking for the same message as without the option, but at depth 0 the message is to suggest only
-  `--max-states`. I took rule 7 to be about reports, which that message stands in place of, so depth
-  0 never suggests a smaller depth.
+- Does `new` with a field count as writing a field of that name, which stops learning from earlier
+  loads? I took only `store` to, since `new` changes no object that was loaded from.
+- Tests through two names for one object can leave its field with no values. The ticket ends a path
+  only for a variable, so this path goes on until that field is loaded. Ending it at once would be
+  safe too, and a little sharper.
 
 ## Rules that must always hold
 1. At every call depth, every value seen in a real run appears in the prediction.
@@ -19,6 +20,10 @@
 7. A call depth that's at least as long as the longest chain of calls gives exactly the report that
    leaving out the option gives.
 8. Skipping the comparison changes no prediction, warning or exit code.
+9. Learning never makes a prediction worse. It adds no value, warning or stored state to those that
+   `--no-learning` gives.
+10. Learning never narrows a summary's field unless that summary stands for exactly the one object
+    that was tested.
 
 ## Other rules
 - The records are JSON Lines, and stay in the format that README.md defines.
@@ -31,7 +36,7 @@
   reported again at each later use of that variable.
 - An operand that's used twice, as in `n * n`, has each of its warnings once.
 - A row's values are joined over all the calls that reach it. `{}` means that nothing is written,
-  because the instruction always goes wrong or the call never returns.
+  because the instruction always goes wrong, the call never returns, or learning ends the path.
 - A "without collection" row appears only where it differs from the row above.
 - The analysis without collection still removes the frames of calls that have returned.
 - Only the states at merges count as stored. A branch or a return that's waiting to be followed
@@ -49,6 +54,17 @@
 - A depth that's negative, missing or not a whole number is refused, with exit code 2. It's written
   in digits alone, and may be of any size.
 - The message for the state limit suggests a larger `--max-states` or a smaller `--call-depth`. At
-  depth 0 it suggests only the first.
+  depth 0 it suggests only the first, even for a program with no calls.
 - With `--no-comparison`, the analysis without collection isn't run. The report has no "without
   collection" rows, says "not compared" for the eliminated warnings, and gives one count of states.
+- What a branch, an assertion or an instruction that could go wrong shows of its operand is passed
+  on through copies, comparisons, tags, fields and repeats, until nothing more goes. A path ends if
+  a value that it remembers has no members left, even if no live variable holds it.
+- Both analyses learn, at every depth. `--no-learning` turns it off in both.
+- What's remembered is forgotten at each call, and wherever a state is stored. That includes a label
+  whose other ways in are never taken.
+- A variable that was `set` from a constant counts as that constant in a repeated comparison.
+- A repeated load is still a load, so it also teaches by what the fields hold the second time.
+- Whether a load's object can mean just one is asked again whenever it or the loaded value is
+  narrowed. The answer is no once its line has made another object, even if the first was collected.
+- A run of 100,000 loads, tests and branches with no merge should take a few seconds at most.
