@@ -1,10 +1,11 @@
 // Runs a program on sets of values, until no stored state changes.
 //
 // States are stored only where paths merge, one for each such place in each context. Between those,
-// the variables are in registers and one heap is edited in place.
+// the variables are in registers, one heap is edited in place, and the path learns from its tests.
 part shared_calls
 
 import ./calls { Calls, Depth, Place }
+import ./facts { Facts, Mark, Symbol }
 import ./faults
 import ./flow { Flow }
 import ./heap { AbstractHeap, Collector, Search, Snapshot }
@@ -43,6 +44,19 @@ spec fn State.is_merge_of(self, stored: State, path: Search, pool: Pool) -> Bool
     }
 }
 
+// A path that hasn't been followed yet.
+type Fork = branch(Branch) | returned(State)
+
+// The side of a branch on which the condition is true, before it has learned that. `variables` is
+// in Flow's order.
+type Branch {
+  place: Place,
+  condition: Symbol,
+  variables: List<Symbol>,
+  snapshot: Snapshot,
+  mark: Mark,
+}
+
 type Stored { state: State, is_queued: Bool }
 
 type Turn { round: Int, place: Place }
@@ -60,12 +74,12 @@ type Explorer {
   shared_callees: Map<Place, SharedCallee> = Map(),  // By their entries.
   collector: Collector = Collector.new(),
   // Only the live variables' registers mean anything.
-  registers: SideTable<Variable, ValueId>,
+  registers: SideTable<Variable, Symbol>,
+  facts: Facts,
   heap: AbstractHeap = AbstractHeap.new(),
   // The last snapshot that was taken or restored, which the next will have most in common with.
   latest: Snapshot = Snapshot.empty(),
-  // The branches and returns that haven't been followed yet.
-  forks: List<State> = [],
+  forks: List<Fork> = [],
   stored: Map<Place, Stored> = Map(),
   // The stored states that have changed since they were last explored.
   queue: Heap<Turn> = Heap(),
@@ -83,16 +97,20 @@ pub fn analyze(
   collection: Collection,
   max_states: StateLimit,
   depth: Depth? = none,
+  learns: Bool = true,
 ) -> Prediction fails OutOfStates {
   claim if succeeds { result.stored_states <= max_states }
 
+  var facts = Facts.new(learns)
+  unset = facts.fresh(null_id)
   var explorer = Explorer {
     program,
     flow,
     collection,
     max_states,
     calls: Calls.new(first_frame: Site(program.instructions.size), depth: depth),
-    registers: SideTable.filled(program.variable_names, null_id),
+    registers: SideTable.filled(program.variable_names, unset),
+    facts,
     seen: program.instructions.map(each => Seen { operands: each.operands.map(_ => nothing_id) }),
   }
 
@@ -126,12 +144,18 @@ fn Explorer.run(edit self) {
     @turn = turn
     place = turn.place
     @stored[place].is_queued = false
+    @facts.forget()
     @restore(@stored[place].state)
     @follow(@step(place))
     while @forks.pop() is some(fork) {
-      target = fork.place
-      @restore(fork)
-      @follow(target)
+      match take fork {
+        :branch(branch) => @follow(@resume(branch))
+        :returned(state) => {
+          target = state.place
+          @restore(state)
+          @merge(target)
+        }
+      }
     }
   }
 }
@@ -146,7 +170,14 @@ fn Explorer.follow(edit self, start: Place?) {
 }
 
 fn Explorer.live_values(self, address: Address) -> List<ValueId> {
-  @flow.live[address].map(variable => @registers[variable])
+  @flow.live[address].map(variable => @value_in(variable))
+}
+
+fn Explorer.value_in(self, variable: Variable) -> ValueId { @facts.set_of(@registers[variable]) }
+
+// Gives the variable a value of which only its set is known.
+fn Explorer.put(edit self, variable: Variable, set: ValueId) {
+  @registers[variable] = @facts.fresh(set)
 }
 
 fn Explorer.save(edit self, place: Place) -> State {
@@ -163,7 +194,7 @@ fn Explorer.snapshot(edit self) -> Snapshot {
 }
 
 fn Explorer.restore(edit self, take state: State) {
-  for i, variable in @flow.live[state.place.address] { @registers[variable] = state.variables[i] }
+  for i, variable in @flow.live[state.place.address] { @put(variable, state.variables[i]) }
   @heap = state.snapshot.restore()
   @latest = take state.snapshot
 }
@@ -172,7 +203,7 @@ fn Explorer.restore(edit self, take state: State) {
 spec fn Explorer.search_at(self, address: Address) -> Search {
   Search {
     heap: @heap,
-    roots: (@flow.live.get(address) else []).map(variable => @registers[variable]),
+    roots: (@flow.live.get(address) else []).map(variable => @value_in(variable)),
     first_site: if @collection is :on { 0 } else { @calls.first_frame },
     pool: @pool,
   }
@@ -229,11 +260,11 @@ fn Explorer.merge(edit self, place: Place) {
         @pool.values.covers(stored.state.variables[done], was.variables[done])
           and @pool.values.covers(
             stored.state.variables[done],
-            @registers[@flow.live[place.address][done]],
+            @value_in(@flow.live[place.address][done]),
           )
       }
 
-      joined = @pool.join_values(stored.state.variables[i], @registers[variable])
+      joined = @pool.join_values(stored.state.variables[i], @facts.set_of(@registers[variable]))
       changed = changed or joined != stored.state.variables[i]
       stored.state.variables[i] = joined
     }
@@ -262,7 +293,10 @@ fn Explorer.step(edit self, place: Place) -> Place? {
   }
 
   match instruction.operation {
-    :set => @assign(address, @value_of(operands[0]))
+    :set => {
+      source = @symbol_of(operands[0])
+      @bind(address, @facts.copy_of(source))
+    }
     :input => @assign(address, @pool.add_value(Value.any_integer()))
     :compute(operator) => {
       @combine(address, (left, right) => value.compute(operator, left, right))
@@ -318,7 +352,7 @@ fn Explorer.call(edit self, place: Place, callee: Function) -> Place {
   instruction = @program.instructions[place.address]
   arguments = instruction.operands.map(operand => @value_of(operand))
   saved = @flow.live[place.address + 1].filter(variable => variable != instruction.to)
-  slots = saved.map(variable => slot(Int(variable), @registers[variable]))
+  slots = saved.map(variable => slot(Int(variable), @value_in(variable)))
   (site, context) = @calls.enter(place, @flow.is_recursive[place.address])
   entry = Place { context, address: callee.entry }
   return_address = if @calls.is_shared(context) {
@@ -327,9 +361,9 @@ fn Explorer.call(edit self, place: Place, callee: Function) -> Place {
     @allocate(place.address, site, slots)
   }
 
-  for variable in @flow.live[callee.entry] { @registers[variable] = null_id }
-  for i, parameter in callee.parameters { @registers[parameter] = arguments[i] }
-  @registers[@program.return_address()] = return_address
+  for variable in @flow.live[callee.entry] { @put(variable, null_id) }
+  for i, parameter in callee.parameters { @put(parameter, arguments[i]) }
+  @put(@program.return_address(), return_address)
   entry
 }
 
@@ -357,39 +391,51 @@ fn Explorer.return_to(
   take snapshot: Snapshot,
 ) {
   for saved in slots {
-    @registers[Variable.at(@program.variable_names, Int(saved.key))] = saved.value
+    @put(Variable.at(@program.variable_names, Int(saved.key)), saved.value)
   }
 
   if @program.instructions[call.address].to is not none { @assign(call.address, returned) }
   place = call.at(call.address + 1)
-  @forks.push(State { place, variables: @live_values(place.address), snapshot })
+  @forks.push(:returned(State { place, variables: @live_values(place.address), snapshot }))
 }
 
-// Saves the path on which the condition is true, if there is one, and leaves the current path as
-// it was.
-fn Explorer.fork(edit self, condition: Operand, target: Place) {
-  whole = @value_of(condition)
-  if @narrow(condition, :truthy) {
-    state = @save(target)
-    @forks.push(state)
-  }
+// Saves the path on which the condition is true, if it can be.
+fn Explorer.fork(edit self, operand: Operand, place: Place) {
+  condition = @symbol_of(operand)
+  if @pool.values.get(@facts.set_of(condition)).is_within(:falsy) { return }
 
-  if condition is :variable(variable) { @registers[variable] = whole }
+  variables = @flow.live[place.address].map(variable => @registers[variable])
+  snapshot = @snapshot()
+  @forks.push(:branch(Branch { place, condition, variables, snapshot, mark: @facts.mark() }))
 }
 
-// Keeps just the operand's values that pass the filter, and returns whether there are any.
+// Goes back to a branch, and takes it. Returns none if what's then learned shows that no run does.
+fn Explorer.resume(edit self, take branch: Branch) -> Place? {
+  @facts.rewind(branch.mark)
+  for i, variable in @flow.live[branch.place.address] { @registers[variable] = branch.variables[i] }
+  @heap = branch.snapshot.restore()
+  @latest = take branch.snapshot
+  if @learn(branch.condition, :truthy) { branch.place } else { none }
+}
+
+// Keeps just the operand's values that pass the filter, and returns whether the path goes on.
 fn Explorer.narrow(edit self, operand: Operand, filter: Filter) -> Bool {
-  if filter is :anything { return true }
+  filter is :anything or @learn(@symbol_of(operand), filter)
+}
 
-  whole = @value_of(operand)
-  kept = @pool.only(whole, filter)
-  if operand is :variable(variable) { @registers[variable] = kept }
-  kept != nothing_id
+fn Explorer.learn(edit self, symbol: Symbol, filter: Filter) -> Bool {
+  @facts.learn(symbol, @pool.only(@facts.set_of(symbol), filter))
+}
+
+fn Explorer.symbol_of(edit self, operand: Operand) -> Symbol {
+  if operand is :variable(variable) { return @registers[variable] }
+  constant = @value_of(operand)
+  @facts.fresh(constant)
 }
 
 fn Explorer.value_of(edit self, operand: Operand) -> ValueId {
   match operand {
-    :variable(variable) => @registers[variable]
+    :variable(variable) => @value_in(variable)
     :integer(integer) => @pool.add_value(Value.of(:integer(integer)))
     :null => null_id
   }
@@ -418,9 +464,13 @@ fn Explorer.observe(edit self, address: Address) {
 }
 
 fn Explorer.assign(edit self, address: Address, written: ValueId) {
+  @bind(address, @facts.fresh(written))
+}
+
+fn Explorer.bind(edit self, address: Address, symbol: Symbol) {
   variable = @program.instructions[address].to else panic("this instruction has a variable")
-  @registers[variable] = written
-  @seen[address].written = @pool.join_values(@seen[address].written, written)
+  @registers[variable] = symbol
+  @seen[address].written = @pool.join_values(@seen[address].written, @facts.set_of(symbol))
 }
 
 fn Explorer.prediction(self) -> Prediction {

@@ -1,5 +1,6 @@
 import random
 import tasks
+import ./guard_samples
 import ./odd_samples
 import ./plain
 import ./records
@@ -321,14 +322,52 @@ test "a recursive call pushes no other call out of the chain" {
   ) == ["\{2}"]
 }
 
+test "a copy is narrowed with its original, in both directions" {
+  (tested, shown) = each(("a", "b"), ("b", "a"))
+  expect findings([
+    "a = input",
+    "b = set a",
+    "branch other {tested}",
+    "print {shown}",
+    "return null",
+    "label other",
+    "print {shown}",
+    "return null",
+  ]) == ["\{0}", "\{any integer but 0}"]
+}
+
+test "a variable that has been given another value isn't narrowed, but its earlier copies are" {
+  expect findings([
+    "a = input",
+    "b = set a",
+    "c = set b",
+    "b = input",
+    "x = div 1 a",
+    "print b",
+    "print c",
+    "return null",
+  ]) == ["\{any integer}", "\{any integer but 0}", "5: zero_divisor"]
+}
+
+test "a merge or a call forgets copies, and only the narrowed sets go on" {
+  between: List<Text> = each(["go = input", "branch on go", "label on"], ["call f"])
+  before: List<Text> = ["a = input", "b = set a", "c = input", "d = set c", "assert c"]
+  after: List<Text> = ["assert a", "print b", "print d", "return null", "function f", "return null"]
+  expect findings(before + between + after)[..2] == ["\{any integer}", "\{any integer but 0}"]
+}
+
 fn reach_text(reach: Reach, line_of: fn(Site) -> Int) -> Text {
   (reach.operands + [reach.written]).map(value => value.text(line_of)).join(" ")
 }
 
 fn expect_agreement(lines: [Text], collection: Collection, depth: Depth? = none) {
+  for learns in [true, false] { expect_same_reaches(lines, collection, depth, learns) }
+}
+
+fn expect_same_reaches(lines: [Text], collection: Collection, depth: Depth?, learns: Bool) {
   program = records.read(shorthand.to_json(lines))
-  prediction = analyze(program, Flow.new(program), collection, max_states: 100_000, depth: depth)
-  expected = plain.analyze(shorthand.parse(lines), collects: collection is :on, depth: depth)
+  prediction = analyze(program, Flow.new(program), collection, 100_000, depth, learns)
+  expected = plain.analyze(shorthand.parse(lines), collection is :on, depth, learns)
 
   line_of = program.instructions.map(instruction => instruction.line)
   for address, found in prediction.reaches {
@@ -355,6 +394,14 @@ test "it agrees with the plain analyzer at each depth" (
   expect_agreement(samples.layered(seed), collection, depth)
   expect_agreement(samples.program(seed), collection, depth)
   expect_agreement(odd_samples.program(seed), collection, depth)
+}
+
+test "it learns exactly what the plain analyzer does" (
+  seed: u32,
+  collection: Collection,
+  depth: SmallDepth?,
+) {
+  expect_same_reaches(guard_samples.program(seed), collection, depth, learns: true)
 }
 
 fn predict(lines: [Text], depth: Depth?) -> Prediction {

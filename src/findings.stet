@@ -28,6 +28,7 @@ pub fn examine(
   max_states: StateLimit,
   depth: Depth? = none,
   compares: Bool = true,
+  learns: Bool = true,
 ) -> Outcome {
   // The findings are those of an analysis with collection that finished, and there are findings
   // whenever it does.
@@ -38,19 +39,27 @@ pub fn examine(
       :on,
       max_states,
       depth,
+      learns,
     ) returns found and findings.prediction == found
     :out_of_states(limit, its_depth) => limit == max_states
       and its_depth == depth
-      and analysis.analyze(program, Flow.new(program), :on, max_states, depth) fails _
+      and analysis.analyze(program, Flow.new(program), :on, max_states, depth, learns) fails _
   }
 
   claim if result is :finished(findings) {
     match findings.comparison {
       :finished(comparison) => compares
-        and analysis.analyze(program, Flow.new(program), :off, max_states, depth) returns found
+        and analysis.analyze(
+          program,
+          Flow.new(program),
+          :off,
+          max_states,
+          depth,
+          learns,
+        ) returns found
         and comparison.uncollected == found
-      :out_of_states =>
-        compares and analysis.analyze(program, Flow.new(program), :off, max_states, depth) fails _
+      :out_of_states => compares
+        and analysis.analyze(program, Flow.new(program), :off, max_states, depth, learns) fails _
       :skipped => not compares
     }
   }
@@ -73,12 +82,12 @@ pub fn examine(
   }
 
   claim if result.verdict() is :safe {
-    analysis.analyze(program, Flow.new(program), :on, max_states, depth) returns found
+    analysis.analyze(program, Flow.new(program), :on, max_states, depth, learns) returns found
       and every warning: Warning { not found.calls_for(program, warning) }
   }
 
   flow = Flow.new(program)
-  prediction = analysis.analyze(program, flow, :on, max_states, depth) catch _ {
+  prediction = analysis.analyze(program, flow, :on, max_states, depth, learns) catch _ {
     return :out_of_states(max_states, depth)
   }
 
@@ -87,7 +96,7 @@ pub fn examine(
     return :finished(Findings { prediction, warnings, comparison: :skipped })
   }
 
-  uncollected = analysis.analyze(program, flow, :off, max_states, depth) catch _ {
+  uncollected = analysis.analyze(program, flow, :off, max_states, depth, learns) catch _ {
     return :finished(Findings { prediction, warnings, comparison: :out_of_states })
   }
 
@@ -101,11 +110,12 @@ pub fn comparing_changes_nothing_else(
   program: Program,
   max_states: StateLimit,
   depth: Depth?,
+  learns: Bool,
 ) -> Bool {
   claim result
 
-  compared = examine(program, max_states, depth, compares: true)
-  alone = examine(program, max_states, depth, compares: false)
+  compared = examine(program, max_states, depth, compares: true, learns: learns)
+  alone = examine(program, max_states, depth, compares: false, learns: learns)
   compared.verdict() == alone.verdict() and match (compared, alone) {
     (:finished(ours), :finished(theirs)) =>
       ours.prediction == theirs.prediction and ours.warnings == theirs.warnings

@@ -1,3 +1,4 @@
+import ./guard_samples
 import ./odd_samples
 import ./records
 import ./samples { SmallDepth }
@@ -34,6 +35,7 @@ fn expect_within(narrow: Prediction, wide: Prediction) {
 test "collection never makes a prediction worse" (seed: u32) {
   expect_no_worse(samples.program(seed))
   expect_no_worse(odd_samples.program(seed))
+  expect_no_worse(guard_samples.program(seed))
 }
 
 test "collection never makes a prediction worse at any depth" (seed: u32, depth: SmallDepth) {
@@ -43,6 +45,28 @@ test "collection never makes a prediction worse at any depth" (seed: u32, depth:
 test "a larger depth never makes a prediction worse" (seed: u32, depth: SmallDepth) {
   program = records.read(shorthand.to_json(samples.layered(seed)))
   expect_within(examine_small(program, depth + 1).0, examine_small(program, depth).0)
+}
+
+fn examine_lines(lines: [Text], depth: Depth?, learns: Bool) -> Findings {
+  outcome = examine(records.read(shorthand.to_json(lines)), 1000, depth, learns: learns)
+  :finished(findings) = outcome else panic("a sample is small")
+  findings
+}
+
+test "learning adds no value, warning or stored state" (seed: u32, depth: SmallDepth?) {
+  for lines in [guard_samples.program(seed), samples.program(seed), odd_samples.program(seed)] {
+    (sharp, blurred) = (examine_lines(lines, depth, true), examine_lines(lines, depth, false))
+    expect blurred.warnings.has_all(sharp.warnings)
+    (:finished(ours), :finished(theirs)) =
+      (sharp.comparison, blurred.comparison) else panic("a sample is small")
+    for (narrow, wide) in [
+      (sharp.prediction, blurred.prediction),
+      (ours.uncollected, theirs.uncollected),
+    ] {
+      expect_within(narrow, wide)
+      expect narrow.stored_states <= wide.stored_states
+    }
+  }
 }
 
 // The other tests on random programs would show little if this failed.

@@ -1,4 +1,4 @@
-// heaps [--max-states N] [--call-depth N] [--no-comparison] [FILE]
+// heaps [--max-states N] [--call-depth N] [--no-comparison] [--no-learning] [FILE]
 //
 // Reads a program's instruction records, and prints the values that can reach each instruction.
 import big
@@ -17,6 +17,7 @@ data Options {
   max_states: StateLimit = 100_000,  // stop if more states than this have to be stored
   call_depth: big.Nat?,  // tell chains of calls apart by their last N calls; without it, by all
   no_comparison: Bool,  // skip the second analysis, which shows what collection gained
+  no_learning: Bool,  // let a test narrow only its own operand
 }
 
 Options is cli.Cli {
@@ -45,8 +46,13 @@ fn main() -> u8 {
     return report_error(exit_bad_input, "line {e.line}: {e.problem}")
   }
 
-  outcome =
-    examine(program, options.max_states, options.depth(), compares: not options.no_comparison)
+  outcome = examine(
+    program,
+    options.max_states,
+    options.depth(),
+    compares: not options.no_comparison,
+    learns: not options.no_learning,
+  )
   io.with_stdout(add => add(report.write(program, outcome))) catch e {
     return report_error(exit_output_lost, "the output is incomplete: {e}")
   }

@@ -1,6 +1,7 @@
 // A slow, plain analyzer, which the real one has to agree with exactly. It stores a state for every
 // record, collects after every step, and sweeps over all the states until none changes. It shares
-// only the sets of values and their arithmetic with the real one.
+// only the sets of values and their arithmetic with the real one. To learn, each state has its own
+// memory, and every rule is tried on all of it until nothing changes.
 import ./prediction { Reach }
 import ./program { Operator }
 import ./shorthand { Record, find_function, find_label, is_variable }
@@ -12,7 +13,11 @@ type Slots = Map<Text, Value>
 type Summary { is_many: Bool, slots: Slots }
 
 // An object's site is its line. Frames are numbered from `first_frame`.
-type State { variables: Slots = Map(), heap: Map<Site, Summary> = Map() }
+type State { variables: Slots = Map(), heap: Map<Site, Summary> = Map(), memory: Memory? = none }
+
+// What's remembered since the last merge. A value is named after the variable that held it there,
+// the constant that it is, or the line that made it, as in "line 7". Nothing is ever dropped.
+type Memory { sets: Slots, names: Map<Text, Text> = Map() }
 
 // The positions of the last calls that led here, and of this record.
 type Place { chain: List<Int>, at: Int }
@@ -21,6 +26,8 @@ type Plain {
   records: [Record],
   collects: Bool,
   depth: Int?,
+  learns: Bool,
+  is_merge: List<Bool>,
   live: List<Set<Text>>,
   states: Map<Place, State> = Map(),
   frames: List<Place> = [],
@@ -32,8 +39,16 @@ const first_frame = 1_000_000
 const link = "return address"
 
 // Returns what reaches each line that can be reached.
-pub fn analyze(records: [Record], collects: Bool, depth: Int?) -> Map<Int, Reach> {
-  var plain = Plain { records, collects, depth, live: live_variables(records) }
+pub fn analyze(records: [Record], collects: Bool, depth: Int?, learns: Bool) -> Map<Int, Reach> {
+  var plain = Plain {
+    records,
+    collects,
+    depth,
+    learns,
+    is_merge: merges(records),
+    live: live_variables(records),
+  }
+
   plain.arrive(Place { chain: [], at: 0 }, State {})
   while replace(edit plain.has_changed, false) {
     for place in plain.states.keys() { plain.step(place, plain.states[place]) }
@@ -61,6 +76,26 @@ fn live_variables(records: [Record]) -> List<Set<Text>> {
   }
 }
 
+// The position of the first record from here on that isn't a label.
+fn skip_labels(records: [Record], at: Int) -> Int {
+  if records[at].op == "label" { skip_labels(records, at + 1) } else { at }
+}
+
+// An instruction is a merge if there are several ways to it. The start, a call and a return count
+// as several.
+fn merges(records: [Record]) -> List<Bool> {
+  var ways = List.filled(records.size, 0)
+  ways[skip_labels(records, 0)] = 2
+  for at, record in records {
+    if record.op is "jump" | "branch" { ways[skip_labels(records, find_label(records, at))] += 1 }
+    if record.op is not ("jump" | "return" | "label") {
+      ways[skip_labels(records, at + 1)] += if record.op is "call" | "function" { 2 } else { 1 }
+    }
+  }
+
+  ways.map(count => count > 1)
+}
+
 fn get(slots: Slots, name: Str) -> Value {
   if name.to_int() is some(integer) { return Value.of(:integer(integer)) }
   slots.get(name) else Value.of(:null)
@@ -83,10 +118,33 @@ fn State.add(edit self, site: Site, summary: Summary, is_another: Bool) {
 fn State.narrow(edit self, operand: Str, filter: Filter) -> Bool {
   kept = get(@variables, operand).only(filter)
   if is_variable(operand) { @variables[operand] = kept }
-  kept != Value.nothing()
+  if edit @memory is some(memory) { memory.sets[memory.name_of(operand)] = kept }
+  kept != Value.nothing() and @learn()
 }
 
-fn Plain.arrive(edit self, place: Place, take state: State) {
+fn Memory.name_of(self, operand: Str) -> Text { @names.get(operand) else operand }
+
+// Returns whether the path goes on.
+fn State.learn(edit self) -> Bool {
+  edit memory = @memory else return true
+  for name, edit value in @variables { value = get(memory.sets, memory.name_of(name)) }
+  not memory.sets.any((_, value) => value == Value.nothing())
+}
+
+// Remembers what an instruction did. Returns the value to write, or none if the path ends.
+fn State.remember(edit self, record: Record, line: Int, written: Value) -> Value? {
+  edit memory = @memory else return written
+  operands = record.operands.map(operand => memory.name_of(operand))
+  name: Text = if record.op == "set" { operands[0] } else { "line {line}" }
+  to = record.to else return written
+  memory.sets[name] = written
+  memory.names[to] = name
+  written
+}
+
+fn Plain.arrive(edit self, target: Place, take state: State) {
+  place = Place { ..target, at: skip_labels(@records, target.at) }
+  if @is_merge[place.at] { state.memory = none }
   state.variables.retain((name, _) => @live[place.at].has(name))
   var reached = Set.of(state.variables.values().flat_map(value => value.sites))
   loop {
@@ -99,6 +157,8 @@ fn Plain.arrive(edit self, place: Place, take state: State) {
   }
 
   state.heap.retain((site, _) => reached.has(site) or (not @collects and Int(site) < first_frame))
+
+  // Only one path leads to a place with a memory, so the newer memory takes the older one's place.
   if @states.get(place) is some(stored) {
     state.variables = join_slots(state.variables, stored.variables)
     for site, summary in stored.heap { state.add(site, summary, is_another: false) }
@@ -143,7 +203,7 @@ fn Plain.finish(edit self, place: Place, take state: State, written: Value) {
 fn Plain.step(edit self, place: Place, take state: State) {
   record = @records[place.at]
   line = place.at + 1
-  if record.op == "label" { return @finish(place, state, Value.nothing()) }
+  if @learns and @is_merge[place.at] { state.memory = Memory { sets: state.variables } }
 
   read = record.operands.map(operand => get(state.variables, operand))
   edit reach = @reaches.get_or_insert(line, Reach { operands: read, written: Value.nothing() })
@@ -206,7 +266,7 @@ fn Plain.step(edit self, place: Place, take state: State) {
     }
   }
 
-  @finish(place, state, written)
+  if state.remember(record, line, written) is some(kept) { @finish(place, state, kept) }
 }
 
 fn Plain.call(edit self, place: Place, take state: State, arguments: [Value]) {

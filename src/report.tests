@@ -1,5 +1,6 @@
 // Checks the printed report against real runs, and against the plain analyzer.
 import ./findings { examine }
+import ./guard_samples
 import ./machine { Crash, Sighting }
 import ./odd_samples
 import ./plain
@@ -7,9 +8,9 @@ import ./records
 import ./samples { SmallDepth }
 import ./shorthand { Record, is_variable }
 
-fn report_for(lines: [Text], depth: Depth? = none) -> Text {
+fn report_for(lines: [Text], depth: Depth? = none, learns: Bool = true) -> Text {
   program = records.read(shorthand.to_json(lines))
-  write(program, examine(program, max_states: 1000, depth: depth))
+  write(program, examine(program, max_states: 1000, depth: depth, learns: learns))
 }
 
 fn predicts(report: Str, sighting: Sighting) -> Bool {
@@ -37,16 +38,16 @@ fn warns_of(report: Str, crash: Crash) -> Bool {
 }
 
 fn expect_sound(lines: [Text], depth: Depth? = none) {
-  report = report_for(lines, depth)
+  reports = [report_for(lines, depth), report_for(lines, depth, learns: false)]
   code = shorthand.parse(lines)
   var sightings = Set<Sighting>()
   for seed in 0..8 {
     run = machine.run(code, seed, max_steps: 300)
     sightings.add_all(run.sightings)
-    if run.crash is some(crash) { expect warns_of(report, crash) }
+    if run.crash is some(crash) { expect reports.all(report => warns_of(report, crash)) }
   }
 
-  for sighting in sightings { expect predicts(report, sighting) }
+  for sighting in sightings { expect reports.all(report => predicts(report, sighting)) }
 }
 
 test "every value and every crash of a real run is predicted" (seed: u32) {
@@ -61,6 +62,12 @@ test "real runs are predicted at every depth" (seed: u32, depth: SmallDepth) {
   expect_sound(samples.layered(seed), depth)
   expect_sound(samples.program(seed), depth)
   expect_sound(odd_samples.program(seed), depth)
+}
+
+test "learning loses no value and no crash of a real run" (seed: u32, depth: SmallDepth?) {
+  for i in 0..4 {
+    expect_sound(guard_samples.program(Int(seed) * 4 + i), depth)
+  }
 }
 
 // A chain has at most one call of each function, since it leaves out the recursive calls.
@@ -139,8 +146,8 @@ fn plain_row(record: Record, found: Reach?) -> Text {
 fn expect_exact(lines: [Text], depth: Depth? = none) {
   code = shorthand.parse(lines)
   (sharp, blurred) = (
-    plain.analyze(code, collects: true, depth: depth),
-    plain.analyze(code, collects: false, depth: depth),
+    plain.analyze(code, collects: true, depth: depth, learns: true),
+    plain.analyze(code, collects: false, depth: depth, learns: true),
   )
   (rows, some(rest)) = report_for(lines, depth).cut_text(
     "\n\n{if plain_warnings(code, sharp).is_empty() { "No warnings" } else { "Warnings" }}"
@@ -179,6 +186,10 @@ test "the report has exactly the plain analyzer's values and warnings" (seed: u3
 
 test "the depth applies to both analyses" (seed: u32, depth: SmallDepth) {
   expect_exact(samples.layered(seed, function_count: 3), depth)
+}
+
+test "both analyses learn" (seed: u32, depth: SmallDepth?) {
+  expect_exact(guard_samples.program(seed), depth)
 }
 
 test "a variable that's used twice in one instruction has each warning once" {

@@ -55,7 +55,7 @@ fn objects_in(slots: [Slot], edit pool: Pool) -> ValueId {
 
 // Keeps the current path as an exit, and returns by it to each frame that's already known.
 fn Explorer.leave_shared(edit self, place: Place, returned: ValueId) {
-  exit = Exit { returned, held: @registers[@program.return_address()], snapshot: @snapshot() }
+  exit = Exit { returned, held: @value_in(@program.return_address()), snapshot: @snapshot() }
   edit callee = @shared_callees[place.at(@program.entry_of(place.address))]
   callee.exits[place.address] = exit
   for call, frame in copy callee.frames { @pair(call, frame, exit) }

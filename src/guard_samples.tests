@@ -1,0 +1,159 @@
+// Makes random programs that have much to learn from. Their variables and fields start with several
+// values each, and most branches lead to exits of their own, so that paths go far without merging.
+import random
+
+const objects: List<Text> = ["a", "b", "c"]
+const integers: List<Text> = ["i", "j", "k"]
+const results: List<Text> = ["s", "t"]
+const constants: List<Text> = ["0", "1", "2", "7", "-9223372036854775808"]
+const variables = objects + integers + results
+
+type Writer {
+  rng: random.Rng,
+  can_call: Bool,
+  lines: List<Text> = [],
+  exits: List<Text> = [],
+  // The loads and comparisons so far, without their variables, so that they can be repeated.
+  tests: List<Text> = ["load tag a"],
+  label_count: Int = 0,
+}
+
+pub fn program(seed: Int) -> List<Text> {
+  var writer = Writer { rng: random.new(seed), can_call: seed % 3 == 0 }
+  writer.lines = ["i = input", "j = set 1", "k = set 2", "a = new tag:1 item:i"]
+  writer.lines.extend(["b = new tag:2 item:0 next:a", "c = set b"])
+  writer.add_body(max_size: 14)
+  if writer.can_call {
+    writer.lines.push("function f a b c i j k")
+    writer.add_body(max_size: 6)
+  }
+
+  writer.lines
+}
+
+fn Writer.add_body(edit self, max_size: Int) {
+  @lines.push("label top")
+  for _ in 0..@rng.between(1, 4) { @add_choice() }
+  for _ in 0..@rng.between(3, max_size) { @add_statement() }
+  @lines.extend(["go = input", "branch top go", "label end"])
+  @add_views()
+  @lines.push("return {@pick(objects)}")
+  @lines.append(replace(edit @exits, []))
+}
+
+// Changes some variables and fields on just one of two paths, which then merge.
+fn Writer.add_choice(edit self) {
+  label = @new_label()
+  @lines.extend(["go = input", "branch {label} go"])
+  for _ in 0..@rng.between(1, 3) {
+    line = @change()
+    @lines.push(line)
+  }
+
+  @lines.push("label {label}")
+}
+
+fn Writer.change(edit self) -> Text {
+  match @rng.below(9) {
+    0..=1 => "{@pick(objects)} = new tag:{@integer()} item:{@integer()} next:{@object()}"
+    2 => "{@pick(objects)} = set {@object()}"
+    3..=4 => "{@pick(integers)} = set {@integer()}"
+    5 => "{@pick(integers)} = {@pick(["input", "add j 1"])}"
+    6..=7 => "store {@pick(["tag", "item"])} {@pick(objects)} {@integer()}"
+    else => "store next {@pick(objects)} {@object()}"
+  }
+}
+
+fn Writer.add_statement(edit self) {
+  match @rng.below(16) {
+    0..=9 => {
+      tested = @add_test()
+      if @rng.below(3) == 0 { @add_statement() }
+      if @rng.below(5) > 0 { @add_guard(tested) }
+    }
+    10..=12 => {
+      line = @change()
+      @lines.push(line)
+    }
+    13 => @add_guard(@pick(variables))
+    14 => @add_choice()
+    else => if @can_call {
+      line = "{@pick(objects)} = call f {@pick(objects)} b c {@integer()} j k"
+      @lines.push(line)
+    }
+  }
+}
+
+// Adds a load or a comparison, and returns the variable that has its result.
+fn Writer.add_test(edit self) -> Text {
+  action: Text = match @rng.below(12) {
+    0..=1 => "load {@pick(["tag", "item"])} {@pick(objects)}"
+    2 => "load next {@pick(objects)}"
+    3 => "equal {@pick(objects)} {@object()}"
+    4..=5 => "equal {@pick(integers)} {@integer()}"
+    6..=7 => "less {@integer()} {@integer()}"
+    8 => "equal {@pick(results)} {@pick(results + ["0", "1"])}"
+    else => @pick(copy @tests)
+  }
+
+  @tests.push(action)
+  is_integer = action.starts_with("load ") and not action.starts_with("load next")
+  to = @pick(
+    if is_integer { integers } else if action.starts_with("load") { objects } else { results }
+  )
+  @lines.push("{to} = {action}")
+  if not is_integer or @rng.below(3) == 0 { return to }
+
+  comparison = "{@pick(["equal", "less"])} {to} {@integer()}"
+  @tests.push(comparison)
+  @lines.push("s = {comparison}")
+  "s"
+}
+
+fn Writer.add_guard(edit self, tested: Str) {
+  match @rng.below(10) {
+    0 => @lines.push("assert {tested}")
+    1 => @lines.push("branch end {tested}")
+    else => {
+      // Either side may be the one that goes on.
+      exit = @new_label()
+      if @rng.below(2) == 0 {
+        @lines.push("branch {exit} {tested}")
+      } else {
+        @lines.extend(["branch {exit}_on {tested}", "jump {exit}", "label {exit}_on"])
+      }
+
+      main = replace(edit @lines, ["label {exit}"])
+      @add_views()
+      last = @pick(["return a", "return b", "jump end", "jump top"])
+      @exits.append(replace(edit @lines, main) + [last])
+    }
+  }
+}
+
+// Shows some of what has been learned.
+fn Writer.add_views(edit self) {
+  for _ in 0..@rng.between(1, 4) {
+    line: Text = match @rng.below(4) {
+      0 => "x = load {@pick(["tag", "item", "next"])} {@pick(objects)}"
+      else => "print {@pick(variables)}"
+    }
+
+    @lines.push(line)
+  }
+}
+
+fn Writer.new_label(edit self) -> Text {
+  @label_count += 1
+  "l{@label_count}"
+}
+
+fn Writer.object(edit self) -> Text {
+  if @rng.below(4) == 0 { "null" } else { @pick(objects) }
+}
+
+fn Writer.integer(edit self) -> Text {
+  @pick(if @rng.below(2) == 0 { constants } else { integers })
+}
+
+fn Writer.pick(edit self, choices: [Text]) -> Text { choices[@rng.below(choices.size)] }
