@@ -5,7 +5,7 @@
 part shared_calls
 
 import ./calls { Calls, Depth, Place }
-import ./facts { Facts, Mark, Symbol }
+import ./facts { Comparison, Facts, Mark, Symbol, Test }
 import ./faults
 import ./flow { Flow }
 import ./heap { AbstractHeap, Collector, Search, Snapshot }
@@ -299,9 +299,10 @@ fn Explorer.step(edit self, place: Place) -> Place? {
     }
     :input => @assign(address, @pool.add_value(Value.any_integer()))
     :compute(operator) => {
-      @combine(address, (left, right) => value.compute(operator, left, right))
+      results = @combine(operands, (left, right) => value.compute(operator, left, right))
+      if operator is :less { @compare(address, :less, results) } else { @assign(address, results) }
     }
-    :equal => @combine(address, value.compare)
+    :equal => @compare(address, :equal, @combine(operands, value.compare))
     :new(fields) => {
       slots = List.filled_by(fields.size, i => slot(Int(fields[i]), @value_of(operands[i])))
       @assign(address, @allocate(address, Site(address), slots.sorted_by(each => each.key)))
@@ -424,7 +425,7 @@ fn Explorer.narrow(edit self, operand: Operand, filter: Filter) -> Bool {
 }
 
 fn Explorer.learn(edit self, symbol: Symbol, filter: Filter) -> Bool {
-  @facts.learn(symbol, @pool.only(@facts.set_of(symbol), filter))
+  @facts.learn(symbol, @pool.only(@facts.set_of(symbol), filter), edit @pool)
 }
 
 fn Explorer.symbol_of(edit self, operand: Operand) -> Symbol {
@@ -446,13 +447,23 @@ fn Explorer.sites_of(edit self, operand: Operand) -> List<Site> {
   @pool.values.get(id).sites
 }
 
-// Assigns a function of the instruction's two operands.
-fn Explorer.combine(edit self, address: Address, result_of: fn(Value, Value) -> Value) {
-  operands = @program.instructions[address].operands
+// A function of two operands.
+fn Explorer.combine(
+  edit self,
+  operands: [Operand],
+  result_of: fn(Value, Value) -> Value,
+) -> ValueId {
   left = @value_of(operands[0])
   right = @value_of(operands[1])
   combined = result_of(@pool.values.get(left), @pool.values.get(right))
-  @assign(address, @pool.add_value(combined))
+  @pool.add_value(combined)
+}
+
+fn Explorer.compare(edit self, address: Address, test: Test, outcomes: ValueId) {
+  operands = @program.instructions[address].operands
+  left = @symbol_of(operands[0])
+  right = @symbol_of(operands[1])
+  @bind(address, @facts.compare(Comparison { test, left, right }, outcomes))
 }
 
 fn Explorer.observe(edit self, address: Address) {

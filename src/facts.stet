@@ -6,9 +6,22 @@
 //
 // Paths are followed depth first, so a branch that waits needs no copy of this. It keeps a mark,
 // and what has been learned since is undone when its turn comes.
+import ./summary { Pool }
+import ./value { Relation, Value }
 import ./value_pool { ValueId, nothing_id }
+import ./watchers { Watchers }
 
 pub type Symbol = distinct u32
+
+pub table Test | if_true: Relation | if_false: Relation {
+  equal        | :equal            | :unequal
+  less         | :ordered(:less)   | :ordered(:at_least)
+}
+
+pub data Comparison { test: Test, left: Symbol, right: Symbol }
+
+// Something that ties symbols together, so that narrowing one may narrow another.
+type Fact = compared(Comparison, result: Symbol)
 
 pub type Facts {
   // Without learning, no symbol is shared and nothing is remembered of where one came from.
@@ -16,19 +29,26 @@ pub type Facts {
   sets: List<ValueId> = [],  // By symbol.
   // Each narrowing, with the set that it replaced.
   narrowings: List<(Symbol, ValueId)> = [],
+  // The facts to apply again when a symbol is narrowed, and those that are due.
+  watchers: Watchers<Symbol, Fact> = Watchers.new(),
+  due: List<Fact> = [],
 }
 
 // A moment to go back to. The default is the one when nothing was known.
-pub type Mark { sets: Size = 0, narrowings: Size = 0 }
+pub type Mark { sets: Size = 0, narrowings: Size = 0, watchers: Size = 0 }
 
 pub fn Facts.new(learns: Bool) -> Facts { Facts { learns } }
 
-pub fn Facts.mark(self) -> Mark { Mark { sets: @sets.size, narrowings: @narrowings.size } }
+pub fn Facts.mark(self) -> Mark {
+  Mark { sets: @sets.size, narrowings: @narrowings.size, watchers: @watchers.mark() }
+}
 
 pub fn Facts.rewind(edit self, mark: Mark) {
   for (symbol, was) in reverse @narrowings[mark.narrowings..] { @sets[Int(symbol)] = was }
   @narrowings.truncate(mark.narrowings)
   @sets.truncate(mark.sets)
+  @watchers.rewind(mark.watchers)
+  @due.clear()
 }
 
 pub fn Facts.forget(edit self) { @rewind(Mark {}) }
@@ -45,13 +65,62 @@ pub fn Facts.copy_of(edit self, symbol: Symbol) -> Symbol {
   if @learns { symbol } else { @fresh(@set_of(symbol)) }
 }
 
-// Leaves the symbol with just these of its values. Returns false if no run can be on this path.
-pub fn Facts.learn(edit self, symbol: Symbol, kept: ValueId) -> Bool {
+// The symbol for a comparison's result, which is among these outcomes.
+pub fn Facts.compare(edit self, comparison: Comparison, outcomes: ValueId) -> Symbol {
+  result = @fresh(outcomes)
+  if @learns { @watchers.add(result, :compared(comparison, result)) }
+  result
+}
+
+// Leaves the symbol with just these of its values, and passes that on until nothing more goes.
+// Returns false if no run can be on this path, which then has to end.
+pub fn Facts.learn(edit self, symbol: Symbol, kept: ValueId, edit pool: Pool) -> Bool {
+  var goes_on = @narrow(symbol, kept)
+  while goes_on and @due.pop() is some(fact) {
+    goes_on = match fact {
+      :compared(comparison, result) => @apply_comparison(comparison, result, edit pool)
+    }
+  }
+
+  goes_on
+}
+
+// Returns whether the symbol has any values left.
+fn Facts.narrow(edit self, symbol: Symbol, kept: ValueId) -> Bool {
   was = @set_of(symbol)
   if kept != was {
     @narrowings.push((symbol, was))
     @sets[Int(symbol)] = kept
+    @watchers.copy_to(symbol, edit @due)
   }
 
   kept != nothing_id
+}
+
+fn Facts.value_of(self, symbol: Symbol, pool: Pool) -> read Value {
+  pool.values.get(@set_of(symbol))
+}
+
+// The result is 0 or 1, and has been narrowed, so it's known.
+fn Facts.apply_comparison(
+  edit self,
+  comparison: Comparison,
+  result: Symbol,
+  edit pool: Pool,
+) -> Bool {
+  Comparison { test, left, right } = comparison
+  relation = if @value_of(result, pool).has_zero { test.if_false } else { test.if_true }
+  for operand in [left, right] { @watchers.add(operand, :compared(comparison, result)) }
+  @relate(left, relation, right, edit pool) and @relate(right, relation.flipped(), left, edit pool)
+}
+
+fn Facts.relate(
+  edit self,
+  symbol: Symbol,
+  relation: Relation,
+  other: Symbol,
+  edit pool: Pool,
+) -> Bool {
+  kept = @value_of(symbol, pool).fitting(relation, @value_of(other, pool))
+  @narrow(symbol, pool.add_value(kept))
 }

@@ -394,3 +394,85 @@ test "a program with too many chains gets a report at depth 1" with scenarios {
 }
 
 fn row(line: Int, rest: Str) -> Text { "{"{line}".pad_start(5)}  {rest}\n" }
+
+const negated_test: List<Text> = [
+  "n = input",
+  "branch skip n",
+  "p = new v:1",
+  "label skip",
+  "q = set p",
+  "c = equal q null",
+  "c = equal c 0",
+  "branch use c",
+  "return p",
+  "label use",
+  "x = load v p",
+  "return x",
+]
+
+test "a negated test of a copy guards the original" with scenarios {
+  with_tool(() => {
+    expect run_command("", input: shorthand.to_json(negated_test)) == CommandResult {
+      stdout: """
+         line  instruction            possible values
+            1  n = input              -> n \{any integer}
+            2  if n jump to 5         n \{any integer}
+            3  p = new(v: 1)          -> p \{object@3}
+            5  q = p                  p \{null, object@3} -> q \{null, object@3}
+            6  c = q == null          q \{null, object@3} -> c \{0, 1}
+            7  c = c == 0             c \{0, 1} -> c \{0, 1}
+            8  if c jump to 11        c \{0, 1}
+            9  return p               p \{null}
+           11  x = p.v                p \{object@3} -> x \{1}
+           12  return x               x \{1}
+
+        No warnings: no run of this program can go wrong.
+
+        False warnings that collection eliminated: 0
+
+        Stored states: 2 (2 without collection)
+
+        """,
+    }
+  })
+}
+
+test "without learning, a branch narrows only its own operand" with scenarios {
+  with_tool(() => {
+    expect run_command("--no-learning", input: shorthand.to_json(negated_test)) == CommandResult {
+      exit_code: 1,
+      stdout: """
+         line  instruction            possible values
+            1  n = input              -> n \{any integer}
+            2  if n jump to 5         n \{any integer}
+            3  p = new(v: 1)          -> p \{object@3}
+            5  q = p                  p \{null, object@3} -> q \{null, object@3}
+            6  c = q == null          q \{null, object@3} -> c \{0, 1}
+            7  c = c == 0             c \{0, 1} -> c \{0, 1}
+            8  if c jump to 11        c \{0, 1}
+            9  return p               p \{null, object@3}
+           11  x = p.v                p \{null, object@3} -> x \{1}
+           12  return x               x \{1}
+
+        Warnings: 1
+          line 11: p may be null, but an object is needed
+
+        False warnings that collection eliminated: 0
+
+        Stored states: 2 (2 without collection)
+
+        """,
+    }
+  })
+}
+
+test "--no-learning works with the other options" with scenarios {
+  input = shorthand.to_json(negated_test)
+  options = "--call-depth 0 --no-comparison --max-states 2"
+  with_tool(() => {
+    expect run_command(options, input: input).exit_code == 0
+    result = run_command("{options} --no-learning", input: input)
+    expect result.exit_code == 1
+    expect result.stdout.ends_with("eliminated: not compared\n\nStored states: 2\n")
+  })
+}

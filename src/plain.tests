@@ -5,7 +5,7 @@
 import ./prediction { Reach }
 import ./program { Operator }
 import ./shorthand { Record, find_function, find_label, is_variable }
-import ./value { Filter, Site, Value, compare, compute }
+import ./value { Filter, Relation, Site, Value, compare, compute }
 
 // Variables or fields. One that's missing is null.
 type Slots = Map<Text, Value>
@@ -17,7 +17,9 @@ type State { variables: Slots = Map(), heap: Map<Site, Summary> = Map(), memory:
 
 // What's remembered since the last merge. A value is named after the variable that held it there,
 // the constant that it is, or the line that made it, as in "line 7". Nothing is ever dropped.
-type Memory { sets: Slots, names: Map<Text, Text> = Map() }
+type Memory { sets: Slots, names: Map<Text, Text> = Map(), comparisons: List<Comparison> = [] }
+
+type Comparison { op: Text, left: Text, right: Text, result: Text }
 
 // The positions of the last calls that led here, and of this record.
 type Place { chain: List<Int>, at: Int }
@@ -127,8 +129,27 @@ fn Memory.name_of(self, operand: Str) -> Text { @names.get(operand) else operand
 // Returns whether the path goes on.
 fn State.learn(edit self) -> Bool {
   edit memory = @memory else return true
+  loop {
+    before = copy memory.sets
+    for comparison in memory.comparisons { comparison.apply(edit memory.sets) }
+    if memory.sets == before { break }
+  }
+
   for name, edit value in @variables { value = get(memory.sets, memory.name_of(name)) }
   not memory.sets.any((_, value) => value == Value.nothing())
+}
+
+fn Comparison.apply(self, edit sets: Slots) {
+  (for_left, for_right): (Relation, Relation) = match (@op, sets[@result].text(_ => 0)) {
+    ("equal", "\{1}") => (:equal, :equal)
+    ("equal", "\{0}") => (:unequal, :unequal)
+    ("less", "\{1}") => (:ordered(:less), :ordered(:greater))
+    ("less", "\{0}") => (:ordered(:at_least), :ordered(:at_most))
+    else => return
+  }
+
+  sets[@left] = get(sets, @left).fitting(for_left, get(sets, @right))
+  sets[@right] = get(sets, @right).fitting(for_right, get(sets, @left))
 }
 
 // Remembers what an instruction did. Returns the value to write, or none if the path ends.
@@ -137,6 +158,15 @@ fn State.remember(edit self, record: Record, line: Int, written: Value) -> Value
   operands = record.operands.map(operand => memory.name_of(operand))
   name: Text = if record.op == "set" { operands[0] } else { "line {line}" }
   to = record.to else return written
+  if record.op is "equal" | "less" {
+    memory.comparisons.push(Comparison {
+      op: record.op,
+      left: operands[0],
+      right: operands[1],
+      result: name,
+    })
+  }
+
   memory.sets[name] = written
   memory.names[to] = name
   written

@@ -1,4 +1,6 @@
 // The sets of values that the analysis predicts, and arithmetic on them.
+part narrowing
+
 import ./program { Operator }
 
 // A set that would list more nonzero integers than this has all of them instead. So a loop that

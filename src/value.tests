@@ -112,3 +112,50 @@ test "sets with every integer are compared and printed exactly" {
   expect shown(compare(nonzero, set_of([:null, :integer(0), :object(1)]))) == "\{0}"
   expect shown(nonzero.join(set_of([:null, :object(1)]))) == "\{null, any integer but 0, object@1}"
 }
+
+const relations: List<Relation> = [
+  :equal,
+  :unequal,
+  :ordered(:less),
+  :ordered(:at_most),
+  :ordered(:greater),
+  :ordered(:at_least),
+]
+
+fn may_stand(a: Concrete, relation: Relation, b: Concrete) -> Bool {
+  match (a, relation, b) {
+    (_, :equal, _) => a == b
+    (_, :unequal, _) => a != b or a is :object(_)
+    (:integer(x), :ordered(:less), :integer(y)) => x < y
+    (:integer(x), :ordered(:at_most), :integer(y)) => x <= y
+    (:integer(x), :ordered(:greater), :integer(y)) => x > y
+    (:integer(x), :ordered(:at_least), :integer(y)) => x >= y
+    else => false
+  }
+}
+
+test "small sets keep exactly the members that fit a comparison" {
+  relation = each(relations)
+  for left_mask in 0..1 << few.size {
+    for right_mask in 0..1 << few.size {
+      (left, right) = (subset(left_mask), subset(right_mask))
+      expect set_of(left).fitting(relation, set_of(right))
+        == set_of(left.filter(a => right.any(b => may_stand(a, relation, b))))
+    }
+  }
+}
+
+test "integers that aren't listed are kept whole while any of them fits" {
+  all = Value.any_integer()
+  (least, greatest) = (Int.min_value(), Int.max_value())
+  expect shown(all.fitting(:ordered(:greater), of_integers([0]))) == "\{any integer but 0}"
+  expect shown(all.fitting(:ordered(:less), of_integers([1]))) == "\{any integer}"
+  expect shown(all.fitting(:ordered(:less), of_integers([least + 1]))) == "\{any integer but 0}"
+  expect shown(all.fitting(:ordered(:less), of_integers([least]))) == "\{}"
+  expect shown(all.fitting(:ordered(:greater), of_integers([greatest]))) == "\{}"
+  expect shown(all.fitting(:unequal, of_integers([0]))) == "\{any integer but 0}"
+  expect shown(all.fitting(:unequal, of_integers([5]))) == "\{any integer}"
+  expect shown(all.fitting(:equal, of_integers([0, 5]))) == "\{0, 5}"
+  expect shown(of_integers([0, 5]).fitting(:equal, all.only(:divisor))) == "\{5}"
+  expect of_integers([least, 3, greatest]).fitting(:ordered(:less), all) == of_integers([least, 3])
+}

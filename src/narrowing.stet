@@ -1,0 +1,99 @@
+// What's left of a set once something is known about its value.
+part of value
+
+// How one value is known to stand to another.
+pub type Relation = equal | unequal | ordered(Order)
+
+pub type Order = less | at_most | greater | at_least
+
+// The same knowledge, from the other value's side.
+pub table Relation.flipped(self) -> Relation {
+  :equal              => :equal
+  :unequal            => :unequal
+  :ordered(:less)     => :ordered(:greater)
+  :ordered(:at_most)  => :ordered(:at_least)
+  :ordered(:greater)  => :ordered(:less)
+  :ordered(:at_least) => :ordered(:at_most)
+}
+
+// The integers from `low` to `high`, of which there may be none.
+pub data Range { low: Int = Int.min_value(), high: Int = Int.max_value() }
+
+const empty_range = Range { low: 1, high: 0 }
+
+fn Range.has(self, integer: Int) -> Bool { @low <= integer <= @high }
+
+// The members that may stand in this relation to some member of the other set. Integers that aren't
+// listed stay or go together, unless they're equal to some that are.
+pub fn Value.fitting(self, relation: Relation, other: Value) -> Value {
+  if other == Value.nothing() { return other }
+  match relation {
+    :equal => @meet(other)
+    :unequal => if other.is_constant() { @without(other) } else { self }
+    :ordered(order) => @within(order.range(other))
+  }
+}
+
+// The members that both sets have.
+pub fn Value.meet(self, other: Value) -> Value {
+  Value {
+    has_null: @has_null and other.has_null,
+    has_zero: @has_zero and other.has_zero,
+    nonzero: match @nonzero {
+      :all => other.nonzero
+      :listed(listed) => :listed(listed.filter(integer => other.has(:integer(integer))))
+    },
+    sites: if @sites.size <= other.sites.size {
+      @sites.filter(site => other.has_site(site))
+    } else {
+      other.sites.filter(site => @has_site(site))
+    },
+  }
+}
+
+fn Value.has_site(self, site: Site) -> Bool {
+  @sites.get(@sites.partition_point(each => each < site)) == site
+}
+
+fn Value.without(self, constant: Value) -> Value {
+  Value {
+    has_null: @has_null and not constant.has_null,
+    has_zero: @has_zero and not constant.has_zero,
+    nonzero: @nonzero.filter(integer => not constant.has(:integer(integer))),
+    sites: @sites,
+  }
+}
+
+fn Value.within(self, range: Range) -> Value {
+  fits_nonzero = range.low <= range.high and (range.low != 0 or range.high != 0)
+  Value {
+    has_zero: @has_zero and range.has(0),
+    nonzero: if fits_nonzero {
+      @nonzero.filter(integer => range.has(integer))
+    } else {
+      :listed([])
+    },
+  }
+}
+
+// Integers that aren't listed are all kept.
+fn Nonzero.filter(self, keeps: fn(Int) -> Bool) -> Nonzero {
+  if self is :listed(listed) { :listed(listed.filter(keeps)) } else { :all }
+}
+
+// The integers that are in this order with some member of the set.
+fn Order.range(self, other: Value) -> Range {
+  span = other.span() else return empty_range
+  match self {
+    :less => Range { high: span.high.checked_sub(1) else return empty_range }
+    :at_most => Range { high: span.high }
+    :greater => Range { low: span.low.checked_add(1) else return empty_range }
+    :at_least => Range { low: span.low }
+  }
+}
+
+// From the set's least integer to its greatest, if it has any.
+fn Value.span(self) -> Range? {
+  integers = @integers() else return Range {}
+  Range { low: try integers.min(), high: try integers.max() }
+}
