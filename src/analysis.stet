@@ -308,8 +308,8 @@ fn Explorer.step(edit self, place: Place) -> Place? {
       @assign(address, @allocate(address, Site(address), slots.sorted_by(each => each.key)))
     }
     :load(field) => {
-      sites = @sites_of(operands[0])
-      @assign(address, @heap.load(sites, u32(Int(field)), edit @pool))
+      object = @symbol_of(operands[0])
+      @bind(address, @facts.load(object, u32(Int(field)), @heap, edit @pool))
     }
     :store(field) => {
       sites = @sites_of(operands[0])

@@ -418,6 +418,45 @@ test "integers that are listed later have to fit the comparisons before" {
   ])[0] == expected
 }
 
+// Leaves `e` as either of two objects, which are made on lines 1 and 4.
+const either_object: List<Text> = [
+  "e = new tag:1",
+  "go = input",
+  "branch got go",
+  "e = new tag:2",
+  "label got",
+]
+
+test "a tag tells which object it came from, by what the field held when it was loaded" {
+  expect findings(
+    either_object + [
+      "t = load tag e",
+      "store tag e 1",
+      "c = equal t 1",
+      "branch first c",
+      "print e",
+      "return null",
+      "label first",
+      "print e",
+      "return null",
+    ]
+  ) == ["\{object@4}", "\{object@1}"]
+}
+
+test "what's learned passes through variables that are no longer live" {
+  expect findings(
+    either_object + [
+      "kept = set e",
+      "e = load tag e",
+      "e = less e 2",
+      "e = equal e 0",
+      "assert e",
+      "print kept",
+      "return null",
+    ]
+  )[0] == "\{object@4}"
+}
+
 fn reach_text(reach: Reach, line_of: fn(Site) -> Int) -> Text {
   (reach.operands + [reach.written]).map(value => value.text(line_of)).join(" ")
 }

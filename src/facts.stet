@@ -6,8 +6,11 @@
 //
 // Paths are followed depth first, so a branch that waits needs no copy of this. It keeps a mark,
 // and what has been learned since is undone when its turn comes.
+part loads
+
+import ./heap { AbstractHeap }
 import ./summary { Pool }
-import ./value { Relation, Value }
+import ./value { Relation, Site, Value }
 import ./value_pool { ValueId, nothing_id }
 import ./watchers { Watchers }
 
@@ -21,7 +24,7 @@ pub table Test | if_true: Relation | if_false: Relation {
 pub data Comparison { test: Test, left: Symbol, right: Symbol }
 
 // Something that ties symbols together, so that narrowing one may narrow another.
-type Fact = compared(Comparison, result: Symbol)
+type Fact = compared(Comparison, result: Symbol) | tag(load: Size)
 
 pub type Facts {
   // Without learning, no symbol is shared and nothing is remembered of where one came from.
@@ -29,24 +32,31 @@ pub type Facts {
   sets: List<ValueId> = [],  // By symbol.
   // Each narrowing, with the set that it replaced.
   narrowings: List<(Symbol, ValueId)> = [],
+  loads: List<Load> = [],
   // The facts to apply again when a symbol is narrowed, and those that are due.
   watchers: Watchers<Symbol, Fact> = Watchers.new(),
   due: List<Fact> = [],
 }
 
 // A moment to go back to. The default is the one when nothing was known.
-pub type Mark { sets: Size = 0, narrowings: Size = 0, watchers: Size = 0 }
+pub type Mark { sets: Size = 0, narrowings: Size = 0, loads: Size = 0, watchers: Size = 0 }
 
 pub fn Facts.new(learns: Bool) -> Facts { Facts { learns } }
 
 pub fn Facts.mark(self) -> Mark {
-  Mark { sets: @sets.size, narrowings: @narrowings.size, watchers: @watchers.mark() }
+  Mark {
+    sets: @sets.size,
+    narrowings: @narrowings.size,
+    loads: @loads.size,
+    watchers: @watchers.mark(),
+  }
 }
 
 pub fn Facts.rewind(edit self, mark: Mark) {
   for (symbol, was) in reverse @narrowings[mark.narrowings..] { @sets[Int(symbol)] = was }
   @narrowings.truncate(mark.narrowings)
   @sets.truncate(mark.sets)
+  @loads.truncate(mark.loads)
   @watchers.rewind(mark.watchers)
   @due.clear()
 }
@@ -79,6 +89,7 @@ pub fn Facts.learn(edit self, symbol: Symbol, kept: ValueId, edit pool: Pool) ->
   while goes_on and @due.pop() is some(fact) {
     goes_on = match fact {
       :compared(comparison, result) => @apply_comparison(comparison, result, edit pool)
+      :tag(load) => @apply_tag(load, edit pool)
     }
   }
 

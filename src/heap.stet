@@ -73,6 +73,10 @@ pub fn AbstractHeap.summary_at(self, site: Site) -> SummaryId {
   @entries[@position(site)].summary
 }
 
+pub fn AbstractHeap.field(self, site: Site, key: u32, pool: Pool) -> ValueId {
+  pool.summary(@summary_at(site)).get(key)
+}
+
 // Reads a slot of an object that was made at one of these sites, which are sorted.
 pub fn AbstractHeap.load(self, sites: [Site], key: u32, edit pool: Pool) -> ValueId {
   claim pool.extends(old pool)
@@ -81,7 +85,7 @@ pub fn AbstractHeap.load(self, sites: [Site], key: u32, edit pool: Pool) -> Valu
   }
 
   first = sites.first() else return nothing_id
-  if sites.size == 1 { return pool.summary(@summary_at(first)).get(key) }
+  if sites.size == 1 { return @field(first, key, pool) }
 
   // The pool keeps every partial join. With this split, a load that has gained a site, wherever it
   // is, finds most of its joins there.

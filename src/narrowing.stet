@@ -51,6 +51,17 @@ pub fn Value.meet(self, other: Value) -> Value {
   }
 }
 
+pub fn Value.overlaps(self, other: Value) -> Bool {
+  (@has_null and other.has_null)
+    or (@has_zero and other.has_zero)
+    or overlap(@nonzero, other.nonzero)
+    or @sites.any(site => other.has_site(site))
+}
+
+pub fn Value.objects_where(self, keeps: fn(Site) -> Bool) -> Value {
+  Value { sites: @sites.filter(keeps) }
+}
+
 fn Value.has_site(self, site: Site) -> Bool {
   @sites.get(@sites.partition_point(each => each < site)) == site
 }

@@ -17,9 +17,17 @@ type State { variables: Slots = Map(), heap: Map<Site, Summary> = Map(), memory:
 
 // What's remembered since the last merge. A value is named after the variable that held it there,
 // the constant that it is, or the line that made it, as in "line 7". Nothing is ever dropped.
-type Memory { sets: Slots, names: Map<Text, Text> = Map(), comparisons: List<Comparison> = [] }
+type Memory {
+  sets: Slots,
+  names: Map<Text, Text> = Map(),
+  comparisons: List<Comparison> = [],
+  loads: List<Load> = [],
+}
 
 type Comparison { op: Text, left: Text, right: Text, result: Text }
+
+// `held` is what the field could hold at each site when it was loaded.
+type Load { object: Text, result: Text, held: Map<Site, Value> }
 
 // The positions of the last calls that led here, and of this record.
 type Place { chain: List<Int>, at: Int }
@@ -132,6 +140,7 @@ fn State.learn(edit self) -> Bool {
   loop {
     before = copy memory.sets
     for comparison in memory.comparisons { comparison.apply(edit memory.sets) }
+    for load in memory.loads { load.narrow_object(edit memory.sets) }
     if memory.sets == before { break }
   }
 
@@ -152,6 +161,17 @@ fn Comparison.apply(self, edit sets: Slots) {
   sets[@right] = get(sets, @right).fitting(for_right, get(sets, @left))
 }
 
+fn Load.narrow_object(self, edit sets: Slots) {
+  var kept = Value.nothing()
+  for site in sets[@object].sites {
+    if @held[site].meet(sets[@result]) != Value.nothing() {
+      kept = kept.join(Value.of(:object(site)))
+    }
+  }
+
+  sets[@object] = kept
+}
+
 // Remembers what an instruction did. Returns the value to write, or none if the path ends.
 fn State.remember(edit self, record: Record, line: Int, written: Value) -> Value? {
   edit memory = @memory else return written
@@ -165,6 +185,12 @@ fn State.remember(edit self, record: Record, line: Int, written: Value) -> Value
       right: operands[1],
       result: name,
     })
+  }
+
+  if record.op == "load" {
+    sites = memory.sets[operands[0]].sites
+    held = Map.of(sites, site => (site, get(@heap[site].slots, record.name)))
+    memory.loads.push(Load { object: operands[0], result: name, held })
   }
 
   memory.sets[name] = written

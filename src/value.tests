@@ -141,6 +141,7 @@ test "small sets keep exactly the members that fit a comparison" {
       (left, right) = (subset(left_mask), subset(right_mask))
       expect set_of(left).fitting(relation, set_of(right))
         == set_of(left.filter(a => right.any(b => may_stand(a, relation, b))))
+      expect set_of(left).overlaps(set_of(right)) == ((left_mask & right_mask) != 0)
     }
   }
 }
