@@ -306,15 +306,17 @@ fn Explorer.step(edit self, place: Place) -> Place? {
     :new(fields) => {
       slots = List.filled_by(fields.size, i => slot(Int(fields[i]), @value_of(operands[i])))
       @assign(address, @allocate(address, Site(address), slots.sorted_by(each => each.key)))
+      @facts.note(:made(Site(address)))
     }
     :load(field) => {
       object = @symbol_of(operands[0])
-      @bind(address, @facts.load(object, u32(Int(field)), @heap, edit @pool))
+      @bind(address, try @facts.load(object, u32(Int(field)), edit @heap, edit @pool))
     }
     :store(field) => {
       sites = @sites_of(operands[0])
       stored = @value_of(operands[1])
       @heap.store(sites, u32(Int(field)), stored, edit @pool)
+      @facts.note(:wrote(u32(Int(field))))
     }
     :jump(target) => return place.at(target)
     :branch(target) => {
@@ -425,7 +427,7 @@ fn Explorer.narrow(edit self, operand: Operand, filter: Filter) -> Bool {
 }
 
 fn Explorer.learn(edit self, symbol: Symbol, filter: Filter) -> Bool {
-  @facts.learn(symbol, @pool.only(@facts.set_of(symbol), filter), edit @pool)
+  @facts.learn(symbol, @pool.only(@facts.set_of(symbol), filter), edit @heap, edit @pool)
 }
 
 fn Explorer.symbol_of(edit self, operand: Operand) -> Symbol {

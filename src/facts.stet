@@ -10,6 +10,7 @@ part loads
 
 import ./heap { AbstractHeap }
 import ./summary { Pool }
+import ./undo_map { UndoMap }
 import ./value { Relation, Site, Value }
 import ./value_pool { ValueId, nothing_id }
 import ./watchers { Watchers }
@@ -24,7 +25,7 @@ pub table Test | if_true: Relation | if_false: Relation {
 pub data Comparison { test: Test, left: Symbol, right: Symbol }
 
 // Something that ties symbols together, so that narrowing one may narrow another.
-type Fact = compared(Comparison, result: Symbol) | tag(load: Size)
+type Fact = compared(Comparison, result: Symbol) | tag(load: Size) | field(load: Size)
 
 pub type Facts {
   // Without learning, no symbol is shared and nothing is remembered of where one came from.
@@ -33,13 +34,21 @@ pub type Facts {
   // Each narrowing, with the set that it replaced.
   narrowings: List<(Symbol, ValueId)> = [],
   loads: List<Load> = [],
+  // How many loads there had been at the latest change of each kind.
+  changes: UndoMap<Change, Size> = UndoMap.new(),
   // The facts to apply again when a symbol is narrowed, and those that are due.
   watchers: Watchers<Symbol, Fact> = Watchers.new(),
   due: List<Fact> = [],
 }
 
 // A moment to go back to. The default is the one when nothing was known.
-pub type Mark { sets: Size = 0, narrowings: Size = 0, loads: Size = 0, watchers: Size = 0 }
+pub type Mark {
+  sets: Size = 0,
+  narrowings: Size = 0,
+  loads: Size = 0,
+  changes: Size = 0,
+  watchers: Size = 0,
+}
 
 pub fn Facts.new(learns: Bool) -> Facts { Facts { learns } }
 
@@ -48,6 +57,7 @@ pub fn Facts.mark(self) -> Mark {
     sets: @sets.size,
     narrowings: @narrowings.size,
     loads: @loads.size,
+    changes: @changes.mark(),
     watchers: @watchers.mark(),
   }
 }
@@ -57,6 +67,7 @@ pub fn Facts.rewind(edit self, mark: Mark) {
   @narrowings.truncate(mark.narrowings)
   @sets.truncate(mark.sets)
   @loads.truncate(mark.loads)
+  @changes.rewind(mark.changes)
   @watchers.rewind(mark.watchers)
   @due.clear()
 }
@@ -84,12 +95,22 @@ pub fn Facts.compare(edit self, comparison: Comparison, outcomes: ValueId) -> Sy
 
 // Leaves the symbol with just these of its values, and passes that on until nothing more goes.
 // Returns false if no run can be on this path, which then has to end.
-pub fn Facts.learn(edit self, symbol: Symbol, kept: ValueId, edit pool: Pool) -> Bool {
+pub fn Facts.learn(
+  edit self,
+  symbol: Symbol,
+  kept: ValueId,
+  edit heap: AbstractHeap,
+  edit pool: Pool,
+) -> Bool {
   var goes_on = @narrow(symbol, kept)
   while goes_on and @due.pop() is some(fact) {
     goes_on = match fact {
       :compared(comparison, result) => @apply_comparison(comparison, result, edit pool)
       :tag(load) => @apply_tag(load, edit pool)
+      :field(load) => {
+        @apply_field(load, edit heap, edit pool)
+        true
+      }
     }
   }
 

@@ -164,6 +164,11 @@ pub fn AbstractHeap.store(edit self, sites: [Site], key: u32, value: ValueId, ed
   }
 }
 
+// Whether the site has a summary, and it stands for exactly one object.
+pub fn AbstractHeap.has_one(self, site: Site, pool: Pool) -> Bool {
+  @has(site) and pool.summary(@summary_at(site)).count is :one
+}
+
 // Whether this has every summary and value of the other, and many objects wherever that has.
 pub spec fn AbstractHeap.covers(self, other: AbstractHeap, pool: Pool) -> Bool {
   every site: Site {

@@ -476,3 +476,156 @@ test "--no-learning works with the other options" with scenarios {
     expect result.stdout.ends_with("eliminated: not compared\n\nStored states: 2\n")
   })
 }
+
+test "a tested field stays narrowed through merges and calls" with scenarios {
+  input = shorthand.to_json([
+    "o = new",
+    "label top",
+    "t = load cache o",
+    "branch ready t",
+    "t = new v:3",
+    "store cache o t",
+    "label ready",
+    "x = call read o",
+    "g = input",
+    "branch top g",
+    "return x",
+    "function read o",
+    "t = load cache o",
+    "x = load v t",
+    "return x",
+  ])
+
+  with_tool(() => {
+    expect run_command("--call-depth 1", input: input) == CommandResult {
+      stdout: """
+         line  instruction            possible values
+            1  o = new()              -> o \{object@1}
+            3  t = o.cache            o \{object@1} -> t \{null, object@5}
+            4  if t jump to 8         t \{null, object@5}
+            5  t = new(v: 3)          -> t \{object@5}
+            6  o.cache = t            o \{object@1} t \{object@5}
+            8  x = read(o)            o \{object@1} -> x \{3}
+            9  g = input              -> g \{any integer}
+           10  if g jump to 3         g \{any integer}
+           11  return x               x \{3}
+
+           12  function read(o)
+           13  t = o.cache            o \{object@1} -> t \{object@5}
+           14  x = t.v                t \{object@5} -> x \{3}
+           15  return x               x \{3}
+
+        No warnings: no run of this program can go wrong.
+
+        False warnings that collection eliminated: 0
+
+        Stored states: 5 (5 without collection)
+
+        """,
+    }
+  })
+}
+
+test "what's remembered is about values, and a write stops it from applying to the field"
+    with scenarios {
+  input = shorthand.to_json([
+    "o = new",
+    "g = input",
+    "branch skip g",
+    "store n o 2",
+    "label skip",
+    "t = load n o",
+    "u = set t",
+    "c = equal t null",
+    "t = input",
+    "store n o null",
+    "branch out c",
+    "print u",
+    "print t",
+    "u = load n o",
+    "u = add u 1",
+    "label out",
+    "return 0",
+  ])
+
+  with_tool(() => {
+    expect run_command("", input: input) == CommandResult {
+      exit_code: 1,
+      stdout: """
+         line  instruction            possible values
+            1  o = new()              -> o \{object@1}
+            2  g = input              -> g \{any integer}
+            3  if g jump to 6         g \{any integer}
+            4  o.n = 2                o \{object@1}
+            6  t = o.n                o \{object@1} -> t \{null, 2}
+            7  u = t                  t \{null, 2} -> u \{null, 2}
+            8  c = t == null          t \{null, 2} -> c \{0, 1}
+            9  t = input              -> t \{any integer}
+           10  o.n = null             o \{object@1}
+           11  if c jump to 17        c \{0, 1}
+           12  print u                u \{2}
+           13  print t                t \{any integer}
+           14  u = o.n                o \{object@1} -> u \{null}
+           15  u = u + 1              u \{null} -> u \{}
+           17  return 0               reached
+
+        Warnings: 1
+          line 15: u may be null, but an integer is needed
+
+        False warnings that collection eliminated: 0
+
+        Stored states: 3 (3 without collection)
+
+        """,
+    }
+  })
+}
+
+test "a test of a collected object says nothing about the next one from its line" with scenarios {
+  input = shorthand.to_json([
+    "n = set 0",
+    "o = new v:0",
+    "label top",
+    "t = load v o",
+    "o = new v:n",
+    "branch some t",
+    "jump next",
+    "label some",
+    "x = load v o",
+    "y = div 6 x",
+    "label next",
+    "n = input",
+    "g = input",
+    "branch top g",
+    "return 0",
+  ])
+
+  with_tool(() => {
+    expect run_command("", input: input) == CommandResult {
+      exit_code: 1,
+      stdout: """
+         line  instruction            possible values
+            1  n = 0                  -> n \{0}
+            2  o = new(v: 0)          -> o \{object@2}
+            4  t = o.v                o \{object@2, object@5} -> t \{any integer}
+            5  o = new(v: n)          n \{any integer} -> o \{object@5}
+            6  if t jump to 9         t \{any integer}
+            7  jump to 12             reached
+            9  x = o.v                o \{object@5} -> x \{any integer}
+           10  y = 6 / x              x \{any integer} -> y \{any integer}
+           12  n = input              -> n \{any integer}
+           13  g = input              -> g \{any integer}
+           14  if g jump to 4         g \{any integer}
+           15  return 0               reached
+
+        Warnings: 1
+          line 10: x may be 0, which can't be a divisor
+
+        False warnings that collection eliminated: 0
+
+        Stored states: 3 (3 without collection)
+
+        """,
+    }
+  })
+}

@@ -26,8 +26,16 @@ type Memory {
 
 type Comparison { op: Text, left: Text, right: Text, result: Text }
 
-// `held` is what the field could hold at each site when it was loaded.
-type Load { object: Text, result: Text, held: Map<Site, Value> }
+// `held` is what the field could hold at each site when it was loaded. `lone` has the sites whose
+// summaries have stood for one and the same object ever since.
+type Load {
+  object: Text,
+  field: Text,
+  result: Text,
+  held: Map<Site, Value>,
+  lone: List<Site>,
+  is_overwritten: Bool = false,
+}
 
 // The positions of the last calls that led here, and of this record.
 type Place { chain: List<Int>, at: Int }
@@ -144,6 +152,14 @@ fn State.learn(edit self) -> Bool {
     if memory.sets == before { break }
   }
 
+  for load in memory.loads {
+    sites = memory.sets[load.object].sites
+    if sites is [site] and load.lone.has(site) and not load.is_overwritten {
+      edit slots = @heap[site].slots
+      slots[load.field] = get(slots, load.field).meet(memory.sets[load.result])
+    }
+  }
+
   for name, edit value in @variables { value = get(memory.sets, memory.name_of(name)) }
   not memory.sets.any((_, value) => value == Value.nothing())
 }
@@ -177,6 +193,11 @@ fn State.remember(edit self, record: Record, line: Int, written: Value) -> Value
   edit memory = @memory else return written
   operands = record.operands.map(operand => memory.name_of(operand))
   name: Text = if record.op == "set" { operands[0] } else { "line {line}" }
+  for edit load in memory.loads {
+    if record.op == "store" and record.name == load.field { load.is_overwritten = true }
+    if record.op == "new" { load.lone.retain(site => site != Site(line)) }
+  }
+
   to = record.to else return written
   if record.op is "equal" | "less" {
     memory.comparisons.push(Comparison {
@@ -190,12 +211,13 @@ fn State.remember(edit self, record: Record, line: Int, written: Value) -> Value
   if record.op == "load" {
     sites = memory.sets[operands[0]].sites
     held = Map.of(sites, site => (site, get(@heap[site].slots, record.name)))
-    memory.loads.push(Load { object: operands[0], result: name, held })
+    lone = sites.filter(site => not @heap[site].is_many)
+    memory.loads.push(Load { object: operands[0], field: record.name, result: name, held, lone })
   }
 
   memory.sets[name] = written
   memory.names[to] = name
-  written
+  if @learn() { (@memory else panic("it had one")).sets[name] } else { none }
 }
 
 fn Plain.arrive(edit self, target: Place, take state: State) {
@@ -213,6 +235,9 @@ fn Plain.arrive(edit self, target: Place, take state: State) {
   }
 
   state.heap.retain((site, _) => reached.has(site) or (not @collects and Int(site) < first_frame))
+  if edit state.memory is some(memory) {
+    for edit load in memory.loads { load.lone.retain(site => state.heap.has(site)) }
+  }
 
   // Only one path leads to a place with a memory, so the newer memory takes the older one's place.
   if @states.get(place) is some(stored) {
