@@ -300,9 +300,13 @@ fn Explorer.step(edit self, place: Place) -> Place? {
     :input => @assign(address, @pool.add_value(Value.any_integer()))
     :compute(operator) => {
       results = @combine(operands, (left, right) => value.compute(operator, left, right))
-      if operator is :less { @compare(address, :less, results) } else { @assign(address, results) }
+      if operator is :less {
+        @bind(address, try @compare(operands, :less, results))
+      } else {
+        @assign(address, results)
+      }
     }
-    :equal => @compare(address, :equal, @combine(operands, value.compare))
+    :equal => @bind(address, try @compare(operands, :equal, @combine(operands, value.compare)))
     :new(fields) => {
       slots = List.filled_by(fields.size, i => slot(Int(fields[i]), @value_of(operands[i])))
       @assign(address, @allocate(address, Site(address), slots.sorted_by(each => each.key)))
@@ -433,7 +437,7 @@ fn Explorer.learn(edit self, symbol: Symbol, filter: Filter) -> Bool {
 fn Explorer.symbol_of(edit self, operand: Operand) -> Symbol {
   if operand is :variable(variable) { return @registers[variable] }
   constant = @value_of(operand)
-  @facts.fresh(constant)
+  @facts.constant(constant)
 }
 
 fn Explorer.value_of(edit self, operand: Operand) -> ValueId {
@@ -461,11 +465,10 @@ fn Explorer.combine(
   @pool.add_value(combined)
 }
 
-fn Explorer.compare(edit self, address: Address, test: Test, outcomes: ValueId) {
-  operands = @program.instructions[address].operands
+fn Explorer.compare(edit self, operands: [Operand], test: Test, outcomes: ValueId) -> Symbol? {
   left = @symbol_of(operands[0])
   right = @symbol_of(operands[1])
-  @bind(address, @facts.compare(Comparison { test, left, right }, outcomes))
+  @facts.compare(Comparison { test, left, right }, outcomes, edit @heap, edit @pool)
 }
 
 fn Explorer.observe(edit self, address: Address) {

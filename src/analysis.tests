@@ -506,6 +506,57 @@ test "a load from a field that has no values left ends the path" {
   ])[..2] == ["\{0}", "unreachable"]
 }
 
+test "a comparison is a repeat only with the same operands, or copies, in the same order" {
+  (again, expected) = each(
+    ("equal n 5", "\{0}"),
+    ("equal m five", "\{0}"),
+    ("equal 5 n", "\{0, 1}"),
+    ("equal n sum", "\{0, 1}"),
+    ("less n 5", "\{0, 1}"),
+  )
+  expect findings([
+    "n = input",
+    "m = set n",
+    "five = set 5",
+    "sum = add 2 3",
+    "c = equal n 5",
+    "branch done c",
+    "d = {again}",
+    "print d",
+    "label done",
+    "return null",
+  ]) == [expected]
+}
+
+test "a repeat narrows the first result to what it would have given" {
+  expect findings([
+    "n = input",
+    "c = equal n 0",
+    "assert n",
+    "d = equal n 0",
+    "print c",
+    "return null",
+  ])[0] == "\{0}"
+}
+
+test "a load is a repeat until a field of that name is written" {
+  (between, expected) =
+    each(("store other e 1", "\{any integer but 0}"), ("store item other 1", "\{any integer}"))
+  expect findings([
+    "label top",
+    "n = input",
+    "e = new item:n next:e",
+    "branch top n",
+    "other = new",
+    "t = load item e",
+    "assert t",
+    between,
+    "u = load item e",
+    "print u",
+    "return null",
+  ])[0] == expected
+}
+
 fn reach_text(reach: Reach, line_of: fn(Site) -> Int) -> Text {
   (reach.operands + [reach.written]).map(value => value.text(line_of)).join(" ")
 }

@@ -24,6 +24,9 @@ pub table Test | if_true: Relation | if_false: Relation {
 
 pub data Comparison { test: Test, left: Symbol, right: Symbol }
 
+// What gives the same value whenever it's asked for.
+type Question = constant(ValueId) | compared(Comparison)
+
 // Something that ties symbols together, so that narrowing one may narrow another.
 type Fact = compared(Comparison, result: Symbol) | tag(load: Size) | field(load: Size)
 
@@ -33,7 +36,9 @@ pub type Facts {
   sets: List<ValueId> = [],  // By symbol.
   // Each narrowing, with the set that it replaced.
   narrowings: List<(Symbol, ValueId)> = [],
+  answers: UndoMap<Question, Symbol> = UndoMap.new(),
   loads: List<Load> = [],
+  latest_loads: UndoMap<(Symbol, u32), Size> = UndoMap.new(),  // By object and key.
   // How many loads there had been at the latest change of each kind.
   changes: UndoMap<Change, Size> = UndoMap.new(),
   // The facts to apply again when a symbol is narrowed, and those that are due.
@@ -45,7 +50,9 @@ pub type Facts {
 pub type Mark {
   sets: Size = 0,
   narrowings: Size = 0,
+  answers: Size = 0,
   loads: Size = 0,
+  latest_loads: Size = 0,
   changes: Size = 0,
   watchers: Size = 0,
 }
@@ -56,7 +63,9 @@ pub fn Facts.mark(self) -> Mark {
   Mark {
     sets: @sets.size,
     narrowings: @narrowings.size,
+    answers: @answers.mark(),
     loads: @loads.size,
+    latest_loads: @latest_loads.mark(),
     changes: @changes.mark(),
     watchers: @watchers.mark(),
   }
@@ -66,7 +75,9 @@ pub fn Facts.rewind(edit self, mark: Mark) {
   for (symbol, was) in reverse @narrowings[mark.narrowings..] { @sets[Int(symbol)] = was }
   @narrowings.truncate(mark.narrowings)
   @sets.truncate(mark.sets)
+  @answers.rewind(mark.answers)
   @loads.truncate(mark.loads)
+  @latest_loads.rewind(mark.latest_loads)
   @changes.rewind(mark.changes)
   @watchers.rewind(mark.watchers)
   @due.clear()
@@ -86,11 +97,46 @@ pub fn Facts.copy_of(edit self, symbol: Symbol) -> Symbol {
   if @learns { symbol } else { @fresh(@set_of(symbol)) }
 }
 
-// The symbol for a comparison's result, which is among these outcomes.
-pub fn Facts.compare(edit self, comparison: Comparison, outcomes: ValueId) -> Symbol {
+// The symbol for an integer or null, whose set has just that member.
+pub fn Facts.constant(edit self, set: ValueId) -> Symbol {
+  if @answers.get(:constant(set)) is some(known) { return known }
+  symbol = @fresh(set)
+  if @learns { @answers.put(:constant(set), symbol) }
+  symbol
+}
+
+// The symbol for a comparison's result, which is among these outcomes. Returns none if no run can
+// be on this path.
+pub fn Facts.compare(
+  edit self,
+  comparison: Comparison,
+  outcomes: ValueId,
+  edit heap: AbstractHeap,
+  edit pool: Pool,
+) -> Symbol? {
+  if @answers.get(:compared(comparison)) is some(first) {
+    return @confine(first, outcomes, edit heap, edit pool)
+  }
+
   result = @fresh(outcomes)
-  if @learns { @watchers.add(result, :compared(comparison, result)) }
+  if @learns {
+    @answers.put(:compared(comparison), result)
+    @watchers.add(result, :compared(comparison, result))
+  }
+
   result
+}
+
+// Learns that the symbol's value is in this set too. Returns the symbol, if the path goes on.
+fn Facts.confine(
+  edit self,
+  symbol: Symbol,
+  set: ValueId,
+  edit heap: AbstractHeap,
+  edit pool: Pool,
+) -> Symbol? {
+  kept = pool.meet_values(@set_of(symbol), set)
+  if @learn(symbol, kept, edit heap, edit pool) { symbol } else { none }
 }
 
 // Leaves the symbol with just these of its values, and passes that on until nothing more goes.

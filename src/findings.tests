@@ -76,6 +76,16 @@ test "collection often matters in the random programs" {
   expect all.count(((_, comparison)) => not comparison.eliminated.is_empty()) >= 5
 }
 
+test "learning often matters in the programs with guards" {
+  all = List.filled_by(100, seed => {
+    lines = guard_samples.program(seed)
+    (examine_lines(lines, none, true), examine_lines(lines, none, false))
+  })
+
+  expect all.count(((sharp, blurred)) => sharp.prediction != blurred.prediction) >= 50
+  expect all.count(((sharp, blurred)) => sharp.warnings != blurred.warnings) >= 10
+}
+
 test "a limit gives the whole prediction or none of it" (seed: u32) {
   (whole, _) = examine_sample(seed)
   for limit in 1..whole.stored_states {

@@ -5,13 +5,33 @@ import random
 const objects: List<Text> = ["a", "b", "c"]
 const integers: List<Text> = ["i", "j", "k"]
 const results: List<Text> = ["s", "t"]
-const constants: List<Text> = ["0", "1", "2", "7", "-9223372036854775808"]
+const constants: List<Text> = ["0", "1", "2", "7"]
 const variables = objects + integers + results
+
+// Leaves `a` as either of two objects, `b` as just one, and `c` as null or a list of many.
+const opening: List<Text> = [
+  "i = input",
+  "j = set 1",
+  "k = set 0",
+  "label more",
+  "b = new tag:j item:i next:c",
+  "a = set b",
+  "go = input",
+  "branch ready go",
+  "c = new tag:k item:j next:c",
+  "j = set 2",
+  "k = set 7",
+  "go = input",
+  "branch more go",
+  "a = new tag:0 item:k next:b",
+  "label ready",
+  "store next b a",
+]
 
 type Writer {
   rng: random.Rng,
   can_call: Bool,
-  lines: List<Text> = [],
+  lines: List<Text> = opening,
   exits: List<Text> = [],
   // The loads and comparisons so far, without their variables, so that they can be repeated.
   tests: List<Text> = ["load tag a"],
@@ -20,8 +40,6 @@ type Writer {
 
 pub fn program(seed: Int) -> List<Text> {
   var writer = Writer { rng: random.new(seed), can_call: seed % 3 == 0 }
-  writer.lines = ["i = input", "j = set 1", "k = set 2", "a = new tag:1 item:i"]
-  writer.lines.extend(["b = new tag:2 item:0 next:a", "c = set b"])
   writer.add_body(max_size: 14)
   if writer.can_call {
     writer.lines.push("function f a b c i j k")
@@ -33,7 +51,7 @@ pub fn program(seed: Int) -> List<Text> {
 
 fn Writer.add_body(edit self, max_size: Int) {
   @lines.push("label top")
-  for _ in 0..@rng.between(1, 4) { @add_choice() }
+  for _ in 0..@rng.below(3) { @add_choice() }
   for _ in 0..@rng.between(3, max_size) { @add_statement() }
   @lines.extend(["go = input", "branch top go", "label end"])
   @add_views()
@@ -91,7 +109,8 @@ fn Writer.add_test(edit self) -> Text {
     2 => "load next {@pick(objects)}"
     3 => "equal {@pick(objects)} {@object()}"
     4..=5 => "equal {@pick(integers)} {@integer()}"
-    6..=7 => "less {@integer()} {@integer()}"
+    6 => "less {@integer()} {@pick(integers)}"
+    7 => "less {@pick(integers)} {@pick(integers + ["1", "2", "-9223372036854775808"])}"
     8 => "equal {@pick(results)} {@pick(results + ["0", "1"])}"
     else => @pick(copy @tests)
   }
@@ -111,7 +130,7 @@ fn Writer.add_test(edit self) -> Text {
 }
 
 fn Writer.add_guard(edit self, tested: Str) {
-  match @rng.below(10) {
+  match @rng.below(16) {
     0 => @lines.push("assert {tested}")
     1 => @lines.push("branch end {tested}")
     else => {
@@ -124,6 +143,7 @@ fn Writer.add_guard(edit self, tested: Str) {
       }
 
       main = replace(edit @lines, ["label {exit}"])
+      for _ in 0..@rng.below(3) { @add_statement() }
       @add_views()
       last = @pick(["return a", "return b", "jump end", "jump top"])
       @exits.append(replace(edit @lines, main) + [last])
@@ -133,7 +153,7 @@ fn Writer.add_guard(edit self, tested: Str) {
 
 // Shows some of what has been learned.
 fn Writer.add_views(edit self) {
-  for _ in 0..@rng.between(1, 4) {
+  for _ in 0..@rng.between(2, 5) {
     line: Text = match @rng.below(4) {
       0 => "x = load {@pick(["tag", "item", "next"])} {@pick(objects)}"
       else => "print {@pick(variables)}"

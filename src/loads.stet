@@ -31,17 +31,36 @@ pub fn Facts.load(
   edit pool: Pool,
 ) -> Symbol? {
   sites = copy @value_of(object, pool).sites
-  result = @fresh(heap.load(sites, key, edit pool))
-  if not @learns { return result }
+  loaded = heap.load(sites, key, edit pool)
+  if not @learns { return @fresh(loaded) }
 
   held = sites.map(site => (site, heap.field(site, key, pool)))
-  @watchers.add(result, :tag(@loads.size))
-  for symbol in [object, result] { @watchers.add(symbol, :field(@loads.size)) }
-  @loads.push(Load { object, key, result, held })
+  earlier = @standing_load(object, key)
+  result = if earlier is some(at) { @loads[at].result } else { @fresh(loaded) }
 
-  // Learning may have left a field with no values, which rules its object out.
-  @due.push(:tag(@loads.size - 1))
-  if @learn(result, @set_of(result), edit heap, edit pool) { result } else { none }
+  // A repeat can say more than the load before it only if the objects have changed.
+  is_old_news = earlier is some(at)
+    and @loads[at].held == held
+    and not sites.any(site => @has_happened_since(at, :made(site)))
+  if not is_old_news { @add_load(Load { object, key, result, held }) }
+  @confine(result, loaded, edit heap, edit pool)
+}
+
+// The latest load of the object's field, unless a field of that name has been written since.
+fn Facts.standing_load(self, object: Symbol, key: u32) -> Size? {
+  at = try @latest_loads.get((object, key))
+  if @has_happened_since(at, :wrote(key)) { none } else { at }
+}
+
+fn Facts.add_load(edit self, take load: Load) {
+  at = @loads.size
+  @latest_loads.put((load.object, load.key), at)
+  @watchers.add(load.result, :tag(at))
+  for symbol in [load.object, load.result] { @watchers.add(symbol, :field(at)) }
+  @loads.push(load)
+
+  // These may apply at once: to a repeat, or where learning has left a field with no values.
+  @due.extend([:tag(at), :field(at)])
 }
 
 // Keeps the objects whose field could have held what's left of the loaded value.
@@ -62,6 +81,7 @@ fn Facts.apply_field(self, at: Size, edit heap: AbstractHeap, edit pool: Pool) {
   if @has_happened_since(at, :wrote(key)) or @has_happened_since(at, :made(site)) { return }
   if not heap.has_one(site, pool) { return }
 
-  kept = pool.values.get(heap.field(site, key, pool)).meet(@value_of(result, pool))
-  heap.store([site], key, pool.add_value(kept), edit pool)
+  whole = heap.field(site, key, pool)
+  kept = pool.meet_values(whole, @set_of(result))
+  if kept != whole { heap.store([site], key, kept, edit pool) }
 }

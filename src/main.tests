@@ -629,3 +629,155 @@ test "a test of a collected object says nothing about the next one from its line
     }
   })
 }
+
+test "comparisons bound a short loop, rule out a zero and are repeated" with scenarios {
+  input = shorthand.to_json([
+    "i = set 1",
+    "label top",
+    "x = div 60 i",
+    "i = add i 1",
+    "c = less i 4",
+    "branch top c",
+    "n = input",
+    "c = less 0 n",
+    "assert c",
+    "x = div i n",
+    "ok = less 0 n",
+    "assert ok",
+    "c = equal n i",
+    "branch same c",
+    "return n",
+    "label same",
+    "return n",
+  ])
+
+  with_tool(() => {
+    expect run_command("", input: input) == CommandResult {
+      exit_code: 1,
+      stdout: """
+         line  instruction            possible values
+            1  i = 1                  -> i \{1}
+            3  x = 60 / i             i \{1, 2, 3} -> x \{20, 30, 60}
+            4  i = i + 1              i \{1, 2, 3} -> i \{2, 3, 4}
+            5  c = i < 4              i \{2, 3, 4} -> c \{0, 1}
+            6  if c jump to 3         c \{0, 1}
+            7  n = input              -> n \{any integer}
+            8  c = 0 < n              n \{any integer} -> c \{0, 1}
+            9  assert c               c \{0, 1}
+           10  x = i / n              i \{4} n \{any integer but 0} -> x \{any integer}
+           11  ok = 0 < n             n \{any integer but 0} -> ok \{1}
+           12  assert ok              ok \{1}
+           13  c = n == i             n \{any integer but 0} i \{4} -> c \{0, 1}
+           14  if c jump to 17        c \{0, 1}
+           15  return n               n \{any integer but 0}
+           17  return n               n \{4}
+
+        Warnings: 1
+          line 9: c may be 0 or null, which fails the assertion
+
+        False warnings that collection eliminated: 0
+
+        Stored states: 2 (2 without collection)
+
+        """,
+    }
+  })
+}
+
+test "a tag picks the object, and a repeat narrows an earlier load" with scenarios {
+  input = shorthand.to_json([
+    "g = input",
+    "branch pair g",
+    "e = new tag:1 v:5",
+    "jump got",
+    "label pair",
+    "k = new v:1",
+    "e = new tag:2 left:k",
+    "label got",
+    "early = load v e",
+    "t = load tag e",
+    "c = equal t 1",
+    "branch num c",
+    "k = load left e",
+    "x = load v k",
+    "return x",
+    "label num",
+    "x = load v e",
+    "x = add x 1",
+    "return early",
+  ])
+
+  with_tool(() => {
+    expect run_command("", input: input) == CommandResult {
+      stdout: """
+         line  instruction               possible values
+            1  g = input                 -> g \{any integer}
+            2  if g jump to 6            g \{any integer}
+            3  e = new(tag: 1, v: 5)     -> e \{object@3}
+            4  jump to 9                 reached
+            6  k = new(v: 1)             -> k \{object@6}
+            7  e = new(tag: 2, left: k)  k \{object@6} -> e \{object@7}
+            9  early = e.v               e \{object@3, object@7} -> early \{null, 5}
+           10  t = e.tag                 e \{object@3, object@7} -> t \{1, 2}
+           11  c = t == 1                t \{1, 2} -> c \{0, 1}
+           12  if c jump to 17           c \{0, 1}
+           13  k = e.left                e \{object@7} -> k \{object@6}
+           14  x = k.v                   k \{object@6} -> x \{1}
+           15  return x                  x \{1}
+           17  x = e.v                   e \{object@3} -> x \{5}
+           18  x = x + 1                 x \{5} -> x \{6}
+           19  return early              early \{5}
+
+        No warnings: no run of this program can go wrong.
+
+        False warnings that collection eliminated: 0
+
+        Stored states: 2 (2 without collection)
+
+        """,
+    }
+  })
+}
+
+test "a repeated load is a copy, even from one of many objects" with scenarios {
+  input = shorthand.to_json([
+    "label top",
+    "h = new next:h",
+    "g = input",
+    "branch top g",
+    "label walk",
+    "t = load next h",
+    "c = equal t null",
+    "branch out c",
+    "h = load next h",
+    "jump walk",
+    "label out",
+    "t = load next h",
+    "return t",
+  ])
+
+  with_tool(() => {
+    expect run_command("", input: input) == CommandResult {
+      stdout: """
+         line  instruction            possible values
+            2  h = new(next: h)       h \{null, object@2} -> h \{object@2}
+            3  g = input              -> g \{any integer}
+            4  if g jump to 2         g \{any integer}
+            6  t = h.next             h \{object@2} -> t \{null, object@2}
+            7  c = t == null          t \{null, object@2} -> c \{0, 1}
+            8  if c jump to 12        c \{0, 1}
+            9  h = h.next             h \{object@2} -> h \{object@2}
+           10  jump to 6              reached
+           12  t = h.next             h \{object@2} -> t \{null}
+           13  return t               t \{null}
+
+        No warnings: no run of this program can go wrong.
+
+        False warnings that collection eliminated: 0
+
+        Stored states: 2 (2 without collection)
+
+        """,
+    }
+  })
+}

@@ -188,11 +188,25 @@ fn Load.narrow_object(self, edit sets: Slots) {
   sets[@object] = kept
 }
 
+// The value that this instruction gives a copy of, if there is one.
+fn Memory.earlier_name(self, record: Record, operands: [Text]) -> Text? {
+  match record.op {
+    "set" => operands[0]
+    "load" => @loads.first_where(load => {
+      load.object == operands[0] and load.field == record.name and not load.is_overwritten
+    })?.result
+    else => @comparisons.first_where(
+      each => each.op == record.op and [each.left, each.right] == operands
+    )?.result
+  }
+}
+
 // Remembers what an instruction did. Returns the value to write, or none if the path ends.
 fn State.remember(edit self, record: Record, line: Int, written: Value) -> Value? {
   edit memory = @memory else return written
   operands = record.operands.map(operand => memory.name_of(operand))
-  name: Text = if record.op == "set" { operands[0] } else { "line {line}" }
+  earlier = memory.earlier_name(record, operands)
+  name = earlier else "line {line}"
   for edit load in memory.loads {
     if record.op == "store" and record.name == load.field { load.is_overwritten = true }
     if record.op == "new" { load.lone.retain(site => site != Site(line)) }
@@ -215,7 +229,7 @@ fn State.remember(edit self, record: Record, line: Int, written: Value) -> Value
     memory.loads.push(Load { object: operands[0], field: record.name, result: name, held, lone })
   }
 
-  memory.sets[name] = written
+  memory.sets[name] = if earlier is none { written } else { get(memory.sets, name).meet(written) }
   memory.names[to] = name
   if @learn() { (@memory else panic("it had one")).sets[name] } else { none }
 }

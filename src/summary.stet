@@ -187,6 +187,8 @@ pub fn Pool.join_values(edit self, a: ValueId, b: ValueId) -> ValueId {
   @values.join(a, b)
 }
 
+pub fn Pool.meet_values(edit self, a: ValueId, b: ValueId) -> ValueId { @values.meet(a, b) }
+
 pub fn Pool.only(edit self, id: ValueId, filter: Filter) -> ValueId { @values.only(id, filter) }
 
 pub fn Pool.summary(self, id: SummaryId) -> read Summary { @summaries.key_at(Int(id)) }

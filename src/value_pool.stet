@@ -65,6 +65,10 @@ pub fn ValuePool.join(edit self, a: ValueId, b: ValueId) -> ValueId {
   joined
 }
 
+pub fn ValuePool.meet(edit self, a: ValueId, b: ValueId) -> ValueId {
+  if a == b { a } else { @add(@get(a).meet(@get(b))) }
+}
+
 pub fn ValuePool.only(edit self, id: ValueId, filter: Filter) -> ValueId {
   claim @extends(old self)
   claim every concrete: Concrete {
