@@ -6,29 +6,34 @@
 //
 // Paths are followed depth first, so a branch that waits needs no copy of this. It keeps a mark,
 // and what has been learned since is undone when its turn comes.
-part loads
+part comparisons, loads
 
 import ./heap { AbstractHeap }
 import ./summary { Pool }
 import ./undo_map { UndoMap }
-import ./value { Relation, Site, Value }
+import ./value { Range, Relation, Site, Value }
 import ./value_pool { ValueId, nothing_id }
 import ./watchers { Watchers }
 
 pub type Symbol = distinct u32
 
-pub table Test | if_true: Relation | if_false: Relation {
-  equal        | :equal            | :unequal
-  less         | :ordered(:less)   | :ordered(:at_least)
-}
-
-pub data Comparison { test: Test, left: Symbol, right: Symbol }
-
 // What gives the same value whenever it's asked for.
 type Question = constant(ValueId) | compared(Comparison)
 
 // Something that ties symbols together, so that narrowing one may narrow another.
-type Fact = compared(Comparison, result: Symbol) | tag(load: Size) | field(load: Size)
+type Fact =
+  | compared(Comparison, result: Symbol)
+  | bounded(Symbol)
+  | tag(load: Size)
+  | field(object: Symbol, key: u32)
+
+// The narrowings of a symbol that a fact waits for. One symbol may be in thousands of facts, and be
+// narrowed on the far side of as many branches, so each fact waits only for what it can act on.
+type Trigger =
+  | narrowed    // to anything
+  | listed      // to a set that lists its integers
+  | lists(Int)  // to a set that lists this one
+  | becomes(ValueId)
 
 pub type Facts {
   // Without learning, no symbol is shared and nothing is remembered of where one came from.
@@ -37,12 +42,14 @@ pub type Facts {
   // Each narrowing, with the set that it replaced.
   narrowings: List<(Symbol, ValueId)> = [],
   answers: UndoMap<Question, Symbol> = UndoMap.new(),
+  // What comparisons with constants allow, which a set can show only once it lists its integers.
+  bounds: UndoMap<Symbol, Range> = UndoMap.new(),
   loads: List<Load> = [],
   latest_loads: UndoMap<(Symbol, u32), Size> = UndoMap.new(),  // By object and key.
   // How many loads there had been at the latest change of each kind.
   changes: UndoMap<Change, Size> = UndoMap.new(),
   // The facts to apply again when a symbol is narrowed, and those that are due.
-  watchers: Watchers<Symbol, Fact> = Watchers.new(),
+  watchers: Watchers<(Symbol, Trigger), Fact> = Watchers.new(),
   due: List<Fact> = [],
 }
 
@@ -51,6 +58,7 @@ pub type Mark {
   sets: Size = 0,
   narrowings: Size = 0,
   answers: Size = 0,
+  bounds: Size = 0,
   loads: Size = 0,
   latest_loads: Size = 0,
   changes: Size = 0,
@@ -64,6 +72,7 @@ pub fn Facts.mark(self) -> Mark {
     sets: @sets.size,
     narrowings: @narrowings.size,
     answers: @answers.mark(),
+    bounds: @bounds.mark(),
     loads: @loads.size,
     latest_loads: @latest_loads.mark(),
     changes: @changes.mark(),
@@ -76,6 +85,7 @@ pub fn Facts.rewind(edit self, mark: Mark) {
   @narrowings.truncate(mark.narrowings)
   @sets.truncate(mark.sets)
   @answers.rewind(mark.answers)
+  @bounds.rewind(mark.bounds)
   @loads.truncate(mark.loads)
   @latest_loads.rewind(mark.latest_loads)
   @changes.rewind(mark.changes)
@@ -105,28 +115,6 @@ pub fn Facts.constant(edit self, set: ValueId) -> Symbol {
   symbol
 }
 
-// The symbol for a comparison's result, which is among these outcomes. Returns none if no run can
-// be on this path.
-pub fn Facts.compare(
-  edit self,
-  comparison: Comparison,
-  outcomes: ValueId,
-  edit heap: AbstractHeap,
-  edit pool: Pool,
-) -> Symbol? {
-  if @answers.get(:compared(comparison)) is some(first) {
-    return @confine(first, outcomes, edit heap, edit pool)
-  }
-
-  result = @fresh(outcomes)
-  if @learns {
-    @answers.put(:compared(comparison), result)
-    @watchers.add(result, :compared(comparison, result))
-  }
-
-  result
-}
-
 // Learns that the symbol's value is in this set too. Returns the symbol, if the path goes on.
 fn Facts.confine(
   edit self,
@@ -148,13 +136,14 @@ pub fn Facts.learn(
   edit heap: AbstractHeap,
   edit pool: Pool,
 ) -> Bool {
-  var goes_on = @narrow(symbol, kept)
+  var goes_on = @narrow(symbol, kept, pool)
   while goes_on and @due.pop() is some(fact) {
     goes_on = match fact {
       :compared(comparison, result) => @apply_comparison(comparison, result, edit pool)
+      :bounded(bounded) => @apply_bounds(bounded, edit pool)
       :tag(load) => @apply_tag(load, edit pool)
-      :field(load) => {
-        @apply_field(load, edit heap, edit pool)
+      :field(object, key) => {
+        @apply_field(object, key, edit heap, edit pool)
         true
       }
     }
@@ -164,41 +153,30 @@ pub fn Facts.learn(
 }
 
 // Returns whether the symbol has any values left.
-fn Facts.narrow(edit self, symbol: Symbol, kept: ValueId) -> Bool {
+fn Facts.narrow(edit self, symbol: Symbol, kept: ValueId, pool: Pool) -> Bool {
   was = @set_of(symbol)
   if kept != was {
     @narrowings.push((symbol, was))
     @sets[Int(symbol)] = kept
-    @watchers.copy_to(symbol, edit @due)
+    @wake(symbol, :narrowed)
+    @wake(symbol, :becomes(kept))
+    if pool.values.get(kept).nonzero is :listed(listed) {
+      @wake(symbol, :listed)
+      for integer in listed { @wake(symbol, :lists(integer)) }
+    }
   }
 
   kept != nothing_id
 }
 
+fn Facts.watch(edit self, symbol: Symbol, trigger: Trigger, fact: Fact) {
+  @watchers.add((symbol, trigger), fact)
+}
+
+fn Facts.wake(edit self, symbol: Symbol, trigger: Trigger) {
+  @watchers.copy_to((symbol, trigger), edit @due)
+}
+
 fn Facts.value_of(self, symbol: Symbol, pool: Pool) -> read Value {
   pool.values.get(@set_of(symbol))
-}
-
-// The result is 0 or 1, and has been narrowed, so it's known.
-fn Facts.apply_comparison(
-  edit self,
-  comparison: Comparison,
-  result: Symbol,
-  edit pool: Pool,
-) -> Bool {
-  Comparison { test, left, right } = comparison
-  relation = if @value_of(result, pool).has_zero { test.if_false } else { test.if_true }
-  for operand in [left, right] { @watchers.add(operand, :compared(comparison, result)) }
-  @relate(left, relation, right, edit pool) and @relate(right, relation.flipped(), left, edit pool)
-}
-
-fn Facts.relate(
-  edit self,
-  symbol: Symbol,
-  relation: Relation,
-  other: Symbol,
-  edit pool: Pool,
-) -> Bool {
-  kept = @value_of(symbol, pool).fitting(relation, @value_of(other, pool))
-  @narrow(symbol, pool.add_value(kept))
 }

@@ -43,6 +43,7 @@ pub fn Facts.load(
     and @loads[at].held == held
     and not sites.any(site => @has_happened_since(at, :made(site)))
   if not is_old_news { @add_load(Load { object, key, result, held }) }
+  if earlier is not none and not is_old_news { @due.push(:field(object, key)) }
   @confine(result, loaded, edit heap, edit pool)
 }
 
@@ -55,12 +56,12 @@ fn Facts.standing_load(self, object: Symbol, key: u32) -> Size? {
 fn Facts.add_load(edit self, take load: Load) {
   at = @loads.size
   @latest_loads.put((load.object, load.key), at)
-  @watchers.add(load.result, :tag(at))
-  for symbol in [load.object, load.result] { @watchers.add(symbol, :field(at)) }
+  @watch(load.result, :narrowed, :tag(at))
+  @watch(load.result, :narrowed, :field(load.object, load.key))
   @loads.push(load)
 
-  // These may apply at once: to a repeat, or where learning has left a field with no values.
-  @due.extend([:tag(at), :field(at)])
+  // Learning may have left a field with no values, and a repeat's value may be narrowed already.
+  @due.push(:tag(at))
 }
 
 // Keeps the objects whose field could have held what's left of the loaded value.
@@ -71,17 +72,23 @@ fn Facts.apply_tag(edit self, at: Size, edit pool: Pool) -> Bool {
     .objects_where(site => { pool.values.get(load.held_at(site)).overlaps(loaded) })
 
   object = load.object
-  @narrow(object, pool.add_value(kept))
+  @narrow(object, pool.add_value(kept), pool)
 }
 
 // Takes what the loaded value has lost out of the field, if that's known to hold it still.
-fn Facts.apply_field(self, at: Size, edit heap: AbstractHeap, edit pool: Pool) {
-  Load { object, key, result, .. } = @loads[at]
-  [site] = copy @value_of(object, pool).sites else return
-  if @has_happened_since(at, :wrote(key)) or @has_happened_since(at, :made(site)) { return }
-  if not heap.has_one(site, pool) { return }
+fn Facts.apply_field(
+  edit self,
+  object: Symbol,
+  key: u32,
+  edit heap: AbstractHeap,
+  edit pool: Pool,
+) {
+  at = @standing_load(object, key) else return
+  [site] =
+    copy @value_of(object, pool).sites else return @watch(object, :narrowed, :field(object, key))
 
+  if @has_happened_since(at, :made(site)) or not heap.has_one(site, pool) { return }
   whole = heap.field(site, key, pool)
-  kept = pool.meet_values(whole, @set_of(result))
+  kept = pool.meet_values(whole, @set_of(@loads[at].result))
   if kept != whole { heap.store([site], key, kept, edit pool) }
 }

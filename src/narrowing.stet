@@ -23,6 +23,10 @@ const empty_range = Range { low: 1, high: 0 }
 
 fn Range.has(self, integer: Int) -> Bool { @low <= integer <= @high }
 
+pub fn Range.meet(self, other: Range) -> Range {
+  Range { low: max(@low, other.low), high: min(@high, other.high) }
+}
+
 // The members that may stand in this relation to some member of the other set. Integers that aren't
 // listed stay or go together, unless they're equal to some that are.
 pub fn Value.fitting(self, relation: Relation, other: Value) -> Value {
@@ -62,6 +66,15 @@ pub fn Value.objects_where(self, keeps: fn(Site) -> Bool) -> Value {
   Value { sites: @sites.filter(keeps) }
 }
 
+// Null and the integers that the set names one by one.
+pub fn Value.constants(self) -> List<Concrete> {
+  var constants = List<Concrete>()
+  if @has_null { constants.push(:null) }
+  if @has_zero { constants.push(:integer(0)) }
+  if @nonzero is :listed(listed) { constants.append(listed.map(integer => :integer(integer))) }
+  constants
+}
+
 fn Value.has_site(self, site: Site) -> Bool {
   @sites.get(@sites.partition_point(each => each < site)) == site
 }
@@ -75,7 +88,7 @@ fn Value.without(self, constant: Value) -> Value {
   }
 }
 
-fn Value.within(self, range: Range) -> Value {
+pub fn Value.within(self, range: Range) -> Value {
   fits_nonzero = range.low <= range.high and (range.low != 0 or range.high != 0)
   Value {
     has_zero: @has_zero and range.has(0),
@@ -93,7 +106,7 @@ fn Nonzero.filter(self, keeps: fn(Int) -> Bool) -> Nonzero {
 }
 
 // The integers that are in this order with some member of the set.
-fn Order.range(self, other: Value) -> Range {
+pub fn Order.range(self, other: Value) -> Range {
   span = other.span() else return empty_range
   match self {
     :less => Range { high: span.high.checked_sub(1) else return empty_range }

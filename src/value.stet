@@ -228,7 +228,7 @@ fn Value.integers(self) -> List<Int>? {
   if @has_zero { listed + [0] } else { listed }
 }
 
-fn Value.is_constant(self) -> Bool {
+pub fn Value.is_constant(self) -> Bool {
   integers = @integers() else return false
   @sites.is_empty() and integers.size + Int(@has_null) <= 1
 }

@@ -23,5 +23,6 @@ pub fn Watchers.rewind(edit self, mark: Size) {
     (key, item) = copy @added.key_at(@added.size - 1)
     @added.swap_remove((key, item))
     _ = @by_key[key].pop()
+    if @by_key[key].is_empty() { @by_key.swap_remove(key) }
   }
 }

@@ -100,6 +100,62 @@ END
 expect_exit 0 timeout 30 "$PROGRAM" --call-depth 0 callers
 expect_text out 'Stored states: 4002 '
 
+# Writes a program that starts with the records in $1, and goes on with 100,000 or so loads, tests
+# and branches. Those in $2 come before each branch on c, with their # replaced by its number. Each
+# branch has an exit of its own, so nothing merges.
+write_guards() {
+  START=$1 STEP=$2 awk 'BEGIN {
+    count = int(100000 / (split(ENVIRON["STEP"], lines, "\n") + 1))
+    print ENVIRON["START"]
+    for (i = 1; i <= count; i++) {
+      step = ENVIRON["STEP"]
+      gsub(/#/, i, step)
+      print step
+      print "{\"op\":\"branch\",\"if\":\"c\",\"label\":\"l" i "\"}"
+    }
+    print "{\"op\":\"return\",\"value\":null}"
+    for (i = 1; i <= count; i++) {
+      print "{\"op\":\"label\",\"name\":\"l" i "\"}"
+      print "{\"op\":\"return\",\"value\":\"t\"}"
+    }
+  }' > guards
+}
+
+list='{"op":"label","name":"more"}
+{"op":"input","to":"n"}
+{"op":"new","to":"o","fields":{"item":"n","next":"o"}}
+{"op":"branch","if":"n","label":"more"}
+{"op":"input","to":"key"}'
+
+# A switch on one field. Each case has to fit all the tests before it.
+write_guards "$list" '{"op":"load","to":"t","object":"o","field":"item"}
+{"op":"less","to":"c","left":"t","right":-#}
+{"op":"branch","if":"c","label":"below#"}
+{"op":"jump","label":"case#"}
+{"op":"label","name":"below#"}
+{"op":"return","value":null}
+{"op":"label","name":"case#"}
+{"op":"equal","to":"c","left":"t","right":#}'
+expect_exit 0 timeout 10 "$PROGRAM" guards
+expect_text out 't {11111}'
+write_guards "$list" '{"op":"load","to":"t","object":"o","field":"item"}
+{"op":"equal","to":"c","left":"t","right":#}'
+expect_exit 0 timeout 10 "$PROGRAM" guards
+expect_text out 't {33333}'
+
+# A walk down a list, which is safe only because each step is tested.
+write_guards "$list" '{"op":"load","to":"o","object":"o","field":"next"}
+{"op":"equal","to":"c","left":"o","right":null}'
+expect_exit 0 timeout 10 "$PROGRAM" guards
+expect_exit 1 timeout 10 "$PROGRAM" --no-learning guards
+
+# A search, in which one key is compared with thousands of values and is narrowed at each exit.
+write_guards "$list" '{"op":"load","to":"o","object":"o","field":"next"}
+{"op":"load","to":"t","object":"o","field":"item"}
+{"op":"less","to":"t","left":"t","right":5}
+{"op":"equal","to":"c","left":"t","right":"key"}'
+expect_exit 1 timeout 10 "$PROGRAM" guards
+
 if [ -w /dev/full ]; then
   expect_exit 4 sh -c '"$PROGRAM" in > /dev/full'
   expect_text err 'the output is incomplete'

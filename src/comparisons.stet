@@ -1,0 +1,96 @@
+// What the result of a comparison says about its operands.
+part of facts
+
+pub table Test | if_true: Relation | if_false: Relation {
+  equal        | :equal            | :unequal
+  less         | :ordered(:less)   | :ordered(:at_least)
+}
+
+pub data Comparison { test: Test, left: Symbol, right: Symbol }
+
+// The symbol for a comparison's result, which is among these outcomes. Returns none if no run can
+// be on this path.
+pub fn Facts.compare(
+  edit self,
+  comparison: Comparison,
+  outcomes: ValueId,
+  edit heap: AbstractHeap,
+  edit pool: Pool,
+) -> Symbol? {
+  if @answers.get(:compared(comparison)) is some(first) {
+    return @confine(first, outcomes, edit heap, edit pool)
+  }
+
+  result = @fresh(outcomes)
+  if @learns {
+    @answers.put(:compared(comparison), result)
+    @watch(result, :narrowed, :compared(comparison, result))
+  }
+
+  result
+}
+
+// The result is 0 or 1, and has been narrowed, so it's known.
+fn Facts.apply_comparison(
+  edit self,
+  comparison: Comparison,
+  result: Symbol,
+  edit pool: Pool,
+) -> Bool {
+  Comparison { test, left, right } = comparison
+  relation = if @value_of(result, pool).has_zero { test.if_false } else { test.if_true }
+  fact = Fact.compared(comparison, result)
+  @relate(left, relation, right, fact, edit pool)
+    and @relate(right, relation.flipped(), left, fact, edit pool)
+}
+
+// Narrows one operand by the other, and has the fact applied again when that may narrow more.
+fn Facts.relate(
+  edit self,
+  symbol: Symbol,
+  relation: Relation,
+  other: Symbol,
+  fact: Fact,
+  edit pool: Pool,
+) -> Bool {
+  match relation {
+    :equal => @watch(symbol, :narrowed, fact)
+    :unequal => @watch_unequal(symbol, other, fact, edit pool)
+    :ordered(order) => if @value_of(other, pool).is_constant() {
+      @bound(symbol, order.range(@value_of(other, pool)))
+    } else {
+      @watch(symbol, :listed, fact)
+    }
+  }
+
+  kept = @value_of(symbol, pool).fitting(relation, @value_of(other, pool))
+  @narrow(symbol, pool.add_value(kept), pool)
+}
+
+// Being unequal rules a value out only when one operand is that constant and the other lists it.
+fn Facts.watch_unequal(edit self, symbol: Symbol, other: Symbol, fact: Fact, edit pool: Pool) {
+  shared = @value_of(symbol, pool).meet(@value_of(other, pool))
+
+  // Both have to list their integers, so it's enough to wait for the newer, which is in fewer
+  // facts.
+  if shared.nonzero is :all and symbol >= other { @watch(symbol, :listed, fact) }
+  for constant in shared.constants() {
+    if constant is :integer(integer) and @value_of(other, pool).is_constant() {
+      @watch(symbol, :lists(integer), fact)
+    } else {
+      @watch(symbol, :becomes(pool.add_value(Value.of(constant))), fact)
+    }
+  }
+}
+
+// One range stands for all of the symbol's comparisons with constants.
+fn Facts.bound(edit self, symbol: Symbol, range: Range) {
+  @bounds.put(symbol, range.meet(@bounds.get(symbol) else Range {}))
+  @watch(symbol, :listed, :bounded(symbol))
+}
+
+fn Facts.apply_bounds(edit self, symbol: Symbol, edit pool: Pool) -> Bool {
+  range = @bounds.get(symbol) else panic("a bounded symbol has a range")
+  kept = @value_of(symbol, pool).within(range)
+  @narrow(symbol, pool.add_value(kept), pool)
+}
