@@ -164,10 +164,16 @@ fn Explorer.run(edit self) {
 fn Explorer.follow(edit self, start: Place?) {
   var next = start
   while next is some(place) {
-    if @flow.is_merge[place.address] { return @merge(place) }
+    if @flow.is_merge[place.address] {
+      @settle()
+      return @merge(place)
+    }
+
     next = @step(place)
   }
 }
+
+fn Explorer.settle(edit self) { @facts.settle(edit @heap, edit @pool) }
 
 fn Explorer.live_values(self, address: Address) -> List<ValueId> {
   @flow.live[address].map(variable => @value_in(variable))
@@ -308,6 +314,7 @@ fn Explorer.step(edit self, place: Place) -> Place? {
     }
     :equal => @bind(address, try @compare(operands, :equal, @combine(operands, value.compare)))
     :new(fields) => {
+      if @heap.has(Site(address)) { @settle() }
       slots = List.filled_by(fields.size, i => slot(Int(fields[i]), @value_of(operands[i])))
       @assign(address, @allocate(address, Site(address), slots.sorted_by(each => each.key)))
       @facts.note(:made(Site(address)))
@@ -319,6 +326,7 @@ fn Explorer.step(edit self, place: Place) -> Place? {
     :store(field) => {
       sites = @sites_of(operands[0])
       stored = @value_of(operands[1])
+      @facts.settle_field(sites, u32(Int(field)), edit @heap, edit @pool)
       @heap.store(sites, u32(Int(field)), stored, edit @pool)
       @facts.note(:wrote(u32(Int(field))))
     }
@@ -356,6 +364,7 @@ fn Explorer.allocate(edit self, address: Address, site: Site, take slots: List<S
 
 // Saves the variables that the caller will need in a frame, and returns the callee's entry.
 fn Explorer.call(edit self, place: Place, callee: Function) -> Place {
+  @settle()
   instruction = @program.instructions[place.address]
   arguments = instruction.operands.map(operand => @value_of(operand))
   saved = @flow.live[place.address + 1].filter(variable => variable != instruction.to)
@@ -376,6 +385,8 @@ fn Explorer.call(edit self, place: Place, callee: Function) -> Place {
 
 // Saves a path for each call that this may be returning to.
 fn Explorer.leave(edit self, place: Place, returned: ValueId) {
+  if place.context == calls.start.context { return }  // The main code has no caller.
+  @settle()
   if @calls.is_shared(place.context) { return @leave_shared(place, returned) }
 
   for frame in @sites_of(:variable(@program.return_address())) {
@@ -411,6 +422,7 @@ fn Explorer.fork(edit self, operand: Operand, place: Place) {
   condition = @symbol_of(operand)
   if @pool.values.get(@facts.set_of(condition)).is_within(:falsy) { return }
 
+  @facts.settle_if_many(edit @heap, edit @pool)
   variables = @flow.live[place.address].map(variable => @registers[variable])
   snapshot = @snapshot()
   @forks.push(:branch(Branch { place, condition, variables, snapshot, mark: @facts.mark() }))
@@ -431,7 +443,7 @@ fn Explorer.narrow(edit self, operand: Operand, filter: Filter) -> Bool {
 }
 
 fn Explorer.learn(edit self, symbol: Symbol, filter: Filter) -> Bool {
-  @facts.learn(symbol, @pool.only(@facts.set_of(symbol), filter), edit @heap, edit @pool)
+  @facts.learn(symbol, @pool.only(@facts.set_of(symbol), filter), @heap, edit @pool)
 }
 
 fn Explorer.symbol_of(edit self, operand: Operand) -> Symbol {
@@ -468,7 +480,7 @@ fn Explorer.combine(
 fn Explorer.compare(edit self, operands: [Operand], test: Test, outcomes: ValueId) -> Symbol? {
   left = @symbol_of(operands[0])
   right = @symbol_of(operands[1])
-  @facts.compare(Comparison { test, left, right }, outcomes, edit @heap, edit @pool)
+  @facts.compare(Comparison { test, left, right }, outcomes, @heap, edit @pool)
 }
 
 fn Explorer.observe(edit self, address: Address) {

@@ -677,6 +677,26 @@ test "4,000 loops that each make an object take little memory, even without coll
   expect states_within(32, lines + ["return null"], :off) == 4000
 }
 
+// Each field is tested and then used. The exits use the first field and the one that they tested.
+fn wide_object_guards(field_count: Int) -> List<Text> {
+  fields = List.filled_by(field_count, i => "f{i}:n")
+  var main: List<Text> = ["n = input", "box = new {fields.join(" ")}"], exits = List<Text>()
+  for i in 0..field_count {
+    main.extend(["t = load f{i} box", "c = equal t 0", "branch l{i} c", "t = load f{i} box"])
+    exits.extend(["label l{i}", "t = load f0 box", "t = load f{i} box", "return t"])
+  }
+
+  main + ["return null"] + exits
+}
+
+test "testing each of an object's 4,000 fields takes little memory" {
+  expect states_within(16, wide_object_guards(4000), :on) == 1
+}
+
+test "more narrowed fields than a branch leaves unsettled are all kept" {
+  expect_same_reaches(wide_object_guards(70), :on, none, learns: true)
+}
+
 // Stored states and waiting branches are all nearly the same here, so they should share their
 // parts.
 test "thousands of states take little memory, wherever they arise" (seed: u32) {

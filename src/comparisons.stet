@@ -14,11 +14,11 @@ pub fn Facts.compare(
   edit self,
   comparison: Comparison,
   outcomes: ValueId,
-  edit heap: AbstractHeap,
+  heap: AbstractHeap,
   edit pool: Pool,
 ) -> Symbol? {
   if @answers.get(:compared(comparison)) is some(first) {
-    return @confine(first, outcomes, edit heap, edit pool)
+    return @confine(first, outcomes, heap, edit pool)
   }
 
   result = @fresh(outcomes)

@@ -9,7 +9,7 @@
 part comparisons, loads
 
 import ./heap { AbstractHeap }
-import ./summary { Pool }
+import ./summary { Pool, Slot }
 import ./undo_map { UndoMap }
 import ./value { Range, Relation, Site, Value }
 import ./value_pool { ValueId, nothing_id }
@@ -48,6 +48,9 @@ pub type Facts {
   latest_loads: UndoMap<(Symbol, u32), Size> = UndoMap.new(),  // By object and key.
   // How many loads there had been at the latest change of each kind.
   changes: UndoMap<Change, Size> = UndoMap.new(),
+  // Narrowed fields that the heap doesn't have yet. Changing a summary copies all of it, so doing
+  // that at each test of an object with thousands of fields would take gigabytes.
+  unsettled: UndoMap<(Site, u32), ValueId> = UndoMap.new(),
   // The facts to apply again when a symbol is narrowed, and those that are due.
   watchers: Watchers<(Symbol, Trigger), Fact> = Watchers.new(),
   due: List<Fact> = [],
@@ -62,6 +65,7 @@ pub type Mark {
   loads: Size = 0,
   latest_loads: Size = 0,
   changes: Size = 0,
+  unsettled: Size = 0,
   watchers: Size = 0,
 }
 
@@ -76,6 +80,7 @@ pub fn Facts.mark(self) -> Mark {
     loads: @loads.size,
     latest_loads: @latest_loads.mark(),
     changes: @changes.mark(),
+    unsettled: @unsettled.mark(),
     watchers: @watchers.mark(),
   }
 }
@@ -89,6 +94,7 @@ pub fn Facts.rewind(edit self, mark: Mark) {
   @loads.truncate(mark.loads)
   @latest_loads.rewind(mark.latest_loads)
   @changes.rewind(mark.changes)
+  @unsettled.rewind(mark.unsettled)
   @watchers.rewind(mark.watchers)
   @due.clear()
 }
@@ -120,11 +126,11 @@ fn Facts.confine(
   edit self,
   symbol: Symbol,
   set: ValueId,
-  edit heap: AbstractHeap,
+  heap: AbstractHeap,
   edit pool: Pool,
 ) -> Symbol? {
   kept = pool.meet_values(@set_of(symbol), set)
-  if @learn(symbol, kept, edit heap, edit pool) { symbol } else { none }
+  if @learn(symbol, kept, heap, edit pool) { symbol } else { none }
 }
 
 // Leaves the symbol with just these of its values, and passes that on until nothing more goes.
@@ -133,7 +139,7 @@ pub fn Facts.learn(
   edit self,
   symbol: Symbol,
   kept: ValueId,
-  edit heap: AbstractHeap,
+  heap: AbstractHeap,
   edit pool: Pool,
 ) -> Bool {
   var goes_on = @narrow(symbol, kept, pool)
@@ -143,7 +149,7 @@ pub fn Facts.learn(
       :bounded(bounded) => @apply_bounds(bounded, edit pool)
       :tag(load) => @apply_tag(load, edit pool)
       :field(object, key) => {
-        @apply_field(object, key, edit heap, edit pool)
+        @apply_field(object, key, heap, edit pool)
         true
       }
     }

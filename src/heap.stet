@@ -164,6 +164,12 @@ pub fn AbstractHeap.store(edit self, sites: [Site], key: u32, value: ValueId, ed
   }
 }
 
+// Learns that the site's one object has values from these sets in its slots.
+pub fn AbstractHeap.narrow(edit self, site: Site, slots: [Slot], edit pool: Pool) {
+  at = @position(site)
+  @entries[at].summary = pool.narrow(@entries[at].summary, slots)
+}
+
 // Whether the site has a summary, and it stands for exactly one object.
 pub fn AbstractHeap.has_one(self, site: Site, pool: Pool) -> Bool {
   @has(site) and pool.summary(@summary_at(site)).count is :one

@@ -47,6 +47,16 @@ test "a write that may go to either of two objects keeps the old values of both"
   expect bench.read([1, 2]) == "\{1, 2, 3}"
 }
 
+test "narrowing takes values out of a summary of one object, and leaves one of several" {
+  var bench = Bench {}
+  for site in [Site(1), 2, 3, 3] { bench.make(site, item, :integer(1)) }
+  bench.write([1, 2, 3], 2)
+  kept = [Slot { key: item, value: bench.pool.add_value(Value.of(:integer(2))) }]
+  for site in [Site(1), 3] { bench.heap.narrow(site, kept, edit bench.pool) }
+  expect bench.read([1]) == "\{2}" and bench.read([2]) == "\{1, 2}"
+  expect bench.read([3]) == "\{1, 2}"
+}
+
 test "merged paths keep the values of both, and one object on each is still one" {
   var bench = Bench {}
   bench.make(2, item, :integer(1))

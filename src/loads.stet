@@ -1,6 +1,9 @@
 // What a loaded value says about the object that it came from.
 part of facts
 
+// How many narrowed fields a waiting branch may have to settle for itself.
+const max_unsettled_fields = 64
+
 // One run of a load. `held` has each site that the object could be from, in order, with what its
 // field could hold then.
 type Load { object: Symbol, key: u32, result: Symbol, held: List<(Site, ValueId)> }
@@ -31,10 +34,16 @@ pub fn Facts.load(
   edit pool: Pool,
 ) -> Symbol? {
   sites = copy @value_of(object, pool).sites
-  loaded = heap.load(sites, key, edit pool)
+  loaded = if sites is [site] {
+    @field(site, key, heap, pool)
+  } else {
+    @settle_field(sites, key, edit heap, edit pool)
+    heap.load(sites, key, edit pool)
+  }
+
   if not @learns { return @fresh(loaded) }
 
-  held = sites.map(site => (site, heap.field(site, key, pool)))
+  held = sites.map(site => (site, @field(site, key, heap, pool)))
   earlier = @standing_load(object, key)
   result = if earlier is some(at) { @loads[at].result } else { @fresh(loaded) }
 
@@ -44,7 +53,7 @@ pub fn Facts.load(
     and not sites.any(site => @has_happened_since(at, :made(site)))
   if not is_old_news { @add_load(Load { object, key, result, held }) }
   if earlier is not none and not is_old_news { @due.push(:field(object, key)) }
-  @confine(result, loaded, edit heap, edit pool)
+  @confine(result, loaded, heap, edit pool)
 }
 
 // The latest load of the object's field, unless a field of that name has been written since.
@@ -76,19 +85,43 @@ fn Facts.apply_tag(edit self, at: Size, edit pool: Pool) -> Bool {
 }
 
 // Takes what the loaded value has lost out of the field, if that's known to hold it still.
-fn Facts.apply_field(
-  edit self,
-  object: Symbol,
-  key: u32,
-  edit heap: AbstractHeap,
-  edit pool: Pool,
-) {
+fn Facts.apply_field(edit self, object: Symbol, key: u32, heap: AbstractHeap, edit pool: Pool) {
   at = @standing_load(object, key) else return
   [site] =
     copy @value_of(object, pool).sites else return @watch(object, :narrowed, :field(object, key))
 
   if @has_happened_since(at, :made(site)) or not heap.has_one(site, pool) { return }
-  whole = heap.field(site, key, pool)
+  whole = @field(site, key, heap, pool)
   kept = pool.meet_values(whole, @set_of(@loads[at].result))
-  if kept != whole { heap.store([site], key, kept, edit pool) }
+  if kept != whole { @unsettled.put((site, key), kept) }
+}
+
+fn Facts.field(self, site: Site, key: u32, heap: AbstractHeap, pool: Pool) -> ValueId {
+  @unsettled.get((site, key)) else heap.field(site, key, pool)
+}
+
+// Puts the narrowed fields in the heap. That has to come before it's collected, merged or returned,
+// and before a site in it makes another object.
+pub fn Facts.settle(edit self, edit heap: AbstractHeap, edit pool: Pool) {
+  fields = @unsettled.remove_all().sorted_by(each => each.0)
+  for of_site in fields.chunks_by(each => each.0.0) {
+    slots = of_site.map((((_, key), value)) => Slot { key, value })
+    heap.narrow(of_site[0].0.0, slots, edit pool)
+  }
+}
+
+// The same, if that's needed before this field is read or written in the heap.
+pub fn Facts.settle_field(
+  edit self,
+  sites: [Site],
+  key: u32,
+  edit heap: AbstractHeap,
+  edit pool: Pool,
+) {
+  if sites.any(site => @unsettled.get((site, key)) is not none) { @settle(edit heap, edit pool) }
+}
+
+// The same, if that's better done once than on both sides of each later branch.
+pub fn Facts.settle_if_many(edit self, edit heap: AbstractHeap, edit pool: Pool) {
+  if @unsettled.count() > max_unsettled_fields { @settle(edit heap, edit pool) }
 }

@@ -31,8 +31,14 @@ pub fn Summary.get(self, key: u32) -> ValueId {
   claim every slot in @slots { slot.key != key or result == slot.value }
   claim result == null_id or any slot in @slots { slot.key == key }
 
-  slot = @slots.first_where(each => each.key == key) else return null_id
-  slot.value
+  if @slots.get(@place_for(key)) is some(slot) and slot.key == key { slot.value } else { null_id }
+}
+
+fn Summary.place_for(self, key: u32) -> Int {
+  claim 0 <= result <= @slots.size
+  claim every at, slot in @slots { (at < result) == (slot.key < key) }
+
+  @slots.partition_point(slot => slot.key < key)
 }
 
 // Whether this has every value of the other, and stands for many objects if the other does.
@@ -45,7 +51,7 @@ fn Summary.set(edit self, key: u32, value: ValueId) {
   claim @get(key) == value and @count == old @count
   claim every other: u32 { other == key or @get(other) == (old self).get(other) }
 
-  at = @slots.find_where(each => each.key >= key) else @slots.size
+  at = @place_for(key)
   if at < @slots.size and @slots[at].key == key {
     @slots[at].value = value
   } else {
@@ -222,6 +228,19 @@ pub fn Pool.write(
 
   var summary = copy @summary(id)
   summary.write(key, value, is_only_target, edit @values)
+  @add(summary)
+}
+
+// Returns the summary in which each of these slots has only the values that are also given here.
+// One that stands for many objects is left as it is.
+pub fn Pool.narrow(edit self, id: SummaryId, slots: [Slot]) -> SummaryId {
+  if @summary(id).count is :many { return id }
+
+  var summary = copy @summary(id)
+  for slot in slots {
+    summary.set(slot.key, @values.meet(summary.get(slot.key), slot.value))
+  }
+
   @add(summary)
 }
 

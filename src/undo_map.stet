@@ -11,6 +11,14 @@ pub fn UndoMap.get(self, key: K) -> V? { @entries.get(key) }
 
 pub fn UndoMap.put(edit self, key: K, value: V) { @replaced.push((key, @entries.put(key, value))) }
 
+pub fn UndoMap.count(self) -> Size { @entries.size }
+
+pub fn UndoMap.remove_all(edit self) -> List<(K, V)> {
+  removed = replace(edit @entries, Map()).into_list()
+  for (key, value) in removed { @replaced.push((key, value)) }
+  removed
+}
+
 pub fn UndoMap.mark(self) -> Size { @replaced.size }
 
 pub fn UndoMap.rewind(edit self, mark: Size) {
@@ -28,7 +36,10 @@ test "rewinding gives back the entries at the mark" (
   var map = UndoMap<u8, u8>.new()
   for (key, value) in before { map.put(u8(Int(key)), value) }
   (mark, expected) = (map.mark(), copy map.entries)
-  for (key, value) in after { map.put(key % 4, value) }
+  for (key, value) in after {
+    if key % 5 == 4 { _ = map.remove_all() } else { map.put(key % 5, value) }
+  }
+
   map.rewind(mark)
   expect map.entries == expected
 }
