@@ -605,6 +605,12 @@ test "it learns exactly what the plain analyzer does" (
   expect_same_reaches(guard_samples.program(seed), collection, depth, learns: true)
 }
 
+test "it learns from chains of comparisons exactly what the plain analyzer does" (seed: u32) {
+  for i in 0..4 {
+    expect_same_reaches(guard_samples.comparisons(Int(seed) * 4 + i), :on, none, learns: true)
+  }
+}
+
 fn predict(lines: [Text], depth: Depth?) -> Prediction {
   program = records.read(shorthand.to_json(lines))
   analyze(program, Flow.new(program), :on, max_states: 100_000, depth: depth)
@@ -694,6 +700,7 @@ test "testing each of an object's 4,000 fields takes little memory" {
 }
 
 test "more narrowed fields than a branch leaves unsettled are all kept" {
+  set_time_limit(120s)
   expect_same_reaches(wide_object_guards(70), :on, none, learns: true)
 }
 

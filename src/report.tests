@@ -70,6 +70,10 @@ test "learning loses no value and no crash of a real run" (seed: u32, depth: Sma
   }
 }
 
+test "chains of comparisons lose no value of a real run" (seed: u32) {
+  expect_sound(guard_samples.comparisons(seed))
+}
+
 // A chain has at most one call of each function, since it leaves out the recursive calls.
 test "a depth as long as the longest chain gives the same report as none" (seed: u32, extra: u8) {
   function_count = Int(seed) % 6
