@@ -11,7 +11,7 @@ part comparisons, loads
 import ./heap { AbstractHeap }
 import ./summary { Pool, Slot }
 import ./undo_map { UndoMap }
-import ./value { Range, Relation, Site, Value }
+import ./value { Concrete, Range, Relation, Site, Value }
 import ./value_pool { ValueId, nothing_id }
 import ./watchers { Watchers }
 

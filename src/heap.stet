@@ -166,6 +166,25 @@ pub fn AbstractHeap.store(edit self, sites: [Site], key: u32, value: ValueId, ed
 
 // Learns that the site's one object has values from these sets in its slots.
 pub fn AbstractHeap.narrow(edit self, site: Site, slots: [Slot], edit pool: Pool) {
+  claim pool.extends(old pool) and @count(site, pool) == (old self).count(site, old pool)
+
+  // No other summary changes, and nor does this one unless it stands for exactly one object.
+  claim every other: Site {
+    (other == site and (old self).count(site, old pool) == :one)
+      or @find(other) == (old self).find(other)
+  }
+
+  // It gains no value, and loses only those that are ruled out.
+  claim every key: u32, held: Concrete {
+    if @holds(site, key, held, pool) { (old self).holds(site, key, held, pool) }
+  }
+
+  claim every key: u32, held: Concrete {
+    if (old self).holds(site, key, held, old pool) and (old pool).allows(slots, key, held) {
+      @holds(site, key, held, pool)
+    }
+  }
+
   at = @position(site)
   @entries[at].summary = pool.narrow(@entries[at].summary, slots)
 }

@@ -6,6 +6,26 @@ pub type Relation = equal | unequal | ordered(Order)
 
 pub type Order = less | at_most | greater | at_least
 
+// Whether two values of a real run may stand in this relation. Objects from one site may be the
+// same or not.
+pub spec fn Relation.may_hold(self, a: Concrete, b: Concrete) -> Bool {
+  match (self, a, b) {
+    (:equal, _, _) => a == b
+    (:unequal, _, _) => a != b or a is :object(_)
+    (:ordered(order), :integer(x), :integer(y)) => order.holds(x, y)
+    else => false
+  }
+}
+
+pub spec fn Order.holds(self, a: Int, b: Int) -> Bool {
+  match self {
+    :less => a < b
+    :at_most => a <= b
+    :greater => a > b
+    :at_least => a >= b
+  }
+}
+
 // The same knowledge, from the other value's side.
 pub table Relation.flipped(self) -> Relation {
   :equal              => :equal
@@ -16,6 +36,10 @@ pub table Relation.flipped(self) -> Relation {
   :ordered(:at_least) => :ordered(:at_most)
 }
 
+pub proof fn flipping_swaps_the_sides(relation: Relation, a: Concrete, b: Concrete) {
+  claim relation.flipped().may_hold(b, a) == relation.may_hold(a, b)
+}
+
 // The integers from `low` to `high`, of which there may be none.
 pub data Range { low: Int = Int.min_value(), high: Int = Int.max_value() }
 
@@ -24,12 +48,21 @@ const empty_range = Range { low: 1, high: 0 }
 fn Range.has(self, integer: Int) -> Bool { @low <= integer <= @high }
 
 pub fn Range.meet(self, other: Range) -> Range {
+  claim every integer: Int {
+    result.has(integer) == (@has(integer) and other.has(integer))
+  }
+
   Range { low: max(@low, other.low), high: min(@high, other.high) }
 }
 
 // The members that may stand in this relation to some member of the other set. Integers that aren't
 // listed stay or go together, unless they're equal to some that are.
 pub fn Value.fitting(self, relation: Relation, other: Value) -> Value {
+  claim @covers(result)
+  claim every a: Concrete, b: Concrete {
+    if @has(a) and other.has(b) and relation.may_hold(a, b) { result.has(a) }
+  }
+
   if other == Value.nothing() { return other }
   match relation {
     :equal => @meet(other)
@@ -40,6 +73,10 @@ pub fn Value.fitting(self, relation: Relation, other: Value) -> Value {
 
 // The members that both sets have.
 pub fn Value.meet(self, other: Value) -> Value {
+  claim every concrete: Concrete {
+    result.has(concrete) == (@has(concrete) and other.has(concrete))
+  }
+
   Value {
     has_null: @has_null and other.has_null,
     has_zero: @has_zero and other.has_zero,
@@ -56,6 +93,10 @@ pub fn Value.meet(self, other: Value) -> Value {
 }
 
 pub fn Value.overlaps(self, other: Value) -> Bool {
+  claim every concrete: Concrete {
+    if @has(concrete) and other.has(concrete) { result }
+  }
+
   (@has_null and other.has_null)
     or (@has_zero and other.has_zero)
     or overlap(@nonzero, other.nonzero)
@@ -76,6 +117,8 @@ pub fn Value.constants(self) -> List<Concrete> {
 }
 
 fn Value.has_site(self, site: Site) -> Bool {
+  claim result == @sites.has(site)
+
   @sites.get(@sites.partition_point(each => each < site)) == site
 }
 
@@ -89,6 +132,11 @@ fn Value.without(self, constant: Value) -> Value {
 }
 
 pub fn Value.within(self, range: Range) -> Value {
+  claim @covers(result)
+  claim every integer: Int {
+    if @has(:integer(integer)) and range.has(integer) { result.has(:integer(integer)) }
+  }
+
   fits_nonzero = range.low <= range.high and (range.low != 0 or range.high != 0)
   Value {
     has_zero: @has_zero and range.has(0),
@@ -107,6 +155,10 @@ fn Nonzero.filter(self, keeps: fn(Int) -> Bool) -> Nonzero {
 
 // The integers that are in this order with some member of the set.
 pub fn Order.range(self, other: Value) -> Range {
+  claim every a: Int, b: Int {
+    if other.has(:integer(b)) and @holds(a, b) { result.has(a) }
+  }
+
   span = other.span() else return empty_range
   match self {
     :less => Range { high: span.high.checked_sub(1) else return empty_range }
@@ -118,6 +170,10 @@ pub fn Order.range(self, other: Value) -> Range {
 
 // From the set's least integer to its greatest, if it has any.
 fn Value.span(self) -> Range? {
+  claim every integer: Int {
+    if @has(:integer(integer)) { result is some(span) and span.has(integer) }
+  }
+
   integers = @integers() else return Range {}
   Range { low: try integers.min(), high: try integers.max() }
 }

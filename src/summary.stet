@@ -231,14 +231,40 @@ pub fn Pool.write(
   @add(summary)
 }
 
+// Whether each of these slots that has this key has the value.
+pub spec fn Pool.allows(self, slots: [Slot], key: u32, held: Concrete) -> Bool {
+  every slot in slots { slot.key != key or @values.has(slot.value, held) }
+}
+
 // Returns the summary in which each of these slots has only the values that are also given here.
 // One that stands for many objects is left as it is.
 pub fn Pool.narrow(edit self, id: SummaryId, slots: [Slot]) -> SummaryId {
+  claim @extends(old self) and @count(result) == (old self).count(id)
+  claim (old self).count(id) == :one or result == id
+  claim every key: u32, held: Concrete {
+    if @holds(result, key, held) { @holds(id, key, held) }
+  }
+
+  claim every key: u32, held: Concrete {
+    if (old self).holds(id, key, held) and (old self).allows(slots, key, held) {
+      @holds(result, key, held)
+    }
+  }
+
   if @summary(id).count is :many { return id }
 
   var summary = copy @summary(id)
+  spec whole = summary
   for slot in slots {
-    summary.set(slot.key, @values.meet(summary.get(slot.key), slot.value))
+    invariant @extends(old self) and identical(@summaries, old @summaries) and summary.count is :one
+    invariant every key: u32 { @values.covers(whole.get(key), summary.get(key)) }
+    invariant every key: u32, held: Concrete {
+      if (old @values).has(whole.get(key), held) and (old self).allows(slots, key, held) {
+        @values.has(summary.get(key), held)
+      }
+    }
+
+    summary.set(slot.key, @meet_values(summary.get(slot.key), slot.value))
   }
 
   @add(summary)

@@ -24,6 +24,13 @@ pub type Value {
   pub readonly sites: List<Site> = [],
 }
   claim if @nonzero is :listed(listed) { not listed.has(0) }
+  claim is_in_order(@sites)
+
+spec fn is_in_order(sites: [Site]) -> Bool {
+  every j in 0..sites.size {
+    every i in 0..j { sites[i] < sites[j] }
+  }
+}
 
 // The kinds of value that an instruction accepts, or that take one side of a branch.
 pub table Filter | null: Bool | zero: Bool | nonzero: Bool | objects: Bool {
@@ -108,11 +115,18 @@ pub fn Value.join(self, other: Value) -> Value {
 
 // Merges two sorted lists.
 fn union(a: [Site], b: [Site]) -> List<Site> {
+  proved require is_in_order(a) and is_in_order(b)
+  claim is_in_order(result)
   claim every site: Site { result.has(site) == (a.has(site) or b.has(site)) }
 
   var sites = List<Site>(), i = 0, j = 0
   sites.reserve(max(a.size, b.size))
   while i < a.size and j < b.size {
+    invariant is_in_order(sites)
+    invariant every site in sites {
+      (i == a.size or site < a[i]) and (j == b.size or site < b[j])
+    }
+
     least = min(a[i], b[j])
     sites.push(least)
     i += Int(a[i] == least)

@@ -66,6 +66,11 @@ pub fn ValuePool.join(edit self, a: ValueId, b: ValueId) -> ValueId {
 }
 
 pub fn ValuePool.meet(edit self, a: ValueId, b: ValueId) -> ValueId {
+  claim @extends(old self) and @covers(a, result)
+  claim every concrete: Concrete {
+    @has(result, concrete) == ((old self).has(a, concrete) and (old self).has(b, concrete))
+  }
+
   if a == b { a } else { @add(@get(a).meet(@get(b))) }
 }
 

@@ -135,6 +135,21 @@ pub fn store(
   heap.store(sites, key, value, edit pool)
 }
 
+// So what's learned of one object's fields never takes away a value that another real object holds.
+pub fn narrow(
+  edit heap: AbstractHeap,
+  edit pool: Pool,
+  slots: [Slot],
+  real: ProofOnly<RealHeap>,
+  object: Object,
+) {
+  proved require describes(heap, pool, real) and real.objects.has(object)
+  proved require every key: u32 { pool.allows(slots, key, real.field(object, key).blurred()) }
+  claim describes(heap, pool, real)
+
+  heap.narrow(object.site, slots, edit pool)
+}
+
 // The real run may have taken either path.
 pub fn join(
   edit heap: AbstractHeap,
