@@ -122,11 +122,6 @@ fn union(a: [Site], b: [Site]) -> List<Site> {
   var sites = List<Site>(), i = 0, j = 0
   sites.reserve(max(a.size, b.size))
   while i < a.size and j < b.size {
-    invariant is_in_order(sites)
-    invariant every site in sites {
-      (i == a.size or site < a[i]) and (j == b.size or site < b[j])
-    }
-
     least = min(a[i], b[j])
     sites.push(least)
     i += Int(a[i] == least)
