@@ -1,6 +1,12 @@
 # Notes
 
 ## Open questions
+- May a run with no merge be slow when each of thousands of branches narrows thousands of earlier
+  values? Say one key in {2, 3} is compared with value after value in {1, 2}. Each match shows that
+  all the earlier values were 1, and the rules pass that on afresh for each. 10,000 such records
+  take 3 s, and 100,000 take over 5 minutes, which misses "a few seconds". I kept the rules exact.
+  To meet the time, learning could stop after so many steps, but reports would then depend on that
+  limit.
 - Does `new` with a field count as writing a field of that name, which stops learning from earlier
   loads? I took only `store` to, since `new` changes no object that was loaded from.
 - Tests through two names for one object can leave its field with no values. The ticket ends a path

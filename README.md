@@ -39,6 +39,7 @@ A row shows the variables that an instruction reads and, after `->`, the one tha
 | `--max-states N` | Sets the state limit, which is 100,000 by default |
 | `--call-depth N` | Counts chains of calls that end in the same N calls as one. Without it, the whole chain counts |
 | `--no-comparison` | Skips the analysis without collection. The predictions, the warnings and the exit code stay the same |
+| `--no-learning` | Lets a test narrow only its own operand, in both analyses |
 
 | Exit code | Meaning |
 |-|-|
@@ -47,6 +48,51 @@ A row shows the variables that an instruction reads and, after `->`, the one tha
 | 2 | The options or the records can't be used |
 | 3 | The state limit was reached, so nothing is predicted and nothing is known to be safe |
 | 4 | The report couldn't be written |
+
+## Learning from tests
+A branch, an assertion or an instruction that could go wrong narrows its operand, and that's passed
+on. In examples/guard.jsonl, the branch on `c` narrows `t`, and so `e`. With `--no-learning`, line
+12 has a false warning that `x` may be null.
+
+```text
+ line  instruction               possible values
+    1  n = input                 -> n {any integer}
+    2  e = new(tag: 1, size: 4)  -> e {object@2}
+    3  if n jump to 6            n {any integer}
+    4  e = new(tag: 2)           -> e {object@4}
+    6  t = e.tag                 e {object@2, object@4} -> t {1, 2}
+    7  c = t == 1                t {1, 2} -> c {0, 1}
+    8  if c jump to 11           c {0, 1}
+    9  return e                  e {object@4}
+   11  x = e.size                e {object@2} -> x {4}
+   12  x = x * x                 x {4} -> x {16}
+   13  return x                  x {16}
+```
+
+These rules are applied until nothing more goes. If they leave a variable with no values, the path
+ends.
+- **Copies.** A variable that was `set` from another is narrowed with it, in both directions.
+- **Comparisons.** Once the result of `equal` or `less` is known, each operand keeps only the values
+  that could give that result.
+- **Tags.** After `t = e.tag`, `e` keeps only the objects whose field could have held one of the
+  values that `t` has left.
+- **Fields.** If `e` can mean just one object, its summary's field is narrowed with `t`. That
+  outlasts merges and calls.
+- **Repeats.** The same load or comparison, of the same values in the same order, gives a copy of
+  the first result.
+
+The last two stop applying to a load once a `store` writes a field of that name, in any object.
+What's remembered is about values and not names, so `c = c == 0` negates a test.
+
+**These guards still teach nothing:**
+- A test in a helper function, as in `c = is_null(p)`. Only the narrowed sets go through a call.
+- A test whose result is branched on after a call, or after paths merge, as when `a and b` is put in
+  a variable first.
+- The bound of a long loop. Sets have no ranges, so once a counter has more than eight nonzero
+  values, `i < 100` leaves it as any integer. `0 < n` does rule out 0.
+- A test of arithmetic, as in `n - 1 == 0`, which says nothing of `n`.
+- A test of a field of one of many objects, if the field is loaded again after a merge, a call or a
+  write to a field of that name.
 
 ## Programs with many calls
 Each chain of calls has its own states, so 16 functions that each call the next twice already reach
@@ -112,15 +158,18 @@ without collection, to compare, unless that's skipped.
 | In src/ | |
 |-|-|
 | records, program, flow | Reading a program, and finding its live variables and merges |
-| value, value_pool, faults | Sets of values, and what can go wrong with them |
+| value, narrowing, value_pool, faults | Sets of values, and what can go wrong with them |
 | summary, heap, collector, calls | Summaries, the collector, and frames, which are summaries too |
 | snapshots | The copies of heaps that states hold, which share their parts |
 | analysis, prediction | The search for a fixed point, and its result |
+| facts, comparisons, loads | What a path learns from its tests |
+| undo_map, watchers | The tables that hold it, which can go back to a branch |
 | shared_calls | Calls and returns where a depth lets several chains share a state |
 | findings, report, main | The comparison, and the command |
 | proofs/ | Why marking is right, and why the heap's operations are safe for real heaps |
 
-90,000 records of factory calls take 0.2 s. The state limit bounds neither time nor memory, and
+90,000 records of factory calls take 0.2 s, and 100,000 loads, tests and branches with no merge
+usually take under 1 s. The state limit bounds neither time nor memory, and
 these shapes cost more. Doubling one costs about four times as much, or more where that's noted.
 
 | Shape | Time | Memory |
@@ -129,6 +178,8 @@ these shapes cost more. Doubling one costs about four times as much, or more whe
 | A walk over a list whose 10,000 cells were made on different lines | 12 s | 950 MB |
 | Objects from 10,000 lines, all passed to one function | 0.5 s | 430 MB |
 | 20,000 fields written to one object, one at a time | 3 s | 3 GB |
+| 10,000 fields of one object, each tested by a branch to one shared label (0.2 s with `--no-learning`) | 4 s | 2 GB |
+| 2,500 branches with no merge that each narrow all the earlier values, as when a key in `{2, 3}` is sought among values in `{1, 2}` (0.03 s with `--no-learning`) | 3 s | 13 MB |
 | 10,000 variables that are all live across as many merges | 3 s | 1.7 GB |
 | 4,000 lines that may each add a cell to one list (time grows tenfold) | 19 s | 170 MB |
 | 45 functions that all call each other (30 take 2 s, and 45 take 0.1 s at depth 1) | 19 s | 80 MB |
@@ -144,9 +195,13 @@ together rightly is only tested.
 - **Values.** Joining two sets, narrowing one at a branch, and computing or comparing with them
   never leave out a value that their members could give. Arithmetic on two integers gives the exact
   answer, wrapped to 64 bits.
+- **Learning.** Narrowing a set by a comparison's result adds no value to it, and keeps each one
+  that could give that result. Narrowing a summary's fields adds no value, and changes nothing
+  unless it stands for exactly one object. That this is the object that was tested is only tested.
 - **Real heaps.** Say that the summaries *describe* a real heap if each object's summary has all of
   its values, and each site with two objects is counted as many. Then they still do after making an
-  object, writing a field or merging with another path, and after a collection they describe every
+  object, writing a field, narrowing an object's fields to sets that have their real values, or
+  merging with another path, and after a collection they describe every
   object that the roots can get to. Reading a field gives a set with the real value in it.
 - **Counts.** The first object at a site is counted as one, and a second makes it many. After a
   merge it's many just if it was on either path.
@@ -163,30 +218,33 @@ together rightly is only tested.
 - **The limit.** No more states are stored at merges than it allows, and a merge gives up only when
   it needs one more. The verdict is "safe" only if the analysis with collection finished and no
   predicted value would meet a fault.
-- **The options.** Both analyses are given the same depth. Skipping the comparison changes no
-  prediction, warning or verdict, and the analysis without collection then isn't run.
+- **The options.** Both analyses are given the same depth, and both learn or neither does. Skipping
+  the comparison changes no prediction, warning or verdict, and the analysis without collection then
+  isn't run.
 
 ## What's only tested
 That every value of a real run appears in the prediction isn't proved as a whole. These have no
-proof: reading the records, which operations each instruction uses and with what, calls and
-returns, which chains a depth counts as one, finding the places where paths merge, recording what
-reaches an instruction, and printing the report and exiting with the verdict's code. Nor is it
-proved that the search ends, that a set has no needless value, or that no dead variable counts as
-live.
+proof: reading the records, which operations each instruction uses and with what, calls and returns,
+which chains a depth counts as one, what a path remembers and how it passes that on, finding the
+places where paths merge, recording what reaches an instruction, and printing the report and exiting
+with the verdict's code. Nor is it proved that the search ends, that a set has no needless value, or
+that no dead variable counts as live.
 
 They're tested by examples, and on typical and odd random programs. With depths from 0 to 3, there
-are also random programs that have many chains of calls:
+are also random programs that have many chains of calls, and others that are full of guards:
 - An interpreter runs each one, and every value and every crash has to be in the printed report.
 - A slow, plain analyzer that collects after every step has to give exactly the same predictions,
   with collection and without, and the printed values and warnings have to be exactly its own.
 - Collection must never make a prediction worse, and nor must a larger depth.
+- Learning must add no value, warning or stored state to those of `--no-learning`.
 - A depth as long as the longest chain has to give the same report as no depth.
 
-The plain analyzer shares the sets of values with the real one. So joining, comparing and
+The plain analyzer shares the sets of values with the real one. So joining, comparing, narrowing and
 multiplying those are also tested against lists, for every pair of sets drawn from seven values.
 
 Programs with thousands of states, and walks over long lists, are tested under a limit on memory.
-Programs with many calls are tested at depths 0 and 1 under a limit on time.
+Programs with many calls are tested at depths 0 and 1 under a limit on time, and so are runs of
+100,000 loads, tests and branches.
 
 ## What's checked at run time
 - Each load and store checks that its objects' summaries are still there, and so does each return

@@ -241,6 +241,7 @@ pub fn AbstractHeap.join(edit self, other: AbstractHeap, edit pool: Pool) -> Boo
   for done, theirs in other.entries {
     invariant pool.extends(old pool)
       and is_joined(joined, @entries[..at], other.entries[..done], pool)
+
     // What's joined so far comes before all that's left of both heaps.
     invariant every entry in joined {
       (at == @entries.size or entry.site < @entries[at].site)

@@ -75,8 +75,8 @@ fn example(name: Str) -> Text {
   bytes.utf8_lossy()
 }
 
-test "the examples' reports show what collection gained" with scenarios {
-  name = each("loop", "factory")
+test "the examples' reports show what collection and learning gained" with scenarios {
+  name = each("loop", "factory", "guard")
   with_tool(() => {
     expect run_command("", input: example("{name}.jsonl"))
       == CommandResult { stdout: example("{name}.txt") }
