@@ -175,7 +175,7 @@ these shapes cost more. Doubling one costs about four times as much, or more whe
 | Shape | Time | Memory |
 |-|-|-|
 | 30,000 loops that each make an object | 6 s | 130 MB |
-| A walk over a list whose 10,000 cells were made on different lines | 12 s | 950 MB |
+| A walk over a list whose 10,000 cells were made on different lines (12 s with `--no-learning`) | 18 s | 950 MB |
 | Objects from 10,000 lines, all passed to one function | 0.5 s | 430 MB |
 | 20,000 fields written to one object, one at a time | 3 s | 3 GB |
 | 10,000 fields of one object, each tested by a branch to one shared label (0.2 s with `--no-learning`) | 4 s | 2 GB |
