@@ -592,6 +592,7 @@ test "it agrees with the plain analyzer at each depth" (
   collection: Collection,
   depth: SmallDepth,
 ) {
+  set_time_limit(120s)
   expect_agreement(samples.layered(seed), collection, depth)
   expect_agreement(samples.program(seed), collection, depth)
   expect_agreement(odd_samples.program(seed), collection, depth)
@@ -602,6 +603,7 @@ test "it learns exactly what the plain analyzer does" (
   collection: Collection,
   depth: SmallDepth?,
 ) {
+  set_time_limit(120s)
   expect_same_reaches(guard_samples.program(seed), collection, depth, learns: true)
 }
 

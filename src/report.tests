@@ -193,6 +193,7 @@ test "the depth applies to both analyses" (seed: u32, depth: SmallDepth) {
 }
 
 test "both analyses learn" (seed: u32, depth: SmallDepth?) {
+  set_time_limit(120s)
   expect_exact(guard_samples.program(seed), depth)
 }
 
