@@ -1,17 +1,11 @@
 # Notes
 
 ## Open questions
-- May a run with no merge be slow when each of thousands of branches narrows thousands of earlier
-  values? Say one key in {2, 3} is compared with value after value in {1, 2}. Each match shows that
-  all the earlier values were 1, and the rules pass that on afresh for each. 10,000 such records
-  take 3 s, and 100,000 take over 5 minutes, which misses "a few seconds". I kept the rules exact.
-  To meet the time, learning could stop after so many steps, but reports would then depend on that
-  limit.
-- Does `new` with a field count as writing a field of that name, which stops learning from earlier
-  loads? I took only `store` to, since `new` changes no object that was loaded from.
-- Tests through two names for one object can leave its field with no values. The ticket ends a path
-  only for a variable, so this path goes on until that field is loaded. Ending it at once would be
-  safe too, and a little sharper.
+- The ticket lets any object be a sentinel, but that clashes with rules 1 and 2 where its summary
+  stands for many objects, as when one factory makes both the end and the cells. A value that isn't
+  the sentinel can then still be another object from its line. I kept the rules, so such an object
+  guards nothing, and the false warnings stay. Should objects from one line be told apart, say by
+  the call that made them? That would change what `object@7` means in a report.
 
 ## Rules that must always hold
 1. At every call depth, every value seen in a real run appears in the prediction.
@@ -30,6 +24,8 @@
    `--no-learning` gives.
 10. Learning never narrows a summary's field unless that summary stands for exactly the one object
     that was tested.
+11. Learning from a sentinel never makes a prediction worse.
+12. Sentinels change nothing in the report that `--no-learning` gives.
 
 ## Other rules
 - The records are JSON Lines, and stay in the format that README.md defines.
@@ -73,4 +69,15 @@
 - A repeated load is still a load, so it also teaches by what the fields hold the second time.
 - Whether a load's object can mean just one is asked again whenever it or the loaded value is
   narrowed. The answer is no once its line has made another object, even if the first was collected.
-- A run of 100,000 loads, tests and branches with no merge should take a few seconds at most.
+- Only `store` counts as writing a field. `new` doesn't, so earlier loads still teach after it.
+- A field that's left with no values ends the path only when it's next loaded.
+- In `equal`, a sentinel works as null does, in either order. If one operand holds it and nothing
+  else, the other loses it where the result is 0. If both do, the result is just 1. That's part of
+  learning, and is passed on like the rest.
+- An object is a sentinel for a comparison if its summary stands for exactly one object when the
+  comparison runs. What its line makes later doesn't change that, for the comparison or its repeats.
+- An operand that's narrowed to just a sentinel after the comparison rules it out of the other then.
+- Learning is exact, with no limit on its steps.
+- A run of 100,000 loads, tests and branches with no merge should take a few seconds at most, if
+  it's ordinary code. That doesn't cover thousands of branches that each narrow thousands of earlier
+  values.
