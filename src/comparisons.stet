@@ -7,11 +7,18 @@ pub table Test | if_true: Relation | if_false: Relation {
 }
 
 // A comparison's result is taken to mean what it does in a real run.
-pub proof fn each_result_has_its_meaning(a: Concrete, b: Concrete, x: Int, y: Int) {
-  claim Test.equal.if_true.may_hold(a, b) == (a == b)
-  claim Test.equal.if_false.may_hold(a, b) == (a != b or a is :object(_))
-  claim Test.less.if_true.may_hold(:integer(x), :integer(y)) == (x < y)
-  claim Test.less.if_false.may_hold(:integer(x), :integer(y)) == not (x < y)
+pub proof fn each_result_has_its_meaning(
+  a: Concrete,
+  b: Concrete,
+  x: Int,
+  y: Int,
+  sentinels: Value,
+) {
+  claim Test.equal.if_true.may_hold(a, b, sentinels) == (a == b)
+  claim Test.equal.if_false.may_hold(a, b, sentinels)
+    == (a != b or (a is :object(_) and not sentinels.has(a)))
+  claim Test.less.if_true.may_hold(:integer(x), :integer(y), sentinels) == (x < y)
+  claim Test.less.if_false.may_hold(:integer(x), :integer(y), sentinels) == not (x < y)
 }
 
 pub data Comparison { test: Test, left: Symbol, right: Symbol }

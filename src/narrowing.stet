@@ -6,12 +6,11 @@ pub type Relation = equal | unequal | ordered(Order)
 
 pub type Order = less | at_most | greater | at_least
 
-// Whether two values of a real run may stand in this relation. Objects from one site may be the
-// same or not.
-pub spec fn Relation.may_hold(self, a: Concrete, b: Concrete) -> Bool {
+// Whether two values of a real run may stand in this relation.
+pub spec fn Relation.may_hold(self, a: Concrete, b: Concrete, sentinels: Value) -> Bool {
   match (self, a, b) {
     (:equal, _, _) => a == b
-    (:unequal, _, _) => a != b or a is :object(_)
+    (:unequal, _, _) => may_differ(a, b, sentinels)
     (:ordered(order), :integer(x), :integer(y)) => order.holds(x, y)
     else => false
   }
@@ -36,8 +35,13 @@ pub table Relation.flipped(self) -> Relation {
   :ordered(:at_least) => :ordered(:at_most)
 }
 
-pub proof fn flipping_swaps_the_sides(relation: Relation, a: Concrete, b: Concrete) {
-  claim relation.flipped().may_hold(b, a) == relation.may_hold(a, b)
+pub proof fn flipping_swaps_the_sides(
+  relation: Relation,
+  a: Concrete,
+  b: Concrete,
+  sentinels: Value,
+) {
+  claim relation.flipped().may_hold(b, a, sentinels) == relation.may_hold(a, b, sentinels)
 }
 
 // The integers from `low` to `high`, of which there may be none.
@@ -57,16 +61,21 @@ pub fn Range.meet(self, other: Range) -> Range {
 
 // The members that may stand in this relation to some member of the other set. Integers that aren't
 // listed stay or go together, unless they're equal to some that are.
-pub fn Value.fitting(self, relation: Relation, other: Value) -> Value {
+pub fn Value.fitting(
+  self,
+  relation: Relation,
+  other: Value,
+  sentinels: Value = Value.nothing(),
+) -> Value {
   claim @covers(result)
   claim every a: Concrete, b: Concrete {
-    if @has(a) and other.has(b) and relation.may_hold(a, b) { result.has(a) }
+    if @has(a) and other.has(b) and relation.may_hold(a, b, sentinels) { result.has(a) }
   }
 
   if other == Value.nothing() { return other }
   match relation {
     :equal => @meet(other)
-    :unequal => if other.is_constant() { @without(other) } else { self }
+    :unequal => if other.is_one_value(sentinels) { @without(other) } else { self }
     :ordered(order) => @within(order.range(other))
   }
 }
@@ -122,12 +131,12 @@ fn Value.has_site(self, site: Site) -> Bool {
   @sites.get(@sites.partition_point(each => each < site)) == site
 }
 
-fn Value.without(self, constant: Value) -> Value {
+fn Value.without(self, other: Value) -> Value {
   Value {
-    has_null: @has_null and not constant.has_null,
-    has_zero: @has_zero and not constant.has_zero,
-    nonzero: @nonzero.filter(integer => not constant.has(:integer(integer))),
-    sites: @sites,
+    has_null: @has_null and not other.has_null,
+    has_zero: @has_zero and not other.has_zero,
+    nonzero: @nonzero.filter(integer => not other.has(:integer(integer))),
+    sites: @sites.filter(site => not other.has_site(site)),
   }
 }
 

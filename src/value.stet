@@ -180,14 +180,15 @@ pub fn compute(operator: Operator, left: Value, right: Value) -> Value {
   of_integers(answers)
 }
 
-// Has 1 if the two may be equal, and 0 if they may differ.
-pub fn compare(left: Value, right: Value) -> Value {
+// Has 1 if the two may be equal, and 0 if they may differ. `sentinels` has the sites that are known
+// to stand for just one object.
+pub fn compare(left: Value, right: Value, sentinels: Value = Value.nothing()) -> Value {
   claim every a: Concrete {
     if left.has(a) and right.has(a) { result.has(:integer(1)) }
   }
 
   claim every a: Concrete, b: Concrete {
-    if left.has(a) and right.has(b) and (a != b or a is :object(_)) { result.has(:integer(0)) }
+    if left.has(a) and right.has(b) and may_differ(a, b, sentinels) { result.has(:integer(0)) }
   }
 
   may_match = (left.has_null and right.has_null)
@@ -195,9 +196,13 @@ pub fn compare(left: Value, right: Value) -> Value {
     or overlap(left.nonzero, right.nonzero)
     or left.sites.any(site => right.sites.has(site))
 
-  // Two objects may differ even if they were made at the same site.
-  must_match = left == right and left.is_constant()
+  must_match = left == right and left.is_one_value(sentinels)
   Value { has_zero: not must_match, nonzero: :listed(if may_match { [1] } else { [] }) }
+}
+
+// Two objects may differ even if they were made at the same site, unless that's a sentinel's.
+pub spec fn may_differ(a: Concrete, b: Concrete, sentinels: Value) -> Bool {
+  a != b or (a is :object(_) and not sentinels.has(a))
 }
 
 // Integers have 64 bits and wrap. Returns none for a division by zero.
@@ -240,6 +245,14 @@ fn Value.integers(self) -> List<Int>? {
 pub fn Value.is_constant(self) -> Bool {
   integers = @integers() else return false
   @sites.is_empty() and integers.size + Int(@has_null) <= 1
+}
+
+// Whether the set has objects from one site, and nothing else.
+pub fn Value.is_one_site(self) -> Bool { @sites.size == 1 and @is_within(:object) }
+
+// Whether the set is a constant or a sentinel, and so can mean only one value of a real run.
+pub fn Value.is_one_value(self, sentinels: Value) -> Bool {
+  @is_constant() or (@is_one_site() and @overlaps(sentinels))
 }
 
 fn overlap(a: Nonzero, b: Nonzero) -> Bool {

@@ -146,6 +146,25 @@ test "small sets keep exactly the members that fit a comparison" {
   }
 }
 
+// The second object is a sentinel here, and the first isn't.
+test "a sentinel is compared and ruled out exactly as a constant is" {
+  sentinel = Value.of(:object(2))
+  for left_mask in 1..1 << few.size {
+    for right_mask in 1..1 << few.size {
+      (left, right) = (subset(left_mask), subset(right_mask))
+      differing = left.filter(a => right.any(b => a != b or a == :object(1)))
+      expect set_of(left).fitting(:unequal, set_of(right), sentinel) == set_of(differing)
+      expect set_of(left).fitting(:equal, set_of(right), sentinel)
+        == set_of(subset(left_mask & right_mask))
+
+      var outcomes = List<Concrete>()
+      if not differing.is_empty() { outcomes.push(:integer(0)) }
+      if left.any(a => right.has(a)) { outcomes.push(:integer(1)) }
+      expect shown(compare(set_of(left), set_of(right), sentinel)) == listing(outcomes)
+    }
+  }
+}
+
 test "integers that aren't listed are kept whole while any of them fits" {
   all = Value.any_integer()
   (least, greatest) = (Int.min_value(), Int.max_value())
