@@ -10,7 +10,7 @@ import ./faults
 import ./flow { Flow }
 import ./heap { AbstractHeap, Collector, Search, Snapshot }
 import ./prediction { Prediction, Reach }
-import ./program { Address, Function, Operand, Program, Variable }
+import ./program { Address, Function, Operand, Operator, Program, Variable }
 import ./summary { Count, Pool, Slot }
 import ./value { Filter, Site, Value }
 import ./value_pool { ValueId, nothing_id, null_id }
@@ -304,15 +304,9 @@ fn Explorer.step(edit self, place: Place) -> Place? {
       @bind(address, @facts.copy_of(source))
     }
     :input => @assign(address, @pool.add_value(Value.any_integer()))
-    :compute(operator) => {
-      results = @combine(operands, (left, right) => value.compute(operator, left, right))
-      if operator is :less {
-        @bind(address, try @compare(operands, :less, results))
-      } else {
-        @assign(address, results)
-      }
-    }
-    :equal => @bind(address, try @compare(operands, :equal, @combine(operands, value.compare)))
+    :compute(:less) => @bind(address, try @compare(operands, :less))
+    :compute(operator) => @assign(address, @compute(operands, operator))
+    :equal => @bind(address, try @compare(operands, :equal))
     :new(fields) => {
       if @heap.has(Site(address)) { @settle() }
       slots = List.filled_by(fields.size, i => slot(Int(fields[i]), @value_of(operands[i])))
@@ -465,22 +459,17 @@ fn Explorer.sites_of(edit self, operand: Operand) -> List<Site> {
   @pool.values.get(id).sites
 }
 
-// A function of two operands.
-fn Explorer.combine(
-  edit self,
-  operands: [Operand],
-  result_of: fn(Value, Value) -> Value,
-) -> ValueId {
+fn Explorer.compute(edit self, operands: [Operand], operator: Operator) -> ValueId {
   left = @value_of(operands[0])
   right = @value_of(operands[1])
-  combined = result_of(@pool.values.get(left), @pool.values.get(right))
-  @pool.add_value(combined)
+  results = value.compute(operator, @pool.values.get(left), @pool.values.get(right))
+  @pool.add_value(results)
 }
 
-fn Explorer.compare(edit self, operands: [Operand], test: Test, outcomes: ValueId) -> Symbol? {
+fn Explorer.compare(edit self, operands: [Operand], test: Test) -> Symbol? {
   left = @symbol_of(operands[0])
   right = @symbol_of(operands[1])
-  @facts.compare(Comparison { test, left, right }, outcomes, @heap, edit @pool)
+  @facts.compare(Comparison { test, left, right }, @heap, edit @pool)
 }
 
 fn Explorer.observe(edit self, address: Address) {

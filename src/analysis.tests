@@ -557,6 +557,74 @@ test "a load is a repeat until a field of that name is written" {
   ])[0] == expected
 }
 
+// Leaves both `p` and `q` as either the sentinel `end`, from line 1, or a cell from line 2.
+const end_or_cell: List<Text> = [
+  "end = new",
+  "cell = new",
+  "p = set end",
+  "q = set end",
+  "go = input",
+  "branch first go",
+  "p = set cell",
+  "label first",
+  "go = input",
+  "branch second go",
+  "q = set cell",
+  "label second",
+]
+
+// Shows the variable where `c` is 0, and then where it's 1.
+fn both_sides(variable: Str) -> List<Text> {
+  [
+    "branch same c",
+    "print {variable}",
+    "return null",
+    "label same",
+    "print {variable}",
+    "return null",
+  ]
+}
+
+test "a value that differs from a sentinel loses it, in either order" {
+  operands = each("p end", "end p")
+  expect findings(end_or_cell + ["c = equal {operands}"] + both_sides("p"), each(Collection.all))
+    == ["\{object@2}", "\{object@1}"]
+}
+
+test "an operand that may be either of two sentinels rules out neither" {
+  expect findings(end_or_cell + ["c = equal p q"] + both_sides("p"))
+    == ["\{object@1, object@2}", "\{object@1, object@2}"]
+}
+
+test "an operand that's narrowed to a sentinel later rules it out then" {
+  operands = each("p q", "q p")
+  expect findings(
+    end_or_cell
+      + ["c = equal {operands}", "c = equal c 0", "assert c", "c = equal q end"]
+      + both_sides("p")
+  )[..2] == ["\{object@1}", "\{object@2}"]
+}
+
+test "a sentinel equals itself, however it got to the test" {
+  route: List<Text> =
+    each(["p = set end"], ["box = new item:end", "p = load item box"], ["p = call same end"])
+  after: List<Text> = ["c = equal p end", "print c", "return null", "function same x", "return x"]
+  before: List<Text> = ["end = new"]
+  expect findings(before + route + after, depth: each(0, 1)) == ["\{1}"]
+}
+
+test "an object that shares its summary with others is no sentinel" {
+  lines: List<Text> = ["end = call make", "p = call make", "c = equal p end"]
+  expect findings(lines + both_sides("p") + ["function make", "made = new", "return made"])
+    == ["\{object@11}", "\{object@11}"]
+}
+
+test "collection lets a line make a sentinel afresh" {
+  lines: List<Text> = ["label top", "end = new", "c = equal end end", "print c", "jump top"]
+  expect findings(lines) == ["\{1}"]
+  expect findings(lines, :off) == ["\{0, 1}"]
+}
+
 fn reach_text(reach: Reach, line_of: fn(Site) -> Int) -> Text {
   (reach.operands + [reach.written]).map(value => value.text(line_of)).join(" ")
 }

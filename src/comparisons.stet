@@ -23,26 +23,46 @@ pub proof fn each_result_has_its_meaning(
 
 pub data Comparison { test: Test, left: Symbol, right: Symbol }
 
-// The symbol for a comparison's result, which is among these outcomes. Returns none if no run can
-// be on this path.
+// The symbol for a comparison's result. Returns none if no run can be on this path.
 pub fn Facts.compare(
   edit self,
   comparison: Comparison,
-  outcomes: ValueId,
   heap: AbstractHeap,
   edit pool: Pool,
 ) -> Symbol? {
   if @answers.get(:compared(comparison)) is some(first) {
-    return @confine(first, outcomes, heap, edit pool)
+    return @confine(first, @outcomes(comparison, edit pool), heap, edit pool)
   }
 
-  result = @fresh(outcomes)
+  if @learns and comparison.test is :equal { @note_sentinels(comparison, heap, edit pool) }
+  result = @fresh(@outcomes(comparison, edit pool))
   if @learns {
     @answers.put(:compared(comparison), result)
     @watch(result, :narrowed, :compared(comparison, result))
   }
 
   result
+}
+
+fn Facts.note_sentinels(edit self, comparison: Comparison, heap: AbstractHeap, edit pool: Pool) {
+  found = heap.sentinels(@value_of(comparison.left, pool), @value_of(comparison.right, pool), pool)
+  if found != Value.nothing() { @sentinels.put(comparison, pool.add_value(found)) }
+}
+
+fn Facts.sentinels_of(self, comparison: Comparison) -> ValueId {
+  @sentinels.get(comparison) else nothing_id
+}
+
+// The results that the operands' sets allow.
+fn Facts.outcomes(self, comparison: Comparison, edit pool: Pool) -> ValueId {
+  left = @value_of(comparison.left, pool)
+  right = @value_of(comparison.right, pool)
+  outcomes = match comparison.test {
+    :equal => value.compare(left, right, pool.values.get(@sentinels_of(comparison)))
+    :less => value.compute(:less, left, right)
+  }
+
+  pool.add_value(outcomes)
 }
 
 // The result is 0 or 1, and has been narrowed, so it's known.
@@ -55,8 +75,9 @@ fn Facts.apply_comparison(
   Comparison { test, left, right } = comparison
   relation = if @value_of(result, pool).has_zero { test.if_false } else { test.if_true }
   fact = Fact.compared(comparison, result)
-  @relate(left, relation, right, fact, edit pool)
-    and @relate(right, relation.flipped(), left, fact, edit pool)
+  sentinels = @sentinels_of(comparison)
+  @relate(left, relation, right, sentinels, fact, edit pool)
+    and @relate(right, relation.flipped(), left, sentinels, fact, edit pool)
 }
 
 // Narrows one operand by the other, and has the fact applied again when that may narrow more.
@@ -65,12 +86,13 @@ fn Facts.relate(
   symbol: Symbol,
   relation: Relation,
   other: Symbol,
+  sentinels: ValueId,
   fact: Fact,
   edit pool: Pool,
 ) -> Bool {
   match relation {
     :equal => @watch(symbol, :narrowed, fact)
-    :unequal => @watch_unequal(symbol, other, fact, edit pool)
+    :unequal => @watch_unequal(symbol, other, sentinels, fact, edit pool)
     :ordered(order) => if @value_of(other, pool).is_constant() {
       @bound(symbol, order.range(@value_of(other, pool)))
     } else {
@@ -78,12 +100,21 @@ fn Facts.relate(
     }
   }
 
-  kept = @value_of(symbol, pool).fitting(relation, @value_of(other, pool))
+  kept =
+    @value_of(symbol, pool).fitting(relation, @value_of(other, pool), pool.values.get(sentinels))
   @narrow(symbol, pool.add_value(kept), pool)
 }
 
-// Being unequal rules a value out only when one operand is that constant and the other lists it.
-fn Facts.watch_unequal(edit self, symbol: Symbol, other: Symbol, fact: Fact, edit pool: Pool) {
+// Being unequal rules a value out only when one operand is that constant or sentinel, and the other
+// lists it.
+fn Facts.watch_unequal(
+  edit self,
+  symbol: Symbol,
+  other: Symbol,
+  sentinels: ValueId,
+  fact: Fact,
+  edit pool: Pool,
+) {
   shared = @value_of(symbol, pool).meet(@value_of(other, pool))
 
   // Both have to list their integers, so it's enough to wait for the newer, which is in fewer
@@ -95,6 +126,20 @@ fn Facts.watch_unequal(edit self, symbol: Symbol, other: Symbol, fact: Fact, edi
     } else {
       @watch(symbol, :becomes(pool.add_value(Value.of(constant))), fact)
     }
+  }
+
+  // There may be thousands of sentinels, so all the facts that have the same ones wait together. If
+  // the other operand is one already, the symbol is about to lose it, and that's all there is.
+  if shared.overlaps(pool.values.get(sentinels)) and not @value_of(other, pool).is_one_site() {
+    @watch(symbol, :one_site, :may_become(symbol, sentinels))
+    @watch(symbol, :one_of(sentinels), fact)
+  }
+}
+
+// The symbol has been narrowed to one site.
+fn Facts.apply_may_become(edit self, symbol: Symbol, sentinels: ValueId, pool: Pool) {
+  if @value_of(symbol, pool).overlaps(pool.values.get(sentinels)) {
+    @wake(symbol, :one_of(sentinels))
   }
 }
 

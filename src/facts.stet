@@ -24,6 +24,7 @@ type Question = constant(ValueId) | compared(Comparison)
 type Fact =
   | compared(Comparison, result: Symbol)
   | bounded(Symbol)
+  | may_become(Symbol, sentinels: ValueId)
   | tag(load: Size)
   | field(object: Symbol, key: u32)
 
@@ -34,6 +35,8 @@ type Trigger =
   | listed      // to a set that lists its integers
   | lists(Int)  // to a set that lists this one
   | becomes(ValueId)
+  | one_site                    // to the objects of any one site
+  | one_of(sentinels: ValueId)  // to one of these, which `may_become` looks for
 
 pub type Facts {
   // Without learning, no symbol is shared and nothing is remembered of where one came from.
@@ -44,6 +47,9 @@ pub type Facts {
   answers: UndoMap<Question, Symbol> = UndoMap.new(),
   // What comparisons with constants allow, which a set can show only once it lists its integers.
   bounds: UndoMap<Symbol, Range> = UndoMap.new(),
+  // The sentinels that a comparison's operands had in common when it first ran, if there were any.
+  // They're kept because a site's count may later be about other objects than those compared.
+  sentinels: UndoMap<Comparison, ValueId> = UndoMap.new(),
   loads: List<Load> = [],
   latest_loads: UndoMap<(Symbol, u32), Size> = UndoMap.new(),  // By object and key.
   // How many loads there had been at the latest change of each kind.
@@ -62,6 +68,7 @@ pub type Mark {
   narrowings: Size = 0,
   answers: Size = 0,
   bounds: Size = 0,
+  sentinels: Size = 0,
   loads: Size = 0,
   latest_loads: Size = 0,
   changes: Size = 0,
@@ -77,6 +84,7 @@ pub fn Facts.mark(self) -> Mark {
     narrowings: @narrowings.size,
     answers: @answers.mark(),
     bounds: @bounds.mark(),
+    sentinels: @sentinels.mark(),
     loads: @loads.size,
     latest_loads: @latest_loads.mark(),
     changes: @changes.mark(),
@@ -91,6 +99,7 @@ pub fn Facts.rewind(edit self, mark: Mark) {
   @sets.truncate(mark.sets)
   @answers.rewind(mark.answers)
   @bounds.rewind(mark.bounds)
+  @sentinels.rewind(mark.sentinels)
   @loads.truncate(mark.loads)
   @latest_loads.rewind(mark.latest_loads)
   @changes.rewind(mark.changes)
@@ -147,6 +156,10 @@ pub fn Facts.learn(
     goes_on = match fact {
       :compared(comparison, result) => @apply_comparison(comparison, result, edit pool)
       :bounded(bounded) => @apply_bounds(bounded, edit pool)
+      :may_become(operand, sentinels) => {
+        @apply_may_become(operand, sentinels, pool)
+        true
+      }
       :tag(load) => @apply_tag(load, edit pool)
       :field(object, key) => {
         @apply_field(object, key, heap, edit pool)
@@ -166,6 +179,7 @@ fn Facts.narrow(edit self, symbol: Symbol, kept: ValueId, pool: Pool) -> Bool {
     @sets[Int(symbol)] = kept
     @wake(symbol, :narrowed)
     @wake(symbol, :becomes(kept))
+    if pool.values.get(kept).is_one_site() { @wake(symbol, :one_site) }
     if pool.values.get(kept).nonzero is :listed(listed) {
       @wake(symbol, :listed)
       for integer in listed { @wake(symbol, :lists(integer)) }

@@ -2,7 +2,7 @@
 part collector, snapshots, proofs/marking
 
 import ./summary { Count, Pool, Slot, Summary, SummaryId }
-import ./value { Concrete, Site }
+import ./value { Concrete, Site, Value }
 import ./value_pool { ValueId, nothing_id, null_id }
 
 type Entry { site: Site, summary: SummaryId }
@@ -192,6 +192,12 @@ pub fn AbstractHeap.narrow(edit self, site: Site, slots: [Slot], edit pool: Pool
 // Whether the site has a summary, and it stands for exactly one object.
 pub fn AbstractHeap.has_one(self, site: Site, pool: Pool) -> Bool {
   @has(site) and pool.summary(@summary_at(site)).count is :one
+}
+
+// The objects that both sets have, and whose summaries stand for exactly one. If two live values
+// are from such a site, they're the same object.
+pub fn AbstractHeap.sentinels(self, left: Value, right: Value, pool: Pool) -> Value {
+  left.meet(right).objects_where(site => @has_one(site, pool))
 }
 
 // Whether this has every summary and value of the other, and many objects wherever that has.

@@ -24,7 +24,8 @@ type Memory {
   loads: List<Load> = [],
 }
 
-type Comparison { op: Text, left: Text, right: Text, result: Text }
+// `sentinels` has every site that had exactly one object when the comparison ran.
+type Comparison { op: Text, left: Text, right: Text, result: Text, sentinels: Value }
 
 // `held` is what the field could hold at each site when it was loaded. `lone` has the sites whose
 // summaries have stood for one and the same object ever since.
@@ -173,8 +174,8 @@ fn Comparison.apply(self, edit sets: Slots) {
     else => return
   }
 
-  sets[@left] = get(sets, @left).fitting(for_left, get(sets, @right))
-  sets[@right] = get(sets, @right).fitting(for_right, get(sets, @left))
+  sets[@left] = get(sets, @left).fitting(for_left, get(sets, @right), @sentinels)
+  sets[@right] = get(sets, @right).fitting(for_right, get(sets, @left), @sentinels)
 }
 
 fn Load.narrow_object(self, edit sets: Slots) {
@@ -201,8 +202,30 @@ fn Memory.earlier_name(self, record: Record, operands: [Text]) -> Text? {
   }
 }
 
+// The objects that can serve as sentinels in this instruction. A repeat has those of the first.
+fn State.sentinels(self, record: Record) -> Value {
+  memory = @memory else return Value.nothing()
+  earlier = memory.earlier_name(record, record.operands.map(operand => memory.name_of(operand)))
+  if memory.comparisons.first_where(each => each.result == earlier) is some(first) {
+    return first.sentinels
+  }
+
+  var sentinels = Value.nothing()
+  for site, summary in @heap {
+    if not summary.is_many { sentinels = sentinels.join(Value.of(:object(site))) }
+  }
+
+  sentinels
+}
+
 // Remembers what an instruction did. Returns the value to write, or none if the path ends.
-fn State.remember(edit self, record: Record, line: Int, written: Value) -> Value? {
+fn State.remember(
+  edit self,
+  record: Record,
+  line: Int,
+  written: Value,
+  sentinels: Value,
+) -> Value? {
   edit memory = @memory else return written
   operands = record.operands.map(operand => memory.name_of(operand))
   earlier = memory.earlier_name(record, operands)
@@ -219,6 +242,7 @@ fn State.remember(edit self, record: Record, line: Int, written: Value) -> Value
       left: operands[0],
       right: operands[1],
       result: name,
+      sentinels,
     })
   }
 
@@ -317,12 +341,13 @@ fn Plain.step(edit self, place: Place, take state: State) {
   }
 
   operands = record.operands.map(operand => get(state.variables, operand))
+  sentinels = if record.op == "equal" { state.sentinels(record) } else { Value.nothing() }
   var written = Value.nothing()
   match record.op {
     "print" | "assert" => {}
     "set" => written = operands[0]
     "input" => written = Value.any_integer()
-    "equal" => written = compare(operands[0], operands[1])
+    "equal" => written = compare(operands[0], operands[1], sentinels)
     "new" => {
       slots = Map.of_pairs(List.filled_by(operands.size, i => (record.fields[i], operands[i])))
       state.add(Site(line), Summary { is_many: false, slots }, is_another: true)
@@ -361,7 +386,7 @@ fn Plain.step(edit self, place: Place, take state: State) {
     }
   }
 
-  if state.remember(record, line, written) is some(kept) { @finish(place, state, kept) }
+  if state.remember(record, line, written, sentinels) is some(kept) { @finish(place, state, kept) }
 }
 
 fn Plain.call(edit self, place: Place, take state: State, arguments: [Value]) {
