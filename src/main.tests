@@ -76,7 +76,7 @@ fn example(name: Str) -> Text {
 }
 
 test "the examples' reports show what collection and learning gained" with scenarios {
-  name = each("loop", "factory", "guard")
+  name = each("loop", "factory", "guard", "sentinel")
   with_tool(() => {
     expect run_command("", input: example("{name}.jsonl"))
       == CommandResult { stdout: example("{name}.txt") }
@@ -776,6 +776,294 @@ test "a repeated load is a copy, even from one of many objects" with scenarios {
         False warnings that collection eliminated: 0
 
         Stored states: 2 (2 without collection)
+
+        """,
+    }
+  })
+}
+
+const boxed_sentinel: List<Text> = [
+  "o = new",
+  "b = new item:o",
+  "t = load item b",
+  "c = equal t o",
+  "assert c",
+  "return 0",
+]
+
+test "a sentinel that was loaded from a field equals itself" with scenarios {
+  input = shorthand.to_json(boxed_sentinel)
+  with_tool(() => {
+    expect run_command("", input: input) == CommandResult {
+      stdout: """
+         line  instruction            possible values
+            1  o = new()              -> o \{object@1}
+            2  b = new(item: o)       o \{object@1} -> b \{object@2}
+            3  t = b.item             b \{object@2} -> t \{object@1}
+            4  c = t == o             t \{object@1} o \{object@1} -> c \{1}
+            5  assert c               c \{1}
+            6  return 0               reached
+
+        No warnings: no run of this program can go wrong.
+
+        False warnings that collection eliminated: 0
+
+        Stored states: 1 (1 without collection)
+
+        """,
+    }
+  })
+}
+
+test "without learning, no object is a sentinel" with scenarios {
+  input = shorthand.to_json(boxed_sentinel)
+  with_tool(() => {
+    expect run_command("--no-learning", input: input) == CommandResult {
+      exit_code: 1,
+      stdout: """
+         line  instruction            possible values
+            1  o = new()              -> o \{object@1}
+            2  b = new(item: o)       o \{object@1} -> b \{object@2}
+            3  t = b.item             b \{object@2} -> t \{object@1}
+            4  c = t == o             t \{object@1} o \{object@1} -> c \{0, 1}
+            5  assert c               c \{0, 1}
+            6  return 0               reached
+
+        Warnings: 1
+          line 5: c may be 0 or null, which fails the assertion
+
+        False warnings that collection eliminated: 0
+
+        Stored states: 1 (1 without collection)
+
+        """,
+    }
+  })
+}
+
+test "a ring's head guards a walk, through a negated test" with scenarios {
+  input = shorthand.to_json([
+    "head = new",
+    "store next head head",
+    "label top",
+    "v = input",
+    "t = load next head",
+    "n = new v:v next:t",
+    "store next head n",
+    "g = input",
+    "branch top g",
+    "s = set 0",
+    "p = load next head",
+    "label walk",
+    "c = equal head p",
+    "c = equal c 0",
+    "branch body c",
+    "return p",
+    "label body",
+    "v = load v p",
+    "s = add s v",
+    "p = load next p",
+    "jump walk",
+  ])
+
+  with_tool(() => {
+    expect run_command("", input: input) == CommandResult {
+      stdout: """
+         line  instruction             possible values
+            1  head = new()            -> head \{object@1}
+            2  head.next = head        head \{object@1}
+            4  v = input               -> v \{any integer}
+            5  t = head.next           head \{object@1} -> t \{object@1, object@6}
+            6  n = new(v: v, next: t)  v \{any integer} t \{object@1, object@6} -> n \{object@6}
+            7  head.next = n           head \{object@1} n \{object@6}
+            8  g = input               -> g \{any integer}
+            9  if g jump to 4          g \{any integer}
+           10  s = 0                   -> s \{0}
+           11  p = head.next           head \{object@1} -> p \{object@6}
+           13  c = head == p           head \{object@1} p \{object@1, object@6} -> c \{0, 1}
+           14  c = c == 0              c \{0, 1} -> c \{0, 1}
+           15  if c jump to 18         c \{0, 1}
+           16  return p                p \{object@1}
+           18  v = p.v                 p \{object@6} -> v \{any integer}
+           19  s = s + v               s \{any integer} v \{any integer} -> s \{any integer}
+           20  p = p.next              p \{object@6} -> p \{object@1, object@6}
+           21  jump to 13              reached
+
+        No warnings: no run of this program can go wrong.
+
+        False warnings that collection eliminated: 0
+
+        Stored states: 3 (3 without collection)
+
+        """,
+    }
+  })
+}
+
+test "a sentinel that was passed to a shared callee guards an integer" with scenarios {
+  input = shorthand.to_json([
+    "missing = new",
+    "k = input",
+    "r = set missing",
+    "branch go k",
+    "r = set 5",
+    "label go",
+    "x = call bump r missing",
+    "return x",
+    "function bump r m",
+    "c = equal m r",
+    "branch out c",
+    "x = add r 1",
+    "return x",
+    "label out",
+    "return 0",
+  ])
+
+  with_tool(() => {
+    expect run_command("--call-depth 0", input: input) == CommandResult {
+      stdout: """
+         line  instruction            possible values
+            1  missing = new()        -> missing \{object@1}
+            2  k = input              -> k \{any integer}
+            3  r = missing            missing \{object@1} -> r \{object@1}
+            4  if k jump to 7         k \{any integer}
+            5  r = 5                  -> r \{5}
+            7  x = bump(r, missing)   r \{5, object@1} missing \{object@1} -> x \{0, 6}
+            8  return x               x \{0, 6}
+
+            9  function bump(r, m)
+           10  c = m == r             m \{object@1} r \{5, object@1} -> c \{0, 1}
+           11  if c jump to 15        c \{0, 1}
+           12  x = r + 1              r \{5} -> x \{6}
+           13  return x               x \{6}
+           15  return 0               reached
+
+        No warnings: no run of this program can go wrong.
+
+        False warnings that collection eliminated: 0
+
+        Stored states: 4 (4 without collection)
+
+        """,
+    }
+  })
+}
+
+test "two sentinels are taken out of a tested field, in turn" with scenarios {
+  input = shorthand.to_json([
+    "empty = new",
+    "gone = new",
+    "s = new item:empty",
+    "g = input",
+    "branch look g",
+    "store item s gone",
+    "g = input",
+    "branch look g",
+    "store item s 7",
+    "label look",
+    "t = load item s",
+    "c = equal t empty",
+    "branch out c",
+    "c = equal t gone",
+    "branch out c",
+    "g = input",
+    "branch use g",
+    "print g",
+    "label use",
+    "t = load item s",
+    "x = mul t 2",
+    "return x",
+    "label out",
+    "return t",
+  ])
+
+  with_tool(() => {
+    expect run_command("--no-comparison", input: input) == CommandResult {
+      stdout: """
+         line  instruction            possible values
+            1  empty = new()          -> empty \{object@1}
+            2  gone = new()           -> gone \{object@2}
+            3  s = new(item: empty)   empty \{object@1} -> s \{object@3}
+            4  g = input              -> g \{any integer}
+            5  if g jump to 11        g \{any integer}
+            6  s.item = gone          s \{object@3} gone \{object@2}
+            7  g = input              -> g \{any integer}
+            8  if g jump to 11        g \{any integer}
+            9  s.item = 7             s \{object@3}
+           11  t = s.item             s \{object@3} -> t \{7, object@1, object@2}
+           12  c = t == empty         t \{7, object@1, object@2} empty \{object@1} -> c \{0, 1}
+           13  if c jump to 24        c \{0, 1}
+           14  c = t == gone          t \{7, object@2} gone \{object@2} -> c \{0, 1}
+           15  if c jump to 24        c \{0, 1}
+           16  g = input              -> g \{any integer}
+           17  if g jump to 20        g \{any integer}
+           18  print g                g \{0}
+           20  t = s.item             s \{object@3} -> t \{7}
+           21  x = t * 2              t \{7} -> x \{14}
+           22  return x               x \{14}
+           24  return t               t \{object@1, object@2}
+
+        No warnings: no run of this program can go wrong.
+
+        False warnings that collection eliminated: not compared
+
+        Stored states: 4
+
+        """,
+    }
+  })
+}
+
+test "an operand that may be a sentinel or null rules out neither" with scenarios {
+  input = shorthand.to_json([
+    "end = new",
+    "g = input",
+    "branch a g",
+    "p = new v:1",
+    "jump b",
+    "label a",
+    "p = set end",
+    "label b",
+    "g = input",
+    "branch c g",
+    "end = set null",
+    "label c",
+    "c = equal p end",
+    "branch out c",
+    "v = load v p",
+    "v = add v 1",
+    "return v",
+    "label out",
+    "return p",
+  ])
+
+  with_tool(() => {
+    expect run_command("", input: input) == CommandResult {
+      exit_code: 1,
+      stdout: """
+         line  instruction            possible values
+            1  end = new()            -> end \{object@1}
+            2  g = input              -> g \{any integer}
+            3  if g jump to 7         g \{any integer}
+            4  p = new(v: 1)          -> p \{object@4}
+            5  jump to 9              reached
+            7  p = end                end \{object@1} -> p \{object@1}
+            9  g = input              -> g \{any integer}
+           10  if g jump to 13        g \{any integer}
+           11  end = null             -> end \{null}
+           13  c = p == end           p \{object@1, object@4} end \{null, object@1} -> c \{0, 1}
+           14  if c jump to 19        c \{0, 1}
+           15  v = p.v                p \{object@1, object@4} -> v \{null, 1}
+           16  v = v + 1              v \{null, 1} -> v \{2}
+           17  return v               v \{2}
+           19  return p               p \{object@1}
+
+        Warnings: 1
+          line 16: v may be null, but an integer is needed
+
+        False warnings that collection eliminated: 0
+
+        Stored states: 3 (3 without collection)
 
         """,
     }
