@@ -625,6 +625,47 @@ test "collection lets a line make a sentinel afresh" {
   expect findings(lines, :off) == ["\{0, 1}"]
 }
 
+test "a sentinel still guards, and so does a repeat, if its line makes another before the branch" {
+  between = each("d = set c", "d = equal p end")
+  expect findings([
+    "end = call make 1 2",
+    "p = set end",
+    "go = input",
+    "branch got go",
+    "p = set 5",
+    "label got",
+    "call make p end",
+    "return null",
+    "function make p end",
+    "c = equal p end",
+    "made = new",
+    between,
+    "branch same d",
+    "print p",
+    "return made",
+    "label same",
+    "return end",
+  ]) == ["\{1, 5}"]
+}
+
+// At the last call's branch, `a` and `b` have been collected, and their line has just one object.
+test "two objects from one line may differ, even if it has only one by the branch" {
+  expect findings([
+    "a = call make 1 2",
+    "b = call make 1 2",
+    "x = call make a b",
+    "print x",
+    "return null",
+    "function make a b",
+    "c = equal a b",
+    "made = new",
+    "branch same c",
+    "return made",
+    "label same",
+    "return null",
+  ]) == ["\{null, object@8}"]
+}
+
 fn reach_text(reach: Reach, line_of: fn(Site) -> Int) -> Text {
   (reach.operands + [reach.written]).map(value => value.text(line_of)).join(" ")
 }
@@ -679,6 +720,44 @@ test "it learns from chains of comparisons exactly what the plain analyzer does"
   for i in 0..4 {
     expect_same_reaches(guard_samples.comparisons(Int(seed) * 4 + i), :on, none, learns: true)
   }
+}
+
+test "it learns from sentinels exactly what the plain analyzer does" (
+  seed: u32,
+  collection: Collection,
+  depth: SmallDepth?,
+) {
+  set_time_limit(120s)
+  expect_agreement(guard_samples.sentinels(seed), collection, depth)
+}
+
+// Checks that sentinels add no line or value to what the plain analyzer learns without them, and so
+// no warning. Returns whether they took any away.
+fn sentinels_help(lines: [Text], collection: Collection, depth: Depth?) -> Bool {
+  (code, collects) = (shorthand.parse(lines), collection is :on)
+  sharp = plain.analyze(code, collects, depth, learns: true)
+  blurred = plain.analyze(code, collects, depth, learns: true, uses_sentinels: false)
+  for line, narrow in sharp {
+    expect blurred.get(line) is some(wide) and wide.written.join(narrow.written) == wide.written
+    for i, operand in blurred[line].operands { expect operand.join(narrow.operands[i]) == operand }
+  }
+
+  sharp != blurred
+}
+
+test "learning from a sentinel never makes a prediction worse" (
+  seed: u32,
+  collection: Collection,
+  depth: SmallDepth?,
+) {
+  set_time_limit(120s)
+  _ = sentinels_help(guard_samples.sentinels(seed), collection, depth)
+}
+
+// The other tests on those programs would show little if this failed.
+test "sentinels often matter in the programs that compare objects" {
+  all = List.filled_by(40, seed => guard_samples.sentinels(seed))
+  expect all.count(lines => sentinels_help(lines, :on, none)) >= 20
 }
 
 fn predict(lines: [Text], depth: Depth?) -> Prediction {

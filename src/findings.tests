@@ -36,10 +36,12 @@ test "collection never makes a prediction worse" (seed: u32) {
   expect_no_worse(samples.program(seed))
   expect_no_worse(odd_samples.program(seed))
   expect_no_worse(guard_samples.program(seed))
+  expect_no_worse(guard_samples.sentinels(seed))
 }
 
 test "collection never makes a prediction worse at any depth" (seed: u32, depth: SmallDepth) {
   expect_no_worse(samples.layered(seed), depth)
+  expect_no_worse(guard_samples.sentinels(seed), depth)
 }
 
 test "a larger depth never makes a prediction worse" (seed: u32, depth: SmallDepth) {
@@ -54,7 +56,12 @@ fn examine_lines(lines: [Text], depth: Depth?, learns: Bool) -> Findings {
 }
 
 test "learning adds no value, warning or stored state" (seed: u32, depth: SmallDepth?) {
-  for lines in [guard_samples.program(seed), samples.program(seed), odd_samples.program(seed)] {
+  for lines in [
+    guard_samples.program(seed),
+    guard_samples.sentinels(seed),
+    samples.program(seed),
+    odd_samples.program(seed),
+  ] {
     (sharp, blurred) = (examine_lines(lines, depth, true), examine_lines(lines, depth, false))
     expect blurred.warnings.has_all(sharp.warnings)
     (:finished(ours), :finished(theirs)) =

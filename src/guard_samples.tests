@@ -80,6 +80,69 @@ fn Writer.add_comparisons(edit self, depth: Int) {
   @add_comparisons(depth - 1)
 }
 
+// A loop that compares a few objects, and makes others before it uses the results. So a site often
+// has one object at a comparison, and many, or a different one, at the branch.
+pub fn sentinels(seed: Int) -> List<Text> {
+  start: List<Text> = ["a = new", "b = new next:a", "c = new next:b", "store next a c"]
+  var writer = Writer { rng: random.new(seed), can_call: seed % 3 == 0, lines: start }
+  writer.add_object_loop(max_size: 16)
+  if writer.can_call {
+    writer.lines.push("function f a b c")
+    writer.add_object_loop(max_size: 6)
+  }
+
+  writer.lines
+}
+
+fn Writer.add_object_loop(edit self, max_size: Int) {
+  @lines.push("label top")
+  for _ in 0..@rng.below(4) {
+    (label, line) = (@new_label(), @object_change())
+    @lines.extend(["go = input", "branch {label} go", line, "label {label}"])
+  }
+
+  var tests = results.map(_ => "equal {@pick(objects)} {@pick(objects)}")
+  for i, result in results { @lines.push("{result} = {tests[i]}") }
+  for _ in 0..@rng.between(3, max_size) {
+    match @rng.below(12) {
+      0..=3 => {
+        line = @object_change()
+        @lines.push(line)
+      }
+      4..=7 => {
+        again = @rng.below(4) == 0
+        action = if again { @pick(tests) } else { "equal {@pick(objects)} {@object()}" }
+        tests.push(action)
+        @lines.push("{@pick(results)} = {action}")
+      }
+      else => @add_object_guard()
+    }
+  }
+
+  @lines.extend(["go = input", "branch top go", "return {@pick(objects)}"])
+  @lines.append(replace(edit @exits, []))
+}
+
+fn Writer.object_change(edit self) -> Text {
+  to = @pick(objects)
+  match @rng.below(12) {
+    0..=3 => "{to} = new next:{@object()}"
+    4..=6 => "{to} = set {@object()}"
+    7..=9 => "{to} = load next {@pick(objects)}"
+    10 if @can_call => "{to} = call f {@object()} {@pick(objects)} {@pick(objects)}"
+    else => "store next {to} {@pick(objects)}"
+  }
+}
+
+// Shows the objects on both sides of a branch, either of which may be the one that goes on.
+fn Writer.add_object_guard(edit self) {
+  (exit, tested) = (@new_label(), @pick(results))
+  views = objects.map(each => "print {each}").filter(_ => @rng.below(3) > 0)
+  if @rng.below(3) == 0 { @lines.push("{tested} = equal {tested} 0") }
+  @lines.extend(["branch {exit} {tested}"] + views)
+  @exits.extend(["label {exit}"] + views + [@pick(["return a", "jump top"])])
+}
+
 fn Writer.add_body(edit self, max_size: Int) {
   @lines.push("label top")
   for _ in 0..@rng.below(3) { @add_choice() }

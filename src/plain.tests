@@ -46,6 +46,7 @@ type Plain {
   collects: Bool,
   depth: Int?,
   learns: Bool,
+  uses_sentinels: Bool,
   is_merge: List<Bool>,
   live: List<Set<Text>>,
   states: Map<Place, State> = Map(),
@@ -58,12 +59,19 @@ const first_frame = 1_000_000
 const link = "return address"
 
 // Returns what reaches each line that can be reached.
-pub fn analyze(records: [Record], collects: Bool, depth: Int?, learns: Bool) -> Map<Int, Reach> {
+pub fn analyze(
+  records: [Record],
+  collects: Bool,
+  depth: Int?,
+  learns: Bool,
+  uses_sentinels: Bool = true,
+) -> Map<Int, Reach> {
   var plain = Plain {
     records,
     collects,
     depth,
     learns,
+    uses_sentinels,
     is_merge: merges(records),
     live: live_variables(records),
   }
@@ -341,7 +349,12 @@ fn Plain.step(edit self, place: Place, take state: State) {
   }
 
   operands = record.operands.map(operand => get(state.variables, operand))
-  sentinels = if record.op == "equal" { state.sentinels(record) } else { Value.nothing() }
+  sentinels = if @uses_sentinels and record.op == "equal" {
+    state.sentinels(record)
+  } else {
+    Value.nothing()
+  }
+
   var written = Value.nothing()
   match record.op {
     "print" | "assert" => {}

@@ -74,6 +74,13 @@ test "chains of comparisons lose no value of a real run" (seed: u32) {
   expect_sound(guard_samples.comparisons(seed))
 }
 
+test "sentinels lose no value and no crash of a real run" (seed: u32, depth: SmallDepth?) {
+  set_time_limit(120s)
+  for i in 0..4 {
+    expect_sound(guard_samples.sentinels(Int(seed) * 4 + i), depth)
+  }
+}
+
 // A chain has at most one call of each function, since it leaves out the recursive calls.
 test "a depth as long as the longest chain gives the same report as none" (seed: u32, extra: u8) {
   function_count = Int(seed) % 6
