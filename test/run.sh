@@ -156,6 +156,29 @@ write_guards "$list" '{"op":"load","to":"o","object":"o","field":"next"}
 {"op":"equal","to":"c","left":"t","right":"key"}'
 expect_exit 1 timeout 10 "$PROGRAM" guards
 
+# A walk down a list that ends in a sentinel.
+ended='{"op":"new","to":"end"}
+{"op":"set","to":"o","value":"end"}'"
+$list"
+write_guards "$ended" '{"op":"load","to":"o","object":"o","field":"next"}
+{"op":"equal","to":"c","left":"o","right":"end"}'
+expect_exit 0 timeout 10 "$PROGRAM" guards
+expect_exit 1 timeout 10 "$PROGRAM" --no-learning guards
+
+# A search of it for a key that may be the sentinel. Each match shows that the key is a cell, which
+# says nothing of the earlier values.
+write_guards "$ended"'
+{"op":"load","to":"key","object":"o","field":"next"}' '{"op":"load","to":"o","object":"o","field":"next"}
+{"op":"equal","to":"c","left":"o","right":"key"}
+{"op":"equal","to":"d","left":"c","right":0}
+{"op":"branch","if":"d","label":"miss#"}
+{"op":"load","to":"t","object":"key","field":"next"}
+{"op":"assert","value":"t"}
+{"op":"return","value":"key"}
+{"op":"label","name":"miss#"}'
+expect_exit 1 timeout 10 "$PROGRAM" guards
+expect_text out 'key {object@5}'
+
 if [ -w /dev/full ]; then
   expect_exit 4 sh -c '"$PROGRAM" in > /dev/full'
   expect_text err 'the output is incomplete'
