@@ -197,6 +197,11 @@ pub fn AbstractHeap.has_one(self, site: Site, pool: Pool) -> Bool {
 // The objects that both sets have, and whose summaries stand for exactly one. If two live values
 // are from such a site, they're the same object.
 pub fn AbstractHeap.sentinels(self, left: Value, right: Value, pool: Pool) -> Value {
+  claim every site: Site {
+    result.has(:object(site))
+      == (left.has(:object(site)) and right.has(:object(site)) and @count(site, pool) == :one)
+  }
+
   left.meet(right).objects_where(site => @has_one(site, pool))
 }
 

@@ -72,6 +72,14 @@ pub fn Value.fitting(
     if @has(a) and other.has(b) and relation.may_hold(a, b, sentinels) { result.has(a) }
   }
 
+  // What differs from a sentinel isn't that sentinel.
+  claim every site: Site {
+    is_sentinel = sentinels.has(:object(site))
+    if is_sentinel and other == Value.of(:object(site)) and relation is :unequal {
+      not result.has(:object(site))
+    }
+  }
+
   if other == Value.nothing() { return other }
   match relation {
     :equal => @meet(other)

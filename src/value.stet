@@ -191,6 +191,14 @@ pub fn compare(left: Value, right: Value, sentinels: Value = Value.nothing()) ->
     if left.has(a) and right.has(b) and may_differ(a, b, sentinels) { result.has(:integer(0)) }
   }
 
+  // A sentinel is sure to equal itself.
+  claim every site: Site {
+    is_sentinel = sentinels.has(:object(site))
+    if is_sentinel and left == Value.of(:object(site)) and right == left {
+      every outcome: Concrete { result.has(outcome) == (outcome == :integer(1)) }
+    }
+  }
+
   may_match = (left.has_null and right.has_null)
     or (left.has_zero and right.has_zero)
     or overlap(left.nonzero, right.nonzero)

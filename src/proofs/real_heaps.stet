@@ -5,7 +5,7 @@
 // that the summaries still describe it. Nothing calls them.
 import ../heap { AbstractHeap, Collector, Search, Steps, next_is_reached }
 import ../summary { Pool, Slot, Summary }
-import ../value { Concrete, Site }
+import ../value { Concrete, Site, Value }
 import ../value_pool { ValueId }
 
 // One of the objects that were made at a site.
@@ -26,6 +26,10 @@ pub spec data RealHeap { objects: SpecMap<Object, SpecMap<u32, Real>> }
 pub spec fn RealHeap.field(self, object: Object, key: u32) -> Real {
   fields = @objects.get(object) else return :null
   fields.get(key) else :null
+}
+
+pub spec fn RealHeap.exists(self, held: Real) -> Bool {
+  held is not :object(object) or @objects.has(object)
 }
 
 // Each object's site has a summary with all of its values, and a site that has two objects is
@@ -148,6 +152,24 @@ pub fn narrow(
   claim describes(heap, pool, real)
 
   heap.narrow(object.site, slots, edit pool)
+}
+
+// So a sentinel never hides that two real values differ, and never takes either out of its set.
+pub fn compare_different(
+  heap: AbstractHeap,
+  pool: Pool,
+  left: Value,
+  right: Value,
+  real: ProofOnly<RealHeap>,
+  a: Real,
+  b: Real,
+) -> (Value, Value) {
+  proved require describes(heap, pool, real) and real.exists(a) and real.exists(b)
+  proved require left.has(a.blurred()) and right.has(b.blurred()) and a != b
+  claim result.0.has(:integer(0)) and result.1.has(a.blurred())
+
+  sentinels = heap.sentinels(left, right, pool)
+  (value.compare(left, right, sentinels), left.fitting(:unequal, right, sentinels))
 }
 
 // The real run may have taken either path.
