@@ -84,7 +84,25 @@ ends.
 The last two stop applying to a load once a `store` writes a field of that name, in any object.
 What's remembered is about values and not names, so `c = c == 0` negates a test.
 
+**A sentinel guards as null does.** An object needs no mark to be one, but its summary has to stand
+for exactly one object when the `equal` runs. If one operand holds the sentinel and nothing else,
+the other loses it where the result is 0. If both do, the result is just 1. That's passed on by the
+same rules. examples/sentinel.jsonl sums a list that ends in the object from line 1, which has no
+fields. With `--no-learning`, its walk has false warnings on lines 12 and 13.
+
+```text
+ line  instruction             possible values
+   10  c = h == end            h {object@1, object@5} end {object@1} -> c {0, 1}
+   11  if c jump to 17         c {0, 1}
+   12  v = h.v                 h {object@5} -> v {any integer}
+   13  s = s + v               s {any integer} v {any integer} -> s {any integer}
+   14  h = h.next              h {object@5} -> h {object@1, object@5}
+   15  jump to 10              reached
+```
+
 **These guards still teach nothing:**
+- Differing from a sentinel whose summary stands for many objects, as when one factory makes both it
+  and the cells. The value could still be another of them. Give the sentinel a `new` of its own.
 - A test in a helper function, as in `c = is_null(p)`. Only the narrowed sets go through a call.
 - A test whose result is branched on after a call, or after paths merge, as when `a and b` is put in
   a variable first.
@@ -169,8 +187,9 @@ without collection, to compare, unless that's skipped.
 | proofs/ | Why marking is right, and why the heap's operations are safe for real heaps |
 
 90,000 records of factory calls take 0.2 s, and 100,000 loads, tests and branches with no merge
-usually take under 1 s. The state limit bounds neither time nor memory, and
-these shapes cost more. Doubling one costs about four times as much, or more where that's noted.
+usually take under 1 s. Learning has no limit on its steps, so that doesn't cover thousands of
+branches that each narrow thousands of earlier values. The state limit bounds neither time nor
+memory, and these shapes cost more. Doubling one costs about four times as much, or more where that's noted.
 
 | Shape | Time | Memory |
 |-|-|-|
@@ -179,7 +198,8 @@ these shapes cost more. Doubling one costs about four times as much, or more whe
 | Objects from 10,000 lines, all passed to one function | 0.5 s | 430 MB |
 | 20,000 fields written to one object, one at a time | 3 s | 3 GB |
 | 10,000 fields of one object, each tested by a branch to one shared label (0.2 s with `--no-learning`) | 4 s | 2 GB |
-| 2,500 branches with no merge that each narrow all the earlier values, as when a key in `{2, 3}` is sought among values in `{1, 2}` (0.03 s with `--no-learning`) | 3 s | 13 MB |
+| 2,500 branches with no merge that each narrow all the earlier values, as when a key in `{2, 3}` is sought among values in `{1, 2}`, or the same with sentinels (0.03 s with `--no-learning`) | 3 s | 13 MB |
+| 6,000 branches with no merge that each test another field of an object that may be either of two, and so narrow all the fields loaded before (0.03 s with `--no-learning`) | 3 s | 21 MB |
 | 10,000 variables that are all live across as many merges | 3 s | 1.7 GB |
 | 4,000 lines that may each add a cell to one list (time grows tenfold) | 19 s | 170 MB |
 | 45 functions that all call each other (30 take 2 s, and 45 take 0.1 s at depth 1) | 19 s | 80 MB |
@@ -198,11 +218,16 @@ together rightly is only tested.
 - **Learning.** Narrowing a set by a comparison's result adds no value to it, and keeps each one
   that could give that result. Narrowing a summary's fields adds no value, and changes nothing
   unless it stands for exactly one object. That this is the object that was tested is only tested.
+- **Sentinels.** Those found for two sets are just the objects in both that are counted as one. A
+  set that's just a sentinel gives just 1 when it's compared with itself, and a set that differs
+  from it loses it. That each `equal` uses the ones from when it first ran is only tested.
 - **Real heaps.** Say that the summaries *describe* a real heap if each object's summary has all of
   its values, and each site with two objects is counted as many. Then they still do after making an
   object, writing a field, narrowing an object's fields to sets that have their real values, or
   merging with another path, and after a collection they describe every
-  object that the roots can get to. Reading a field gives a set with the real value in it.
+  object that the roots can get to. Reading a field gives a set with the real value in it. If two
+  real values differ, then even with sentinels their comparison has 0, and narrowing by that keeps
+  them.
 - **Counts.** The first object at a site is counted as one, and a second makes it many. After a
   merge it's many just if it was on either path.
 - **Writes.** Each possible target then holds the written value. That replaces the old value if
@@ -231,12 +256,15 @@ with the verdict's code. Nor is it proved that the search ends, that a set has n
 that no dead variable counts as live.
 
 They're tested by examples, and on typical and odd random programs. With depths from 0 to 3, there
-are also random programs that have many chains of calls, and others that are full of guards:
+are also random programs that have many chains of calls, and others that are full of guards or of
+sentinels:
 - An interpreter runs each one, and every value and every crash has to be in the printed report.
 - A slow, plain analyzer that collects after every step has to give exactly the same predictions,
   with collection and without, and the printed values and warnings have to be exactly its own.
 - Collection must never make a prediction worse, and nor must a larger depth.
 - Learning must add no value, warning or stored state to those of `--no-learning`.
+- Sentinels must add no value to what the plain analyzer learns without them, and must change
+  nothing with `--no-learning`.
 - A depth as long as the longest chain has to give the same report as no depth.
 
 The plain analyzer shares the sets of values with the real one. So joining, comparing, narrowing and
