@@ -209,8 +209,8 @@ memory, and these shapes cost more. Doubling one costs about four times as much,
 | At depth 0, 2,000 calls of one function, each holding a new object (time grows eightfold) | 36 s | 90 MB |
 
 ## What's proved
-Each of these is about one operation, for the calls of it that return. That the search puts them
-together rightly is only tested.
+Each of these is about one step of the analysis, and holds if that step finishes. That the search
+puts the steps together rightly is only tested. A *site* is a line that makes objects.
 
 - **Values.** Joining two sets, narrowing one at a branch, and computing or comparing with them
   never leave out a value that their members could give. Arithmetic on two integers gives the exact
@@ -218,42 +218,47 @@ together rightly is only tested.
 - **Learning.** Narrowing a set by a comparison's result adds no value to it, and keeps each one
   that could give that result. Narrowing a summary's fields adds no value, and changes nothing
   unless it stands for exactly one object. That this is the object that was tested is only tested.
-- **Sentinels.** Those found for two sets are just the objects in both that are counted as one. A
-  set that's just a sentinel gives just 1 when it's compared with itself, and a set that differs
-  from it loses it. That each `equal` uses the ones from when it first ran is only tested.
+- **Sentinels.** An object is taken for a sentinel just if both operands may hold it and it's
+  counted as one. If both hold only that sentinel, the result is just 1. If one holds only it and
+  they differ, the other loses it. That a repeated `equal` uses the sentinels from its first run is
+  only tested.
 - **Real heaps.** Say that the summaries *describe* a real heap if each object's summary has all of
   its values, and each site with two objects is counted as many. Then they still do after making an
   object, writing a field, narrowing an object's fields to sets that have their real values, or
-  merging with another path, and after a collection they describe every
-  object that the roots can get to. Reading a field gives a set with the real value in it. If two
-  real values differ, then even with sentinels their comparison has 0, and narrowing by that keeps
-  them.
+  merging with another path. After a collection, they describe every object that the live variables
+  can get to. Reading a field from the summaries gives a set with the real value in it. If two real
+  values differ, then even with sentinels their comparison has 0, and narrowing by that keeps them.
 - **Counts.** The first object at a site is counted as one, and a second makes it many. After a
   merge it's many just if it was on either path.
 - **Writes.** Each possible target then holds the written value. That replaces the old value if
   there's one target and it's counted as one object. Nothing else is lost.
-- **Collection.** It keeps every summary that a root reaches, unchanged, and removes all the others.
-  A path is collected from its live variables before it's stored or merged. A new object starts
-  clean unless a live variable reaches an older one from its site.
+- **Collection.** It keeps every summary that a live variable reaches, unchanged, and removes all
+  the others. A path is collected before it's stored or merged. A new object starts clean unless a
+  live variable reaches an older one from its site.
 - **Liveness.** A variable counts as live wherever some path reads it before writing it.
 - **Merges.** A stored state keeps all the values of both states, and gives back just the heap that
   was put in it. If it has changed it's queued, and the search doesn't finish while one is queued.
 - **Warnings.** An operand has a warning of a fault just if one of its predicted values would meet
   that fault. The eliminated warnings are just those that are given only without collection.
 - **The limit.** No more states are stored at merges than it allows, and a merge gives up only when
-  it needs one more. The verdict is "safe" only if the analysis with collection finished and no
-  predicted value would meet a fault.
-- **The options.** Both analyses are given the same depth, and both learn or neither does. Skipping
-  the comparison changes no prediction, warning or verdict, and the analysis without collection then
-  isn't run.
+  it needs one more. The verdict is "safe" only if the analysis with collection didn't give up and
+  no predicted value would meet a fault. That the whole analysis gives up when a merge does is only
+  tested.
+- **The options.** Both analyses are given the same depth and the same choice about learning. That
+  they obey those is only tested. Skipping the comparison changes no prediction, warning or verdict,
+  and the analysis without collection then isn't run.
+
+Learning keeps the fields that it has narrowed beside the summaries for a while, and loads read them
+from there. Those reads, and putting the fields back before a write, a call or a merge, are only
+tested.
 
 ## What's only tested
 That every value of a real run appears in the prediction isn't proved as a whole. These have no
-proof: reading the records, which operations each instruction uses and with what, calls and returns,
-which chains a depth counts as one, what a path remembers and how it passes that on, finding the
-places where paths merge, recording what reaches an instruction, and printing the report and exiting
-with the verdict's code. Nor is it proved that the search ends, that a set has no needless value, or
-that no dead variable counts as live.
+proof: reading the options and the records, which operations each instruction uses and with what,
+calls and returns, which chains a depth counts as one, what a path remembers and how it passes that
+on, finding the places where paths merge, recording what reaches an instruction, and printing the
+report and exiting with the verdict's code. Nor is it proved that the search ends, that a set has no
+needless value, or that no dead variable counts as live.
 
 They're tested by examples, and on typical and odd random programs. With depths from 0 to 3, there
 are also random programs that have many chains of calls, and others that are full of guards or of
