@@ -1,11 +1,7 @@
 # Notes
 
 ## Open questions
-- The ticket lets any object be a sentinel, but that clashes with rules 1 and 2 where its summary
-  stands for many objects, as when one factory makes both the end and the cells. A value that isn't
-  the sentinel can then still be another object from its line. I kept the rules, so such an object
-  guards nothing, and the false warnings stay. Should objects from one line be told apart, say by
-  the call that made them? That would change what `object@7` means in a report.
+None.
 
 ## Rules that must always hold
 1. At every call depth, every value seen in a real run appears in the prediction.
@@ -76,6 +72,8 @@
   learning, and is passed on like the rest.
 - An object is a sentinel for a comparison if its summary stands for exactly one object when the
   comparison runs. What its line makes later doesn't change that, for the comparison or its repeats.
+- Objects from one line aren't told apart, so a sentinel whose summary stands for many guards
+  nothing.
 - An operand that's narrowed to just a sentinel after the comparison rules it out of the other then.
 - Learning is exact, with no limit on its steps.
 - A run of 100,000 loads, tests and branches with no merge should take a few seconds at most, if
