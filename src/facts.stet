@@ -25,7 +25,7 @@ type Fact =
   | compared(Comparison, result: Symbol)
   | bounded(Symbol)
   | may_become(Symbol, sentinels: ValueId)
-  | tag(load: Size)
+  | tag(loaded: Symbol)
   | field(object: Symbol, key: u32)
 
 // The narrowings of a symbol that a fact waits for. One symbol may be in thousands of facts, and be
@@ -52,6 +52,7 @@ pub type Facts {
   sentinels: UndoMap<Comparison, ValueId> = UndoMap.new(),
   loads: List<Load> = [],
   latest_loads: UndoMap<(Symbol, u32), Size> = UndoMap.new(),  // By object and key.
+  sources: UndoMap<Symbol, Size> = UndoMap.new(),  // The latest load of each loaded value.
   // How many loads there had been at the latest change of each kind.
   changes: UndoMap<Change, Size> = UndoMap.new(),
   // Narrowed fields that the heap doesn't have yet. Changing a summary copies all of it, so doing
@@ -71,6 +72,7 @@ pub type Mark {
   sentinels: Size = 0,
   loads: Size = 0,
   latest_loads: Size = 0,
+  sources: Size = 0,
   changes: Size = 0,
   unsettled: Size = 0,
   watchers: Size = 0,
@@ -87,6 +89,7 @@ pub fn Facts.mark(self) -> Mark {
     sentinels: @sentinels.mark(),
     loads: @loads.size,
     latest_loads: @latest_loads.mark(),
+    sources: @sources.mark(),
     changes: @changes.mark(),
     unsettled: @unsettled.mark(),
     watchers: @watchers.mark(),
@@ -102,6 +105,7 @@ pub fn Facts.rewind(edit self, mark: Mark) {
   @sentinels.rewind(mark.sentinels)
   @loads.truncate(mark.loads)
   @latest_loads.rewind(mark.latest_loads)
+  @sources.rewind(mark.sources)
   @changes.rewind(mark.changes)
   @unsettled.rewind(mark.unsettled)
   @watchers.rewind(mark.watchers)
@@ -160,7 +164,7 @@ pub fn Facts.learn(
         @apply_may_become(operand, sentinels, pool)
         true
       }
-      :tag(load) => @apply_tag(load, edit pool)
+      :tag(loaded) => @apply_tag(loaded, edit pool)
       :field(object, key) => {
         @apply_field(object, key, heap, edit pool)
         true

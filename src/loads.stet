@@ -4,8 +4,9 @@ part of facts
 // How many narrowed fields a waiting branch may have to settle for itself.
 const max_unsettled_fields = 64
 
-// One run of a load. `held` has each site that the object could be from, in order, with what its
-// field could hold then.
+// A load, together with the earlier ones that it repeats. `held` is sorted, and has each site that
+// the object could be from with what its field could hold. A site comes again if a repeat found
+// another set there.
 type Load { object: Symbol, key: u32, result: Symbol, held: List<(Site, ValueId)> }
 
 // What can put a load out of date: a write to its field in any object, or another object from the
@@ -20,8 +21,9 @@ fn Facts.has_happened_since(self, load: Size, change: Change) -> Bool {
   @changes.get(change) is some(loads) and load < loads
 }
 
-fn Load.held_at(self, site: Site) -> ValueId {
-  @held[@held.partition_point(each => each.0 < site)].1
+fn Load.held_at(self, site: Site) -> [(Site, ValueId)] {
+  rest = @held[@held.partition_point(each => each.0 < site)..]
+  rest[..rest.find_where(each => each.0 != site) else rest.size]
 }
 
 // The symbol for a field of the object, which can't be anything but an object. Returns none if no
@@ -44,16 +46,28 @@ pub fn Facts.load(
   if not @learns { return @fresh(loaded) }
 
   held = sites.map(site => (site, @field(site, key, heap, pool)))
-  earlier = @standing_load(object, key)
-  result = if earlier is some(at) { @loads[at].result } else { @fresh(loaded) }
+  result = match @standing_load(object, key) {
+    some(earlier) => @repeat_load(earlier, held)
+    none => {
+      first = @fresh(loaded)
+      @add_load(Load { object, key, result: first, held })
+    }
+  }
 
-  // A repeat can say more than the load before it only if the objects have changed.
-  is_old_news = earlier is some(at)
-    and @loads[at].held == held
-    and not sites.any(site => @has_happened_since(at, :made(site)))
-  if not is_old_news { @add_load(Load { object, key, result, held }) }
-  if earlier is not none and not is_old_news { @due.push(:field(object, key)) }
   @confine(result, loaded, heap, edit pool)
+}
+
+// A repeat can say more than the loads before it only if the objects that are left have changed.
+fn Facts.repeat_load(edit self, at: Size, held: [(Site, ValueId)]) -> Symbol {
+  earlier = @loads[at]
+  news = held.filter(each => not earlier.held_at(each.0).has(each))
+  if news.is_empty() and not held.any(each => @has_happened_since(at, :made(each.0))) {
+    return earlier.result
+  }
+
+  load = Load { ..earlier, held: (earlier.held + news).sorted() }
+  @due.push(:field(load.object, load.key))
+  @add_load(load)
 }
 
 // The latest load of the object's field, unless a field of that name has been written since.
@@ -62,23 +76,26 @@ fn Facts.standing_load(self, object: Symbol, key: u32) -> Size? {
   if @has_happened_since(at, :wrote(key)) { none } else { at }
 }
 
-fn Facts.add_load(edit self, take load: Load) {
-  at = @loads.size
-  @latest_loads.put((load.object, load.key), at)
-  @watch(load.result, :narrowed, :tag(at))
-  @watch(load.result, :narrowed, :field(load.object, load.key))
+// Returns the load's result.
+fn Facts.add_load(edit self, take load: Load) -> Symbol {
+  result = load.result
+  @latest_loads.put((load.object, load.key), @loads.size)
+  @sources.put(result, @loads.size)
+  @watch(result, :narrowed, :tag(result))
+  @watch(result, :narrowed, :field(load.object, load.key))
   @loads.push(load)
 
   // Learning may have left a field with no values, and a repeat's value may be narrowed already.
-  @due.push(:tag(at))
+  @due.push(:tag(result))
+  result
 }
 
 // Keeps the objects whose field could have held what's left of the loaded value.
-fn Facts.apply_tag(edit self, at: Size, edit pool: Pool) -> Bool {
-  load = @loads[at]
-  loaded = @value_of(load.result, pool)
+fn Facts.apply_tag(edit self, result: Symbol, edit pool: Pool) -> Bool {
+  load = @loads[@sources.get(result) else panic("a tag was loaded")]
+  loaded = @value_of(result, pool)
   kept = @value_of(load.object, pool)
-    .objects_where(site => { pool.values.get(load.held_at(site)).overlaps(loaded) })
+    .objects_where(site => load.held_at(site).all(each => pool.values.get(each.1).overlaps(loaded)))
 
   object = load.object
   @narrow(object, pool.add_value(kept), pool)

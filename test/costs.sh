@@ -98,5 +98,5 @@ END
   echo 'label go; t = load item o'
   repeat 1500 'x = load item K#; branch on# x; return 0; label on#; t = load item o; c = equal t #; branch is# c'
   echo 'return 0'
-  repeat 1500 'label is#; return o'
+  repeat 1500 'label is#; return t'
 } | expect_quick 15 'repeats of a field that keeps being narrowed' 't {1500}'
