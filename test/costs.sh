@@ -100,3 +100,15 @@ END
   echo 'return 0'
   repeat 1500 'label is#; return t'
 } | expect_quick 15 'repeats of a field that keeps being narrowed' 't {1500}'
+
+# Starts with the records in $2, and runs those in $3 for each index up to $1. They jump to ok# to go
+# on. Each step then leaves if n equals $4. There's no merge, and no branch narrows an earlier x.
+unrolled_loop() {
+  echo "n = input; $2"
+  repeat "$1" "$3; return null; label ok#; c = equal n $4; branch done# c"
+  echo 'return null'
+  repeat "$1" 'label done#; return n'
+}
+
+unrolled_loop 25000 '' 'x = input; c = less x n; branch ok# c' '#' |
+  expect_quick 15 'an unrolled loop' 'n {25000}'
