@@ -112,3 +112,35 @@ unrolled_loop() {
 
 unrolled_loop 25000 '' 'x = input; c = less x n; branch ok# c' '#' |
   expect_quick 15 'an unrolled loop' 'n {25000}'
+
+# A branch that narrows no earlier value should cost little, however many were compared with its
+# operand. This tries each way of comparing, on values that come from the records in $3.
+expect_quick_comparisons() {
+  while read -r prefix tests; do
+    unrolled_loop 12000 "$2" "$3; $tests" "$prefix#" |
+      expect_quick 15 "$1, with $tests" "n {${prefix}12000}"
+  done <<'END'
+10   c = less x n; branch ok# c
+10   c = less n x; c = equal c 0; branch ok# c
+10   c = less x n; branch below# c; return null; label below#; branch ok# x
+-10  c = less n x; branch ok# c
+-10  c = less x n; c = equal c 0; branch ok# c
+10   c = equal x n; c = equal c 0; branch ok# c
+END
+}
+
+expect_quick_comparisons 'inputs' '' 'x = input'
+expect_quick_comparisons 'nonzero inputs' '' 'x = input; branch set# x; return null; label set#'
+expect_quick_comparisons 'inputs above a limit' 'low = input' \
+  'x = input; c = less low x; branch above# c; return null; label above#'
+expect_quick_comparisons 'listed integers' \
+  'two = set 1; g = input; branch got g; two = set 2; label got' 'x = add two #'
+
+next='x = load item o; o = load next o; branch cell# o; return null; label cell#'
+expect_quick_comparisons 'nonzero items' \
+  'label more; x = input; branch keep x; return 0; label keep; o = new item:x next:o
+   g = input; branch more g' "$next"
+expect_quick_comparisons 'nine tags' \
+  "label more; o = new item:-1 next:o
+   $(repeat 8 'g = input; branch skip# g; o = new item:# next:o; label skip#')
+   g = input; branch more g" "$next"
