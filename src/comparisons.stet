@@ -93,16 +93,41 @@ fn Facts.relate(
   match relation {
     :equal => @watch(symbol, :narrowed, fact)
     :unequal => @watch_unequal(symbol, other, sentinels, fact, edit pool)
-    :ordered(order) => if @value_of(other, pool).is_constant() {
-      @bound(symbol, order.range(@value_of(other, pool)))
-    } else {
-      @watch(symbol, :listed, fact)
-    }
+    :ordered(order) => @watch_ordered(symbol, order, other, fact, pool)
   }
 
   kept =
     @value_of(symbol, pool).fitting(relation, @value_of(other, pool), pool.values.get(sentinels))
   @narrow(symbol, pool.add_value(kept), pool)
+}
+
+// The newer operand is in fewer facts, so it's applied again whenever that lists its integers. The
+// older may be in thousands, so each of them waits until it reaches into the newer's.
+fn Facts.watch_ordered(
+  edit self,
+  symbol: Symbol,
+  order: Order,
+  other: Symbol,
+  fact: Fact,
+  pool: Pool,
+) {
+  if @value_of(other, pool).is_constant() {
+    @bound(symbol, order.range(@value_of(other, pool)))
+  } else if symbol >= other {
+    @watch(symbol, :listed, fact)
+  } else {
+    @watch_within(symbol, order.reaching(@value_of(other, pool).listed_span()), fact)
+  }
+}
+
+// All the facts that wait for the same range wait together.
+fn Facts.watch_within(edit self, symbol: Symbol, range: Range, fact: Fact) {
+  @watch(symbol, :listed, :may_list(symbol, range))
+  @watch(symbol, :lists_within(range), fact)
+}
+
+fn Facts.apply_may_list(edit self, symbol: Symbol, range: Range, pool: Pool) {
+  if @value_of(symbol, pool).lists_within(range) { @wake(symbol, :lists_within(range)) }
 }
 
 // Being unequal rules a value out only when one operand is that constant or sentinel, and the other

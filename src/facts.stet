@@ -11,7 +11,7 @@ part comparisons, loads
 import ./heap { AbstractHeap }
 import ./summary { Pool, Slot }
 import ./undo_map { UndoMap }
-import ./value { Concrete, Range, Relation, Site, Value }
+import ./value { Concrete, Order, Range, Relation, Site, Value }
 import ./value_pool { ValueId, nothing_id }
 import ./watchers { Watchers }
 
@@ -24,6 +24,7 @@ type Question = constant(ValueId) | compared(Comparison)
 type Fact =
   | compared(Comparison, result: Symbol)
   | bounded(Symbol)
+  | may_list(Symbol, Range)
   | may_become(Symbol, sentinels: ValueId)
   | tag(loaded: Symbol)
   | field(object: Symbol, key: u32)
@@ -31,9 +32,10 @@ type Fact =
 // The narrowings of a symbol that a fact waits for. One symbol may be in thousands of facts, and be
 // narrowed on the far side of as many branches, so each fact waits only for what it can act on.
 type Trigger =
-  | narrowed    // to anything
-  | listed      // to a set that lists its integers
-  | lists(Int)  // to a set that lists this one
+  | narrowed             // to anything
+  | listed               // to a set that lists its integers
+  | lists(Int)           // to a set that lists this one
+  | lists_within(Range)  // to a set that lists one of these, which `may_list` looks for
   | becomes(ValueId)
   | one_site                    // to the objects of any one site
   | one_of(sentinels: ValueId)  // to one of these, which `may_become` looks for
@@ -160,6 +162,10 @@ pub fn Facts.learn(
     goes_on = match fact {
       :compared(comparison, result) => @apply_comparison(comparison, result, edit pool)
       :bounded(bounded) => @apply_bounds(bounded, edit pool)
+      :may_list(operand, range) => {
+        @apply_may_list(operand, range, pool)
+        true
+      }
       :may_become(operand, sentinels) => {
         @apply_may_become(operand, sentinels, pool)
         true

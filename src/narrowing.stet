@@ -47,7 +47,8 @@ pub proof fn flipping_swaps_the_sides(
 // The integers from `low` to `high`, of which there may be none.
 pub data Range { low: Int = Int.min_value(), high: Int = Int.max_value() }
 
-const empty_range = Range { low: 1, high: 0 }
+// Its ends are as far out as they can be, so that widening it to an integer gives just that one.
+pub const empty_range = Range { low: Int.max_value(), high: Int.min_value() }
 
 fn Range.has(self, integer: Int) -> Bool { @low <= integer <= @high }
 
@@ -57,6 +58,11 @@ pub fn Range.meet(self, other: Range) -> Range {
   }
 
   Range { low: max(@low, other.low), high: min(@high, other.high) }
+}
+
+// The least range that has this integer too.
+pub fn Range.including(self, integer: Int) -> Range {
+  Range { low: min(@low, integer), high: max(@high, integer) }
 }
 
 // The members that may stand in this relation to some member of the other set. Integers that aren't
@@ -183,6 +189,28 @@ pub fn Order.range(self, other: Value) -> Range {
     :greater => Range { low: span.low.checked_add(1) else return empty_range }
     :at_least => Range { low: span.low }
   }
+}
+
+// The integers that don't stay clear of the range, on the side that this order puts them. That
+// always includes the last integer of all, which nothing is beyond.
+pub fn Order.reaching(self, range: Range) -> Range {
+  if self is :less | :at_most { Range { low: range.low } } else { Range { high: range.high } }
+}
+
+// From the least integer that the set names to the greatest.
+pub fn Value.listed_span(self) -> Range {
+  var span = if @has_zero { empty_range.including(0) } else { empty_range }
+  if @nonzero is :listed(listed) {
+    for integer in listed { span = span.including(integer) }
+  }
+
+  span
+}
+
+// Whether the set names one of these integers.
+pub fn Value.lists_within(self, range: Range) -> Bool {
+  (@has_zero and range.has(0))
+    or (@nonzero is :listed(listed) and listed.any(integer => range.has(integer)))
 }
 
 // From the set's least integer to its greatest, if it has any.
