@@ -62,6 +62,13 @@ None.
 - What's remembered is forgotten at each call, and wherever a state is stored. That includes a label
   whose other ways in are never taken.
 - A variable that was `set` from a constant counts as that constant in a repeated comparison.
+- However many tags there are, after `t = e.tag`, `e` loses an object once every value that its
+  field could have held is ruled out for `t`. If no object is left, the path ends.
+- A value is ruled out if `t` no longer has it, or if it contradicts the known result of an `equal`
+  or a `less`, in either order, between `t` and an operand that holds just one integer. Several tests
+  add up, and an operand that's narrowed to one integer after its test counts from then on.
+- That goes for a field that could hold any integer too, so `5 < t` and `t < 3` together end a path.
+  It changes only `e`: a set still lists eight nonzero integers at most, and `t` keeps all of its own.
 - A repeated load is still a load, so it also teaches by what the fields hold the second time.
 - Whether a load's object can mean just one is asked again whenever it or the loaded value is
   narrowed. The answer is no once its line has made another object, even if the first was collected.

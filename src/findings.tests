@@ -37,6 +37,7 @@ test "collection never makes a prediction worse" (seed: u32) {
   expect_no_worse(odd_samples.program(seed))
   expect_no_worse(guard_samples.program(seed))
   expect_no_worse(guard_samples.sentinels(seed))
+  expect_no_worse(guard_samples.tags(seed))
 }
 
 test "collection never makes a prediction worse at any depth" (seed: u32, depth: SmallDepth) {
@@ -59,6 +60,7 @@ test "learning adds no value, warning or stored state" (seed: u32, depth: SmallD
   for lines in [
     guard_samples.program(seed),
     guard_samples.sentinels(seed),
+    guard_samples.tags(seed),
     samples.program(seed),
     odd_samples.program(seed),
   ] {

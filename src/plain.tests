@@ -157,7 +157,7 @@ fn State.learn(edit self) -> Bool {
   loop {
     before = copy memory.sets
     for comparison in memory.comparisons { comparison.apply(edit memory.sets) }
-    for load in memory.loads { load.narrow_object(edit memory.sets) }
+    for load in memory.loads { load.narrow_object(memory.comparisons, edit memory.sets) }
     if memory.sets == before { break }
   }
 
@@ -186,10 +186,37 @@ fn Comparison.apply(self, edit sets: Slots) {
   sets[@right] = get(sets, @right).fitting(for_right, get(sets, @left), @sentinels)
 }
 
-fn Load.narrow_object(self, edit sets: Slots) {
+// The integer that a value holds, if it holds nothing else.
+fn only_integer(sets: Slots, name: Str) -> Int? {
+  try get(sets, name).text(_ => 0).trim_prefix("\{").trim_suffix("}").to_int()
+}
+
+// Whether this would have had another result than it's known to, if the value were this integer.
+fn Comparison.contradicts(self, name: Str, integer: Int, sets: Slots) -> Bool {
+  if @left != name and @right != name { return false }
+  left = if @left == name { integer } else { only_integer(sets, @left) else return false }
+  right = if @right == name { integer } else { only_integer(sets, @right) else return false }
+  holds = if @op == "equal" { left == right } else { left < right }
+  @left != @right and only_integer(sets, @result) == Int(not holds)
+}
+
+// If any integer of the set fits the comparisons, one of these does: it's either listed, or at the
+// edge of a gap between 0 and the other operands.
+fn integers_to_try(set: Value, comparisons: [Comparison], sets: Slots) -> List<Int> {
+  if set.nonzero is :listed(listed) { return listed + [0] }
+  operands = comparisons.flat_map(each => [copy each.left, copy each.right])
+  edges = operands.filter_map(name => only_integer(sets, name)) + [0]
+  edges.flat_map(edge => [-1, 0, 1].filter_map(step => edge.checked_add(step)))
+}
+
+fn Load.narrow_object(self, comparisons: [Comparison], edit sets: Slots) {
   var kept = Value.nothing()
   for site in sets[@object].sites {
-    if @held[site].meet(sets[@result]) != Value.nothing() {
+    left = @held[site].meet(sets[@result])
+    if left.only(:integer) != left or integers_to_try(left, comparisons, sets).any(integer => {
+      left.has(:integer(integer))
+        and not comparisons.any(each => each.contradicts(@result, integer, sets))
+    }) {
       kept = kept.join(Value.of(:object(site)))
     }
   }

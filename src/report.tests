@@ -74,6 +74,10 @@ test "chains of comparisons lose no value of a real run" (seed: u32) {
   expect_sound(guard_samples.comparisons(seed))
 }
 
+test "tests of many tags lose no value and no crash of a real run" (seed: u32) {
+  expect_sound(guard_samples.tags(seed))
+}
+
 test "sentinels lose no value and no crash of a real run" (seed: u32, depth: SmallDepth?) {
   set_time_limit(120s)
   for i in 0..4 {
