@@ -101,8 +101,8 @@ fn Facts.relate(
   @narrow(symbol, pool.add_value(kept), pool)
 }
 
-// The newer operand is in fewer facts, so it's applied again whenever that lists its integers. The
-// older may be in thousands, so each of them waits until it reaches into the newer's.
+// The older operand may be in thousands of facts, so each waits until it reaches the integers that
+// the newer lists or has as witnesses.
 fn Facts.watch_ordered(
   edit self,
   symbol: Symbol,
@@ -113,11 +113,19 @@ fn Facts.watch_ordered(
 ) {
   if @value_of(other, pool).is_constant() {
     @bound(symbol, order.range(@value_of(other, pool)))
+    if @is_unlisted_tag(symbol, pool) { @due.push(:tag(symbol)) }
   } else if symbol >= other {
-    @watch(symbol, :listed, fact)
+    @watch_newer(symbol, fact, pool)
   } else {
-    @watch_within(symbol, order.reaching(@value_of(other, pool).listed_span()), fact)
+    at_stake = @witnesses_of(other).span.including_listed(@value_of(other, pool))
+    @watch_within(symbol, order.reaching(at_stake), fact)
   }
+}
+
+// A comparison's newer operand is in fewer facts, so they can all be applied again when it changes.
+fn Facts.watch_newer(edit self, symbol: Symbol, fact: Fact, pool: Pool) {
+  @watch(symbol, :listed, fact)
+  if @is_unlisted_tag(symbol, pool) { @watch(symbol, :new_witnesses, fact) }
 }
 
 // All the facts that wait for the same range wait together.
@@ -131,7 +139,7 @@ fn Facts.apply_may_list(edit self, symbol: Symbol, range: Range, pool: Pool) {
 }
 
 // Being unequal rules a value out only when one operand is that constant or sentinel, and the other
-// lists it.
+// lists it or has it as a witness.
 fn Facts.watch_unequal(
   edit self,
   symbol: Symbol,
@@ -142,12 +150,20 @@ fn Facts.watch_unequal(
 ) {
   shared = @value_of(symbol, pool).meet(@value_of(other, pool))
 
-  // Both have to list their integers, so it's enough to wait for the newer, which is in fewer
-  // facts.
-  if shared.nonzero is :all and symbol >= other { @watch(symbol, :listed, fact) }
+  // Both have to list their integers, so it's enough to wait for the newer, and for the older to
+  // reach its witnesses.
+  if shared.nonzero is :all {
+    if symbol >= other {
+      @watch_newer(symbol, fact, pool)
+    } else if @witnesses.get(other) is some(witnesses) {
+      @watch_within(symbol, witnesses.span, fact)
+    }
+  }
+
   for constant in shared.constants() {
     if constant is :integer(integer) and @value_of(other, pool).is_constant() {
       @watch(symbol, :lists(integer), fact)
+      if @is_unlisted_tag(symbol, pool) { @exclude(symbol, integer) }
     } else {
       @watch(symbol, :becomes(pool.add_value(Value.of(constant))), fact)
     }

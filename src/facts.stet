@@ -6,12 +6,12 @@
 //
 // Paths are followed depth first, so a branch that waits needs no copy of this. It keeps a mark,
 // and what has been learned since is undone when its turn comes.
-part comparisons, loads
+part comparisons, loads, tags
 
 import ./heap { AbstractHeap }
 import ./summary { Pool, Slot }
 import ./undo_map { UndoMap }
-import ./value { Concrete, Order, Range, Relation, Site, Value }
+import ./value { Concrete, Order, Range, Relation, Site, Value, empty_range }
 import ./value_pool { ValueId, nothing_id }
 import ./watchers { Watchers }
 
@@ -39,6 +39,7 @@ type Trigger =
   | becomes(ValueId)
   | one_site                    // to the objects of any one site
   | one_of(sentinels: ValueId)  // to one of these, which `may_become` looks for
+  | new_witnesses               // not a narrowing, but a change to a tag's Witnesses
 
 pub type Facts {
   // Without learning, no symbol is shared and nothing is remembered of where one came from.
@@ -49,6 +50,9 @@ pub type Facts {
   answers: UndoMap<Question, Symbol> = UndoMap.new(),
   // What comparisons with constants allow, which a set can show only once it lists its integers.
   bounds: UndoMap<Symbol, Range> = UndoMap.new(),
+  // The integers that a tag is known to differ from, if it doesn't list its own.
+  excluded: UndoMap<(Symbol, Int), Bool> = UndoMap.new(),
+  witnesses: UndoMap<Symbol, Witnesses> = UndoMap.new(),
   // The sentinels that a comparison's operands had in common when it first ran, if there were any.
   // They're kept because a site's count may later be about other objects than those compared.
   sentinels: UndoMap<Comparison, ValueId> = UndoMap.new(),
@@ -71,6 +75,8 @@ pub type Mark {
   narrowings: Size = 0,
   answers: Size = 0,
   bounds: Size = 0,
+  excluded: Size = 0,
+  witnesses: Size = 0,
   sentinels: Size = 0,
   loads: Size = 0,
   latest_loads: Size = 0,
@@ -88,6 +94,8 @@ pub fn Facts.mark(self) -> Mark {
     narrowings: @narrowings.size,
     answers: @answers.mark(),
     bounds: @bounds.mark(),
+    excluded: @excluded.mark(),
+    witnesses: @witnesses.mark(),
     sentinels: @sentinels.mark(),
     loads: @loads.size,
     latest_loads: @latest_loads.mark(),
@@ -104,6 +112,8 @@ pub fn Facts.rewind(edit self, mark: Mark) {
   @sets.truncate(mark.sets)
   @answers.rewind(mark.answers)
   @bounds.rewind(mark.bounds)
+  @excluded.rewind(mark.excluded)
+  @witnesses.rewind(mark.witnesses)
   @sentinels.rewind(mark.sentinels)
   @loads.truncate(mark.loads)
   @latest_loads.rewind(mark.latest_loads)

@@ -1,4 +1,4 @@
-// What a loaded value says about the object that it came from.
+// Loads and their repeats, and what a loaded value says about the field that it came from.
 part of facts
 
 // How many narrowed fields a waiting branch may have to settle for itself.
@@ -88,17 +88,6 @@ fn Facts.add_load(edit self, take load: Load) -> Symbol {
   // Learning may have left a field with no values, and a repeat's value may be narrowed already.
   @due.push(:tag(result))
   result
-}
-
-// Keeps the objects whose field could have held what's left of the loaded value.
-fn Facts.apply_tag(edit self, result: Symbol, edit pool: Pool) -> Bool {
-  load = @loads[@sources.get(result) else panic("a tag was loaded")]
-  loaded = @value_of(result, pool)
-  kept = @value_of(load.object, pool)
-    .objects_where(site => load.held_at(site).all(each => pool.values.get(each.1).overlaps(loaded)))
-
-  object = load.object
-  @narrow(object, pool.add_value(kept), pool)
 }
 
 // Takes what the loaded value has lost out of the field, if that's known to hold it still.

@@ -65,6 +65,30 @@ pub fn Range.including(self, integer: Int) -> Range {
   Range { low: min(@low, integer), high: max(@high, integer) }
 }
 
+// The same, for each integer that the set names.
+pub fn Range.including_listed(self, value: Value) -> Range {
+  var range = if value.has_zero { @including(0) } else { self }
+  if value.nonzero is :listed(listed) {
+    for integer in listed { range = range.including(integer) }
+  }
+
+  range
+}
+
+// The integer in the range that's nearest to `start`, of those that are neither 0 nor excluded.
+fn Range.nearest_nonzero(self, start: Int, is_excluded: fn(Int) -> Bool) -> Int? {
+  if @low > @high { return none }
+
+  var below = start.clamp(@low, @high), above = below
+  loop {
+    if above != 0 and not is_excluded(above) { return above }
+    if below != 0 and not is_excluded(below) { return below }
+    if below == @low and above == @high { return none }
+    below -= Int(below > @low)
+    above += Int(above < @high)
+  }
+}
+
 // The members that may stand in this relation to some member of the other set. Integers that aren't
 // listed stay or go together, unless they're equal to some that are.
 pub fn Value.fitting(
@@ -120,10 +144,34 @@ pub fn Value.overlaps(self, other: Value) -> Bool {
     if @has(concrete) and other.has(concrete) { result }
   }
 
+  overlap(@nonzero, other.nonzero) or @overlaps_besides_nonzero(other)
+}
+
+pub fn Value.overlaps_besides_nonzero(self, other: Value) -> Bool {
   (@has_null and other.has_null)
     or (@has_zero and other.has_zero)
-    or overlap(@nonzero, other.nonzero)
     or @sites.any(site => other.has_site(site))
+}
+
+// A nonzero integer that both sets have, and that's in the range and isn't excluded. If neither set
+// lists its integers, it's the nearest to `start`.
+pub fn Value.shared_nonzero(
+  self,
+  other: Value,
+  range: Range,
+  start: Int,
+  is_excluded: fn(Int) -> Bool,
+) -> Int? {
+  listed = match (@nonzero, other.nonzero) {
+    (:all, :all) => return range.nearest_nonzero(start, is_excluded)
+    (:listed(ours), _) => ours
+    (_, :listed(theirs)) => theirs
+  }
+
+  listed.first_where(integer => {
+    is_shared = @has(:integer(integer)) and other.has(:integer(integer))
+    is_shared and range.has(integer) and not is_excluded(integer)
+  })
 }
 
 pub fn Value.objects_where(self, keeps: fn(Site) -> Bool) -> Value {
@@ -195,16 +243,6 @@ pub fn Order.range(self, other: Value) -> Range {
 // always includes the last integer of all, which nothing is beyond.
 pub fn Order.reaching(self, range: Range) -> Range {
   if self is :less | :at_most { Range { low: range.low } } else { Range { high: range.high } }
-}
-
-// From the least integer that the set names to the greatest.
-pub fn Value.listed_span(self) -> Range {
-  var span = if @has_zero { empty_range.including(0) } else { empty_range }
-  if @nonzero is :listed(listed) {
-    for integer in listed { span = span.including(integer) }
-  }
-
-  span
 }
 
 // Whether the set names one of these integers.

@@ -188,12 +188,13 @@ fn Comparison.apply(self, edit sets: Slots) {
 
 // The integer that a value holds, if it holds nothing else.
 fn only_integer(sets: Slots, name: Str) -> Int? {
-  try get(sets, name).text(_ => 0).trim_prefix("\{").trim_suffix("}").to_int()
+  set = get(sets, name)
+  integer = if set.nonzero is :listed([first, ..]) { first } else { 0 }
+  if set == Value.of(:integer(integer)) { integer } else { none }
 }
 
-// Whether this would have had another result than it's known to, if the value were this integer.
+// Whether this would have had another result than it's known to, if its operand were this integer.
 fn Comparison.contradicts(self, name: Str, integer: Int, sets: Slots) -> Bool {
-  if @left != name and @right != name { return false }
   left = if @left == name { integer } else { only_integer(sets, @left) else return false }
   right = if @right == name { integer } else { only_integer(sets, @right) else return false }
   holds = if @op == "equal" { left == right } else { left < right }
@@ -210,12 +211,13 @@ fn integers_to_try(set: Value, comparisons: [Comparison], sets: Slots) -> List<I
 }
 
 fn Load.narrow_object(self, comparisons: [Comparison], edit sets: Slots) {
+  tests = comparisons.filter(each => each.left == @result or each.right == @result)
   var kept = Value.nothing()
   for site in sets[@object].sites {
     left = @held[site].meet(sets[@result])
-    if left.only(:integer) != left or integers_to_try(left, comparisons, sets).any(integer => {
+    if left.only(:integer) != left or integers_to_try(left, tests, sets).any(integer => {
       left.has(:integer(integer))
-        and not comparisons.any(each => each.contradicts(@result, integer, sets))
+        and not tests.any(each => each.contradicts(@result, integer, sets))
     }) {
       kept = kept.join(Value.of(:object(site)))
     }
