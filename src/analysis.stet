@@ -2,7 +2,7 @@
 //
 // States are stored only where paths merge, one for each such place in each context. Between those,
 // the variables are in registers, one heap is edited in place, and the path learns from its tests.
-part shared_calls
+part shared_calls, walks
 
 import ./calls { Calls, Depth, Place }
 import ./facts { Comparison, Facts, Mark, Symbol, Test }
@@ -57,7 +57,12 @@ type Branch {
   mark: Mark,
 }
 
-type Stored { state: State, is_queued: Bool }
+type Stored {
+  state: State,
+  is_queued: Bool,
+  // Its variables when it was last explored, if it's queued only because those have changed.
+  explored: List<ValueId>? = none,
+}
 
 type Turn { round: Int, place: Place }
 
@@ -83,6 +88,8 @@ type Explorer {
   stored: Map<Place, Stored> = Map(),
   // The stored states that have changed since they were last explored.
   queue: Heap<Turn> = Heap(),
+  // Those of which only a part was explored in their last turn.
+  unfinished: Set<Place> = Set(),
   turn: Turn = Turn { round: 0, place: calls.start },
   seen: List<Seen>,
 }
@@ -135,17 +142,20 @@ fn Explorer.turn_for(self, place: Place) -> Turn {
 }
 
 fn Explorer.run(edit self) {
-  // It doesn't finish while a state that has changed is still waiting to be explored.
+  // It doesn't finish while a state that has changed is still waiting to be explored, or has been
+  // only in part.
   claim if succeeds {
-    every _, stored in @stored { not stored.is_queued }
+    @unfinished.is_empty() and every _, stored in @stored { not stored.is_queued }
   }
 
-  while @queue.pop(comes_first) is some(turn) {
-    @turn = turn
-    place = turn.place
+  loop {
+    if @queue.is_empty() { @queue_unfinished() }
+    @turn = @queue.pop(comes_first) else return
+    place = @turn.place
     @stored[place].is_queued = false
     @facts.forget()
     @restore(@stored[place].state)
+    @keep_to_new_objects(place)
     @follow(@step(place))
     while @forks.pop() is some(fork) {
       match take fork {
@@ -253,7 +263,12 @@ fn Explorer.merge(edit self, place: Place) {
   if edit @stored.get(place) is some(stored) {
     var merged = stored.state.snapshot.restore()
     var changed = merged.join(@heap, edit @pool)
-    if changed { stored.state.snapshot = merged.snapshot(@latest) }
+    if changed {
+      stored.state.snapshot = merged.snapshot(@latest)
+      stored.explored = none
+    }
+
+    explored = if changed or stored.is_queued { none } else { some(copy stored.state.variables) }
 
     spec pool_then = @pool
     spec was = (old @stored)[place].state
@@ -277,6 +292,7 @@ fn Explorer.merge(edit self, place: Place) {
 
     if not changed or stored.is_queued { return }
     stored.is_queued = true
+    stored.explored = explored
   } else {
     if @stored.size >= @max_states { fail OutOfStates {} }
     state = @save(place)

@@ -145,8 +145,23 @@ pub fn sentinels(seed: Int) -> List<Text> {
   writer.lines
 }
 
-fn Writer.add_object_loop(edit self, max_size: Int) {
+// The same kind of loop, which also walks down a list that's long enough to be explored in parts.
+pub fn walks(seed: Int) -> List<Text> {
+  var writer = Writer { rng: random.new(seed), can_call: seed % 3 == 0, lines: [] }
+  for _ in 0..writer.rng.between(5, 8) { writer.lines.push("a = new next:a") }
+  writer.lines.extend(["b = set a", "c = load next a"])
+  writer.add_object_loop(max_size: 4, first: ["b = load next b"])
+  if writer.can_call {
+    writer.lines.push("function f a b c")
+    writer.add_object_loop(max_size: 3, first: ["a = load next a"])
+  }
+
+  writer.lines
+}
+
+fn Writer.add_object_loop(edit self, max_size: Int, first: [Text] = []) {
   @lines.push("label top")
+  @lines.extend(first)
   for _ in 0..@rng.below(4) {
     (label, line) = (@new_label(), @object_change())
     @lines.extend(["go = input", "branch {label} go", line, "label {label}"])

@@ -178,6 +178,18 @@ pub fn Value.objects_where(self, keeps: fn(Site) -> Bool) -> Value {
   Value { sites: @sites.filter(keeps) }
 }
 
+pub fn Value.without_objects_of(self, other: Value) -> Value {
+  claim @covers(result)
+
+  var sites = List<Site>(), at = 0
+  for site in @sites {
+    while at < other.sites.size and other.sites[at] < site { at += 1 }
+    if other.sites.get(at) != site { sites.push(site) }
+  }
+
+  Value { has_null: @has_null, has_zero: @has_zero, nonzero: @nonzero, sites }
+}
+
 // Null and the integers that the set names one by one.
 pub fn Value.constants(self) -> List<Concrete> {
   var constants = List<Concrete>()

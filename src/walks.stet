@@ -1,0 +1,31 @@
+// A walk down a list meets one more site in each round. Going over all the earlier ones each time
+// would cost the square of the list's length, so a state whose variables have gained objects is
+// first explored with just those.
+//
+// A part of a state leads only to values that the whole would lead to. The whole is still explored
+// once nothing else is queued, so the predictions are the same.
+part of analysis
+
+// Takes the objects that were there in its last turn out of the state that has just been restored.
+fn Explorer.keep_to_new_objects(edit self, place: Place) {
+  @unfinished.swap_remove(place)
+  explored = @stored[place].explored.take() else return
+  for i, variable in @flow.live[place.address] {
+    // A return needs all of its callers' objects, to be paired with their frames.
+    if variable == @program.return_address() { continue }
+
+    (was, now) = (@pool.values.get(explored[i]), @pool.values.get(@value_in(variable)))
+    if 1 < was.sites.size < now.sites.size {
+      gained = now.without_objects_of(was)
+      @put(variable, @pool.add_value(gained))
+      @unfinished.add(place)
+    }
+  }
+}
+
+fn Explorer.queue_unfinished(edit self) {
+  for place in replace(edit @unfinished, Set()) {
+    @stored[place].is_queued = true
+    @queue.push(Turn { round: @turn.round, place }, comes_first)
+  }
+}
