@@ -925,6 +925,31 @@ test "4,000 loops that each make an object take little memory, even without coll
   expect states_within(32, lines + ["return null"], :off) == 4000
 }
 
+// Each of 500 lines may add a cell to the list `h`, by these records.
+fn growing_list(start: [Text], addition: [Text]) -> List<Text> {
+  var lines = copy start
+  for i in 0..500 {
+    lines.extend(["go = input", "branch l{i} go"])
+    lines.extend(addition)
+    lines.push("label l{i}")
+  }
+
+  lines + ["return h"]
+}
+
+const empty_ring: List<Text> = ["h = new", "store next h h", "store prev h h"]
+
+// Any later cell may be each one's `next`, so every state has hundreds of sets that are its own.
+test "500 lines that may each add a cell to a doubly linked list take little memory" {
+  addition: List<Text> = [
+    "p = load prev h",
+    "n = new next:h prev:p",
+    "store next p n",
+    "store prev h n",
+  ]
+  expect states_within(96, growing_list(empty_ring, addition), :on) == 501
+}
+
 // Each field is tested and then used. The exits use the first field and the one that they tested.
 fn wide_object_guards(field_count: Int) -> List<Text> {
   fields = List.filled_by(field_count, i => "f{i}:n")
