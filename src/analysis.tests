@@ -950,6 +950,17 @@ test "500 lines that may each add a cell to a doubly linked list take little mem
   expect states_within(96, growing_list(empty_ring, addition), :on) == 501
 }
 
+test "sets that grow a little in each state take little memory, whatever the list's shape" {
+  queue: List<Text> = ["h = new", "last = set h"]
+  (start, addition): (List<Text>, List<Text>) = each(
+    (empty_ring, ["p = load next h", "n = new next:p prev:h", "store prev p n", "store next h n"]),
+    (queue, ["n = new", "store next last n", "last = set n"]),
+    (queue, ["item = new", "n = new item:item", "store next last n", "last = set n"]),
+    (queue, ["n = new prev:last", "store next last n", "last = set n"]),
+  )
+  expect states_within(96, growing_list(start, addition), each(Collection.all)) == 501
+}
+
 // Each field is tested and then used. The exits use the first field and the one that they tested.
 fn wide_object_guards(field_count: Int) -> List<Text> {
   fields = List.filled_by(field_count, i => "f{i}:n")
