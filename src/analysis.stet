@@ -472,7 +472,7 @@ fn Explorer.value_of(edit self, operand: Operand) -> ValueId {
 
 fn Explorer.sites_of(edit self, operand: Operand) -> List<Site> {
   id = @value_of(operand)
-  @pool.values.get(id).sites
+  @pool.values.get(id).sites.list()
 }
 
 fn Explorer.compute(edit self, operands: [Operand], operator: Operator) -> ValueId {

@@ -135,29 +135,49 @@ fn Marker.mark(
     }
 
     if replace(edit @followed_in[Int(id)], @collections) == @collections { continue }
-    for done, site in pool.values.get(id).sites {
-      invariant search.allows(unreached) and search.has_only_found_reached(unreached, @pending)
-      invariant search.has_missed_nothing(unreached, @pending, @followed_in, @collections)
-      invariant every value: ValueId {
-        if value != id and @followed_in.get(Int(value)) == @collections {
-          search.is_followed(value, unreached)
-        }
-      }
-
-      invariant every other in pool.values.get(id).sites[..done] { is_marked(unreached, other) }
-
-      if unreached[Int(site)].take() is some(summary) {
-        proof slots_are_reached(search, site, summary)
-        spec before = @pending
-        for pushed, slot in pool.summary(summary).slots {
-          invariant @pending
-            == before + pool.summary(summary).slots[..pushed].map(each => each.value)
-
-          @pending.push(slot.value)
-        }
-      }
-    }
+    sites = pool.values.get(id).sites
+    spec followed = (@followed_in, @collections)
+    mark_each(sites.head_sites(), edit unreached, edit @pending, pool, search, proof_only(followed))
+    mark_each(sites.tail, edit unreached, edit @pending, pool, search, proof_only(followed))
   }
 
   proof closed_marks_have_all(search, unreached)
+}
+
+// Marks these sites, and adds the slots of those that are new to `pending`.
+inline fn mark_each(
+  sites: [Site],
+  edit unreached: [SummaryId?],
+  edit pending: List<ValueId>,
+  pool: Pool,
+  search: ProofOnly<Search>,
+  followed: ProofOnly<(List<Int>, Int)>,
+) {
+  proved require identical(search.pool, pool) and every site in sites { search.reaches(site) }
+  proved require search.allows(unreached) and search.has_only_found_reached(unreached, pending)
+  proved require search.has_missed_nothing(unreached, pending, followed.0, followed.1)
+
+  claim search.allows(unreached) and search.has_only_found_reached(unreached, pending)
+  claim search.has_missed_nothing(unreached, pending, followed.0, followed.1)
+  claim every site: Site {
+    if is_marked(old unreached, site) or sites.has(site) { is_marked(unreached, site) }
+  }
+
+  for done, site in sites {
+    invariant search.allows(unreached) and search.has_only_found_reached(unreached, pending)
+    invariant search.has_missed_nothing(unreached, pending, followed.0, followed.1)
+    invariant every other: Site {
+      if is_marked(old unreached, other) or sites[..done].has(other) { is_marked(unreached, other) }
+    }
+
+    if unreached[Int(site)].take() is some(summary) {
+      proof slots_are_reached(search, site, summary)
+      spec before = pending
+      for pushed, slot in pool.summary(summary).slots {
+        invariant pending == before + pool.summary(summary).slots[..pushed].map(each => each.value)
+
+        pending.push(slot.value)
+      }
+    }
+  }
 }

@@ -35,7 +35,7 @@ pub fn Facts.load(
   edit heap: AbstractHeap,
   edit pool: Pool,
 ) -> Symbol? {
-  sites = copy @value_of(object, pool).sites
+  sites = @value_of(object, pool).sites.list()
   loaded = if sites is [site] {
     @field(site, key, heap, pool)
   } else {
@@ -94,7 +94,7 @@ fn Facts.add_load(edit self, take load: Load) -> Symbol {
 fn Facts.apply_field(edit self, object: Symbol, key: u32, heap: AbstractHeap, edit pool: Pool) {
   at = @standing_load(object, key) else return
   [site] =
-    copy @value_of(object, pool).sites else return @watch(object, :narrowed, :field(object, key))
+    @value_of(object, pool).sites.list() else return @watch(object, :narrowed, :field(object, key))
 
   if @has_happened_since(at, :made(site)) or not heap.has_one(site, pool) { return }
   whole = @field(site, key, heap, pool)

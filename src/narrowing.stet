@@ -131,10 +131,10 @@ pub fn Value.meet(self, other: Value) -> Value {
       :all => other.nonzero
       :listed(listed) => :listed(listed.filter(integer => other.has(:integer(integer))))
     },
-    sites: if @sites.size <= other.sites.size {
-      @sites.filter(site => other.has_site(site))
+    sites: if @sites.count() <= other.sites.count() {
+      @sites.filter(site => other.sites.has(site))
     } else {
-      other.sites.filter(site => @has_site(site))
+      other.sites.filter(site => @sites.has(site))
     },
   }
 }
@@ -148,9 +148,7 @@ pub fn Value.overlaps(self, other: Value) -> Bool {
 }
 
 pub fn Value.overlaps_besides_nonzero(self, other: Value) -> Bool {
-  (@has_null and other.has_null)
-    or (@has_zero and other.has_zero)
-    or @sites.any(site => other.has_site(site))
+  (@has_null and other.has_null) or (@has_zero and other.has_zero) or @sites.overlaps(other.sites)
 }
 
 // A nonzero integer that both sets have, and that's in the range and isn't excluded. If neither set
@@ -181,13 +179,7 @@ pub fn Value.objects_where(self, keeps: fn(Site) -> Bool) -> Value {
 pub fn Value.without_objects_of(self, other: Value) -> Value {
   claim @covers(result)
 
-  var sites = List<Site>(), at = 0
-  for site in @sites {
-    while at < other.sites.size and other.sites[at] < site { at += 1 }
-    if other.sites.get(at) != site { sites.push(site) }
-  }
-
-  Value { has_null: @has_null, has_zero: @has_zero, nonzero: @nonzero, sites }
+  Value { ..self, sites: @sites.without(other.sites) }
 }
 
 // Null and the integers that the set names one by one.
@@ -199,18 +191,12 @@ pub fn Value.constants(self) -> List<Concrete> {
   constants
 }
 
-fn Value.has_site(self, site: Site) -> Bool {
-  claim result == @sites.has(site)
-
-  @sites.get(@sites.partition_point(each => each < site)) == site
-}
-
 fn Value.without(self, other: Value) -> Value {
   Value {
     has_null: @has_null and not other.has_null,
     has_zero: @has_zero and not other.has_zero,
     nonzero: @nonzero.filter(integer => not other.has(:integer(integer))),
-    sites: @sites.filter(site => not other.has_site(site)),
+    sites: @sites.filter(site => not other.sites.has(site)),
   }
 }
 

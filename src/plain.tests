@@ -162,7 +162,7 @@ fn State.learn(edit self) -> Bool {
   }
 
   for load in memory.loads {
-    sites = memory.sets[load.object].sites
+    sites = memory.sets[load.object].sites.list()
     if sites is [site] and load.lone.has(site) and not load.is_overwritten {
       edit slots = @heap[site].slots
       slots[load.field] = get(slots, load.field).meet(memory.sets[load.result])
@@ -213,7 +213,7 @@ fn integers_to_try(set: Value, comparisons: [Comparison], sets: Slots) -> List<I
 fn Load.narrow_object(self, comparisons: [Comparison], edit sets: Slots) {
   tests = comparisons.filter(each => each.left == @result or each.right == @result)
   var kept = Value.nothing()
-  for site in sets[@object].sites {
+  for site in sets[@object].sites.list() {
     left = @held[site].meet(sets[@result])
     if left.only(:integer) != left or integers_to_try(left, tests, sets).any(integer => {
       left.has(:integer(integer))
@@ -284,7 +284,7 @@ fn State.remember(
   }
 
   if record.op == "load" {
-    sites = memory.sets[operands[0]].sites
+    sites = memory.sets[operands[0]].sites.list()
     held = Map.of(sites, site => (site, get(@heap[site].slots, record.name)))
     lone = sites.filter(site => not @heap[site].is_many)
     memory.loads.push(Load { object: operands[0], field: record.name, result: name, held, lone })
@@ -299,11 +299,11 @@ fn Plain.arrive(edit self, target: Place, take state: State) {
   place = Place { ..target, at: skip_labels(@records, target.at) }
   if @is_merge[place.at] { state.memory = none }
   state.variables.retain((name, _) => @live[place.at].has(name))
-  var reached = Set.of(state.variables.values().flat_map(value => value.sites))
+  var reached = Set.of(state.variables.values().flat_map(value => value.sites.list()))
   loop {
     count = reached.size
     for site in reached.keys() {
-      for _, value in state.heap[site].slots { reached.extend(value.sites) }
+      for _, value in state.heap[site].slots { reached.extend(value.sites.list()) }
     }
 
     if reached.size == count { break }
@@ -395,12 +395,12 @@ fn Plain.step(edit self, place: Place, take state: State) {
       state.add(Site(line), Summary { is_many: false, slots }, is_another: true)
       written = Value.of(:object(Site(line)))
     }
-    "load" => for site in operands[0].sites {
+    "load" => for site in operands[0].sites.list() {
       written = written.join(get(state.heap[site].slots, record.name))
     }
-    "store" => for site in operands[0].sites {
+    "store" => for site in operands[0].sites.list() {
       edit summary = state.heap[site]
-      is_exact = operands[0].sites.size == 1 and not summary.is_many
+      is_exact = operands[0].sites.count() == 1 and not summary.is_many
       kept = if is_exact { Value.nothing() } else { get(summary.slots, record.name) }
       summary.slots[record.name] = kept.join(operands[1])
     }
@@ -415,7 +415,7 @@ fn Plain.step(edit self, place: Place, take state: State) {
     }
     "call" => return @call(place, state, operands)
     "return" => {
-      for frame in get(state.variables, link).sites {
+      for frame in get(state.variables, link).sites.list() {
         variables = state.heap[frame].slots
         @finish(@frames[Int(frame) - first_frame], State { ..state, variables }, operands[0])
       }

@@ -123,7 +123,7 @@ fn plain_warnings(code: [Record], reaches: Map<Int, Reach>) -> List<Text> {
           "an integer, but an object is needed",
         ),
         (needs_integer and value.has_null, "null, but an integer is needed"),
-        (needs_integer and value.sites.size > 0, "an object, but an integer is needed"),
+        (needs_integer and value.sites.count() > 0, "an object, but an integer is needed"),
         (record.op == "div" and position == 1 and value.has_zero, "0, which can't be a divisor"),
         (
           record.op == "assert" and (value.has_null or value.has_zero),

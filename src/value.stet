@@ -1,5 +1,5 @@
 // The sets of values that the analysis predicts, and arithmetic on them.
-part narrowing
+part narrowing, sites
 
 import ./program { Operator }
 
@@ -21,16 +21,9 @@ pub type Value {
   pub readonly has_null: Bool = false,
   pub readonly has_zero: Bool = false,
   pub readonly nonzero: Nonzero = :listed([]),
-  pub readonly sites: List<Site> = [],
+  pub readonly sites: Sites = Sites {},
 }
   claim if @nonzero is :listed(listed) { not listed.has(0) }
-  claim is_in_order(@sites)
-
-spec fn is_in_order(sites: [Site]) -> Bool {
-  every j in 0..sites.size {
-    every i in 0..j { sites[i] < sites[j] }
-  }
-}
 
 // The kinds of value that an instruction accepts, or that take one side of a branch.
 pub table Filter | null: Bool | zero: Bool | nonzero: Bool | objects: Bool {
@@ -66,7 +59,7 @@ pub fn Value.of(concrete: Concrete) -> Value {
   match concrete {
     :null => Value { has_null: true }
     :integer(integer) => of_integers([integer])
-    :object(site) => Value { sites: [site] }
+    :object(site) => Value { sites: Sites { tail: [site] } }
   }
 }
 
@@ -86,7 +79,7 @@ pub proof fn Value.shows_a_member_of_each_kind(self) {
   claim @has(:null) == @has_null and @has(:integer(0)) == @has_zero
   claim if @nonzero is :all { @has(:integer(1)) }
   claim if @nonzero is :listed([first, ..]) { first != 0 and @has(:integer(first)) }
-  claim if @sites is [first, ..] { @has(:object(first)) }
+  claim if @sites.items() is [first, ..] { @has(:object(first)) }
 }
 
 pub spec fn Value.covers(self, other: Value) -> Bool {
@@ -97,7 +90,7 @@ pub spec fn Value.covers(self, other: Value) -> Bool {
 
 pub fn Value.join(self, other: Value) -> Value {
   claim result.covers(self) and result.covers(other)
-  claim every site in result.sites { @sites.has(site) or other.sites.has(site) }
+  claim every site in result.sites.items() { @sites.has(site) or other.sites.has(site) }
 
   nonzero = if @nonzero is :listed(ours) and other.nonzero is :listed(theirs) {
     list_or_all(ours + theirs)
@@ -109,28 +102,8 @@ pub fn Value.join(self, other: Value) -> Value {
     has_null: @has_null or other.has_null,
     has_zero: @has_zero or other.has_zero,
     nonzero,
-    sites: union(@sites, other.sites),
+    sites: @sites.union(other.sites),
   }
-}
-
-// Merges two sorted lists.
-fn union(a: [Site], b: [Site]) -> List<Site> {
-  proved require is_in_order(a) and is_in_order(b)
-  claim is_in_order(result)
-  claim every site: Site { result.has(site) == (a.has(site) or b.has(site)) }
-
-  var sites = List<Site>(), i = 0, j = 0
-  sites.reserve(max(a.size, b.size))
-  while i < a.size and j < b.size {
-    least = min(a[i], b[j])
-    sites.push(least)
-    i += Int(a[i] == least)
-    j += Int(b[j] == least)
-  }
-
-  sites.extend(a[i..])
-  sites.extend(b[j..])
-  sites
 }
 
 pub fn Value.only(self, filter: Filter) -> Value {
@@ -142,7 +115,7 @@ pub fn Value.only(self, filter: Filter) -> Value {
     has_null: @has_null and filter.null,
     has_zero: @has_zero and filter.zero,
     nonzero: if filter.nonzero { @nonzero } else { :listed([]) },
-    sites: if filter.objects { @sites } else { [] },
+    sites: if filter.objects { @sites } else { Sites {} },
   }
 }
 
@@ -202,7 +175,7 @@ pub fn compare(left: Value, right: Value, sentinels: Value = Value.nothing()) ->
   may_match = (left.has_null and right.has_null)
     or (left.has_zero and right.has_zero)
     or overlap(left.nonzero, right.nonzero)
-    or left.sites.any(site => right.sites.has(site))
+    or left.sites.overlaps(right.sites)
 
   must_match = left == right and left.is_one_value(sentinels)
   Value { has_zero: not must_match, nonzero: :listed(if may_match { [1] } else { [] }) }
@@ -256,7 +229,7 @@ pub fn Value.is_constant(self) -> Bool {
 }
 
 // Whether the set has objects from one site, and nothing else.
-pub fn Value.is_one_site(self) -> Bool { @sites.size == 1 and @is_within(:object) }
+pub fn Value.is_one_site(self) -> Bool { @sites.count() == 1 and @is_within(:object) }
 
 // Whether the set is a constant or a sentinel, and so can mean only one value of a real run.
 pub fn Value.is_one_value(self, sentinels: Value) -> Bool {
@@ -297,6 +270,6 @@ pub fn Value.text(self, line_of: fn(Site) -> Int) -> Text {
     members.push(if @has_zero { "any integer" } else { "any integer but 0" })
   }
 
-  for site in @sites { members.push("object@{line_of(site)}") }
+  for site in @sites.list() { members.push("object@{line_of(site)}") }
   "\{{members.join(", ")}}"
 }

@@ -1,3 +1,5 @@
+import random
+
 fn set_of(members: [Concrete]) -> Value {
   var value = Value.nothing()
   for member in members { value = value.join(Value.of(member)) }
@@ -179,3 +181,20 @@ test "integers that aren't listed are kept whole while any of them fits" {
   expect shown(of_integers([0, 5]).fitting(:equal, all.only(:divisor))) == "\{5}"
   expect of_integers([least, 3, greatest]).fitting(:ordered(:less), all) == of_integers([least, 3])
 }
+
+// The sets above are too small to have a head.
+test "large sets of sites work as lists do, and don't depend on how they were built" (seed: u32) {
+  var rng = random.new(seed)
+  every_site = List.filled_by(rng.between(60, 200), i => Site(i))
+  (ours, theirs) =
+    (every_site.filter(_ => rng.below(16) > 0), every_site.filter(_ => rng.below(2) > 0))
+  (a, b) = (objects(ours), objects(theirs))
+  expect a.sites.list() == ours and a == objects(ours.reversed())
+  expect every_site.filter(site => a.has(:object(site))) == ours
+  expect a.join(b) == objects(ours + theirs)
+  expect a.meet(b) == objects(ours.filter(site => theirs.has(site)))
+  expect a.without_objects_of(b) == objects(ours.filter(site => not theirs.has(site)))
+  expect a.overlaps(b) and not a.without_objects_of(b).overlaps(b)
+}
+
+fn objects(sites: [Site]) -> Value { set_of(sites.map(site => :object(site))) }

@@ -15,7 +15,7 @@ fn Explorer.keep_to_new_objects(edit self, place: Place) {
     if variable == @program.return_address() { continue }
 
     (was, now) = (@pool.values.get(explored[i]), @pool.values.get(@value_in(variable)))
-    if 1 < was.sites.size < now.sites.size {
+    if 1 < was.sites.count() < now.sites.count() {
       gained = now.without_objects_of(was)
       @put(variable, @pool.add_value(gained))
       @unfinished.add(place)
