@@ -77,10 +77,20 @@ pub fn Range.including_listed(self, value: Value) -> Range {
 
 // The integer in the range that's nearest to `start`, of those that are neither 0 nor excluded.
 fn Range.nearest_nonzero(self, start: Int, is_excluded: fn(Int) -> Bool) -> Int? {
+  claim if result is some(found) { @has(found) and found != 0 and not is_excluded(found) }
+  claim every integer: Int {
+    if @has(integer) and integer != 0 and not is_excluded(integer) { result is not none }
+  }
+
   if @low > @high { return none }
 
   var below = start.clamp(@low, @high), above = below
   loop {
+    invariant @low <= below <= above <= @high
+    invariant every tried: Int {
+      if below < tried < above { tried == 0 or is_excluded(tried) }
+    }
+
     if above != 0 and not is_excluded(above) { return above }
     if below != 0 and not is_excluded(below) { return below }
     if below == @low and above == @high { return none }
@@ -148,6 +158,10 @@ pub fn Value.overlaps(self, other: Value) -> Bool {
 }
 
 pub fn Value.overlaps_besides_nonzero(self, other: Value) -> Bool {
+  claim every concrete: Concrete {
+    if @has(concrete) and other.has(concrete) and not Filter.divisor.passes(concrete) { result }
+  }
+
   (@has_null and other.has_null) or (@has_zero and other.has_zero) or @sites.overlaps(other.sites)
 }
 
@@ -160,6 +174,22 @@ pub fn Value.shared_nonzero(
   start: Int,
   is_excluded: fn(Int) -> Bool,
 ) -> Int? {
+  // What it finds is such an integer, and it misses none, however many the sets have.
+  claim if result is some(found) {
+    @has(:integer(found))
+      and other.has(:integer(found))
+      and found != 0
+      and range.has(found)
+      and not is_excluded(found)
+  }
+
+  claim every integer: Int {
+    is_shared = @has(:integer(integer)) and other.has(:integer(integer))
+    if is_shared and integer != 0 and range.has(integer) and not is_excluded(integer) {
+      result is not none
+    }
+  }
+
   listed = match (@nonzero, other.nonzero) {
     (:all, :all) => return range.nearest_nonzero(start, is_excluded)
     (:listed(ours), _) => ours
