@@ -102,7 +102,7 @@ fn Facts.relate(
 }
 
 // The older operand may be in thousands of facts, so each waits until it reaches the integers that
-// the newer lists or has as witnesses.
+// the newer lists or has as witnesses. All those that wait for the same range wait together.
 fn Facts.watch_ordered(
   edit self,
   symbol: Symbol,
@@ -113,12 +113,13 @@ fn Facts.watch_ordered(
 ) {
   if @value_of(other, pool).is_constant() {
     @bound(symbol, order.range(@value_of(other, pool)))
-    if @is_unlisted_tag(symbol, pool) { @due.push(:tag(symbol)) }
   } else if symbol >= other {
     @watch_newer(symbol, fact, pool)
   } else {
     at_stake = @witnesses_of(other).span.including_listed(@value_of(other, pool))
-    @watch_within(symbol, order.reaching(at_stake), fact)
+    range = order.reaching(at_stake)
+    @watch(symbol, :listed, :may_list(symbol, range))
+    @watch(symbol, :lists_within(range), fact)
   }
 }
 
@@ -126,12 +127,6 @@ fn Facts.watch_ordered(
 fn Facts.watch_newer(edit self, symbol: Symbol, fact: Fact, pool: Pool) {
   @watch(symbol, :listed, fact)
   if @is_unlisted_tag(symbol, pool) { @watch(symbol, :new_witnesses, fact) }
-}
-
-// All the facts that wait for the same range wait together.
-fn Facts.watch_within(edit self, symbol: Symbol, range: Range, fact: Fact) {
-  @watch(symbol, :listed, :may_list(symbol, range))
-  @watch(symbol, :lists_within(range), fact)
 }
 
 fn Facts.apply_may_list(edit self, symbol: Symbol, range: Range, pool: Pool) {
@@ -156,7 +151,8 @@ fn Facts.watch_unequal(
     if symbol >= other {
       @watch_newer(symbol, fact, pool)
     } else if @witnesses.get(other) is some(witnesses) {
-      @watch_within(symbol, witnesses.span, fact)
+      @watch(symbol, :listed, :may_be_witness(symbol, witnesses.span))
+      @watch(symbol, :lists_within(witnesses.span), fact)
     }
   }
 
@@ -188,6 +184,8 @@ fn Facts.apply_may_become(edit self, symbol: Symbol, sentinels: ValueId, pool: P
 fn Facts.bound(edit self, symbol: Symbol, range: Range) {
   @bounds.put(symbol, range.meet(@bounds.get(symbol) else Range {}))
   @watch(symbol, :listed, :bounded(symbol))
+  span = @witnesses_of(symbol).span
+  if span.meet(range) != span { @due.push(:tag(symbol)) }
 }
 
 fn Facts.apply_bounds(edit self, symbol: Symbol, edit pool: Pool) -> Bool {

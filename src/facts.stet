@@ -25,6 +25,7 @@ type Fact =
   | compared(Comparison, result: Symbol)
   | bounded(Symbol)
   | may_list(Symbol, Range)
+  | may_be_witness(Symbol, span: Range)
   | may_become(Symbol, sentinels: ValueId)
   | tag(loaded: Symbol)
   | field(object: Symbol, key: u32)
@@ -39,7 +40,7 @@ type Trigger =
   | becomes(ValueId)
   | one_site                    // to the objects of any one site
   | one_of(sentinels: ValueId)  // to one of these, which `may_become` looks for
-  | new_witnesses               // not a narrowing, but a change to a tag's Witnesses
+  | new_witnesses               // not a narrowing, but a search for a tag's witnesses
 
 pub type Facts {
   // Without learning, no symbol is shared and nothing is remembered of where one came from.
@@ -53,6 +54,8 @@ pub type Facts {
   // The integers that a tag is known to differ from, if it doesn't list its own.
   excluded: UndoMap<(Symbol, Int), Bool> = UndoMap.new(),
   witnesses: UndoMap<Symbol, Witnesses> = UndoMap.new(),
+  // Every integer that has been a witness, on any path. It only saves work, so it's never undone.
+  all_witnesses: Set<Int> = Set(),
   // The sentinels that a comparison's operands had in common when it first ran, if there were any.
   // They're kept because a site's count may later be about other objects than those compared.
   sentinels: UndoMap<Comparison, ValueId> = UndoMap.new(),
@@ -174,6 +177,10 @@ pub fn Facts.learn(
       :bounded(bounded) => @apply_bounds(bounded, edit pool)
       :may_list(operand, range) => {
         @apply_may_list(operand, range, pool)
+        true
+      }
+      :may_be_witness(operand, span) => {
+        @apply_may_be_witness(operand, span, pool)
         true
       }
       :may_become(operand, sentinels) => {

@@ -50,7 +50,7 @@ pub data Range { low: Int = Int.min_value(), high: Int = Int.max_value() }
 // Its ends are as far out as they can be, so that widening it to an integer gives just that one.
 pub const empty_range = Range { low: Int.max_value(), high: Int.min_value() }
 
-fn Range.has(self, integer: Int) -> Bool { @low <= integer <= @high }
+pub fn Range.has(self, integer: Int) -> Bool { @low <= integer <= @high }
 
 pub fn Range.meet(self, other: Range) -> Range {
   claim every integer: Int {
@@ -165,41 +165,25 @@ pub fn Value.overlaps_besides_nonzero(self, other: Value) -> Bool {
   (@has_null and other.has_null) or (@has_zero and other.has_zero) or @sites.overlaps(other.sites)
 }
 
-// A nonzero integer that both sets have, and that's in the range and isn't excluded. If neither set
-// lists its integers, it's the nearest to `start`.
-pub fn Value.shared_nonzero(
-  self,
-  other: Value,
-  range: Range,
-  start: Int,
-  is_excluded: fn(Int) -> Bool,
-) -> Int? {
-  // What it finds is such an integer, and it misses none, however many the sets have.
+// A nonzero integer of the set that's in the range and isn't excluded. If the set doesn't list its
+// integers, it's the nearest to `start`.
+pub fn Value.nonzero_within(self, range: Range, start: Int, is_excluded: fn(Int) -> Bool) -> Int? {
+  // What it finds is such an integer, and it misses none, however many the set has.
   claim if result is some(found) {
-    @has(:integer(found))
-      and other.has(:integer(found))
-      and found != 0
-      and range.has(found)
-      and not is_excluded(found)
+    @has(:integer(found)) and found != 0 and range.has(found) and not is_excluded(found)
   }
 
   claim every integer: Int {
-    is_shared = @has(:integer(integer)) and other.has(:integer(integer))
-    if is_shared and integer != 0 and range.has(integer) and not is_excluded(integer) {
+    if @has(:integer(integer))
+        and integer != 0
+        and range.has(integer)
+        and not is_excluded(integer) {
       result is not none
     }
   }
 
-  listed = match (@nonzero, other.nonzero) {
-    (:all, :all) => return range.nearest_nonzero(start, is_excluded)
-    (:listed(ours), _) => ours
-    (_, :listed(theirs)) => theirs
-  }
-
-  listed.first_where(integer => {
-    is_shared = @has(:integer(integer)) and other.has(:integer(integer))
-    is_shared and range.has(integer) and not is_excluded(integer)
-  })
+  :listed(listed) = @nonzero else return range.nearest_nonzero(start, is_excluded)
+  listed.first_where(integer => range.has(integer) and not is_excluded(integer))
 }
 
 pub fn Value.objects_where(self, keeps: fn(Site) -> Bool) -> Value {

@@ -22,37 +22,63 @@ fn Facts.is_unlisted_tag(self, symbol: Symbol, pool: Pool) -> Bool {
 }
 
 fn Facts.exclude(edit self, tag: Symbol, integer: Int) {
+  if @is_excluded(tag, integer) { return }
   @excluded.put((tag, integer), true)
-  @due.push(:tag(tag))
+  if @witnesses_of(tag).span.has(integer) { @due.push(:tag(tag)) }
+}
+
+// The symbol has been narrowed to a set that lists its integers.
+fn Facts.apply_may_be_witness(edit self, symbol: Symbol, span: Range, pool: Pool) {
+  :listed(listed) = @value_of(symbol, pool).nonzero else return
+  if listed.any(integer => span.has(integer) and @all_witnesses.has(integer)) {
+    @wake(symbol, :lists_within(span))
+  }
 }
 
 fn Facts.is_excluded(self, tag: Symbol, integer: Int) -> Bool {
   @excluded.get((tag, integer)) is not none
 }
 
-// Keeps the objects that still have a witness.
+// Keeps the objects whose field could have held a value that isn't ruled out.
 fn Facts.apply_tag(edit self, tag: Symbol, edit pool: Pool) -> Bool {
-  load = @loads[@sources.get(tag) else panic("a tag was loaded")]
+  at = @sources.get(tag) else panic("a tag was loaded")
   loaded = @value_of(tag, pool)
-  range = @bounds.get(tag) else Range {}
-  was = @witnesses_of(tag)
-  var now = Witnesses { of_any: was.of_any }
-  kept = @value_of(load.object, pool).objects_where(site => load.held_at(site).all(each => {
-    held = pool.values.get(each.1)
-    if held.overlaps_besides_nonzero(loaded) { return true }
-
-    witness = held.shared_nonzero(loaded, range, now.of_any, integer => @is_excluded(tag, integer))
-      else return false
-    now.span = now.span.including(witness)
-    if held.nonzero is :all { now.of_any = witness }
-    true
-  }))
-
-  object = load.object
-  if loaded.nonzero is :all and now != was {
-    @witnesses.put(tag, now)
-    @wake(tag, :new_witnesses)
+  kept = if loaded.nonzero is :all {
+    @find_witnesses(at, pool)
+  } else {
+    @objects_holding(at, pool, held => held.overlaps(loaded))
   }
 
-  @narrow(object, pool.add_value(kept), pool)
+  @narrow(@loads[at].object, pool.add_value(kept), pool)
+}
+
+// The load's objects for which each set that the field could hold passes the test.
+fn Facts.objects_holding(self, at: Size, pool: Pool, passes: fn(Value) -> Bool) -> Value {
+  load = @loads[at]
+  @value_of(load.object, pool)
+    .objects_where(site => load.held_at(site).all(each => passes(pool.values.get(each.1))))
+}
+
+// Returns the load's objects that have a witness.
+fn Facts.find_witnesses(edit self, at: Size, pool: Pool) -> Value {
+  tag = @loads[at].result
+  loaded = @value_of(tag, pool)
+  range = @bounds.get(tag) else Range {}
+  var witnesses = Witnesses { of_any: @witnesses_of(tag).of_any }, found = List<Int>()
+  kept = @objects_holding(at, pool, held => {
+    if held.overlaps_besides_nonzero(loaded) { return true }
+
+    witness = held.nonzero_within(range, witnesses.of_any, integer => @is_excluded(tag, integer))
+      else return false
+    found.push(witness)
+    witnesses.span = witnesses.span.including(witness)
+    if held.nonzero is :all { witnesses.of_any = witness }
+    true
+  })
+
+  if found.is_empty() and @witnesses.get(tag) is none { return kept }
+  @witnesses.put(tag, witnesses)
+  @all_witnesses.extend(found)
+  @wake(tag, :new_witnesses)
+  kept
 }

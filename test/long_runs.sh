@@ -88,7 +88,16 @@ next='x = load item o; o = load next o; branch cell# o; return null; label cell#
 expect_quick_comparisons 'nonzero items' \
   'label more; x = input; branch keep x; return 0; label keep; o = new item:x next:o
    g = input; branch more g' "$next"
-expect_quick_comparisons 'nine tags' \
-  "label more; o = new item:-1 next:o
-   $(repeat 8 'g = input; branch skip# g; o = new item:# next:o; label skip#')
-   g = input; branch more g" "$next"
+
+# The list's cells have the tag -1, or one of eight that are written as in $1.
+tagged_list() {
+  echo 'label more; o = new item:-1 next:o'
+  repeat 8 "g = input; branch skip# g; o = new item:$1 next:o; label skip#"
+  echo 'g = input; branch more g'
+}
+
+expect_quick_comparisons 'nine tags' "$(tagged_list '#')" "$next"
+
+# Here n goes through the gaps between the tags.
+unrolled_loop 12000 "$(tagged_list '#00000')" "$next; c = equal x n; c = equal c 0; branch ok# c" '#' |
+  expect_quick 15 'tags that are far apart' 'n {12000}'
