@@ -1373,3 +1373,231 @@ test "an object with either of two tags goes only when both are ruled out" with 
     }
   })
 }
+
+test "an unrolled loop leaves with each index" with scenarios {
+  input = shorthand.to_json([
+    "n = input", "x = input", "c = less x n", "branch ok1 c", "return null", "label ok1",
+    "c = equal n 1", "branch done1 c", "x = input", "c = less x n", "branch ok2 c", "return null",
+    "label ok2", "c = equal n 2", "branch done2 c", "x = input", "c = less x n", "branch ok3 c",
+    "return null", "label ok3", "c = equal n 3", "branch done3 c", "return null", "label done1",
+    "return n", "label done2", "return n", "label done3", "return n",
+  ])
+
+  with_tool(() => {
+    expect run_command("", input: input) == CommandResult {
+      stdout: """
+         line  instruction            possible values
+            1  n = input              -> n \{any integer}
+            2  x = input              -> x \{any integer}
+            3  c = x < n              x \{any integer} n \{any integer} -> c \{0, 1}
+            4  if c jump to 7         c \{0, 1}
+            5  return null            reached
+            7  c = n == 1             n \{any integer} -> c \{0, 1}
+            8  if c jump to 25        c \{0, 1}
+            9  x = input              -> x \{any integer}
+           10  c = x < n              x \{any integer} n \{any integer} -> c \{0, 1}
+           11  if c jump to 14        c \{0, 1}
+           12  return null            reached
+           14  c = n == 2             n \{any integer} -> c \{0, 1}
+           15  if c jump to 27        c \{0, 1}
+           16  x = input              -> x \{any integer}
+           17  c = x < n              x \{any integer} n \{any integer} -> c \{0, 1}
+           18  if c jump to 21        c \{0, 1}
+           19  return null            reached
+           21  c = n == 3             n \{any integer} -> c \{0, 1}
+           22  if c jump to 29        c \{0, 1}
+           23  return null            reached
+           25  return n               n \{1}
+           27  return n               n \{2}
+           29  return n               n \{3}
+
+        No warnings: no run of this program can go wrong.
+
+        False warnings that collection eliminated: 0
+
+        Stored states: 1 (1 without collection)
+
+        """,
+    }
+  })
+}
+
+test "a chain of class tests tells each object by its class" with scenarios {
+  input = shorthand.to_json([
+    "K0 = new", "K1 = new", "K2 = new", "z = input", "c = equal z 0", "branch make0 c",
+    "c = equal z 1", "branch make1 c", "c = equal z 2", "branch make2 c", "return 0", "label make0",
+    "o = new cls:K0", "jump go", "label make1", "o = new cls:K1", "jump go", "label make2",
+    "o = new cls:K2", "jump go", "label go", "k = load cls o", "c = equal k K0", "branch is0 c",
+    "k = load cls o", "c = equal k K1", "branch is1 c", "k = load cls o", "c = equal k K2",
+    "branch is2 c", "return 0", "label is0", "return o", "label is1", "return o", "label is2",
+    "return o",
+  ])
+
+  with_tool(() => {
+    expect run_command("", input: input) == CommandResult {
+      stdout: """
+         line  instruction            possible values
+            1  K0 = new()             -> K0 \{object@1}
+            2  K1 = new()             -> K1 \{object@2}
+            3  K2 = new()             -> K2 \{object@3}
+            4  z = input              -> z \{any integer}
+            5  c = z == 0             z \{any integer} -> c \{0, 1}
+            6  if c jump to 13        c \{0, 1}
+            7  c = z == 1             z \{any integer but 0} -> c \{0, 1}
+            8  if c jump to 16        c \{0, 1}
+            9  c = z == 2             z \{any integer but 0} -> c \{0, 1}
+           10  if c jump to 19        c \{0, 1}
+           11  return 0               reached
+           13  o = new(cls: K0)       K0 \{object@1} -> o \{object@13}
+           14  jump to 22             reached
+           16  o = new(cls: K1)       K1 \{object@2} -> o \{object@16}
+           17  jump to 22             reached
+           19  o = new(cls: K2)       K2 \{object@3} -> o \{object@19}
+           20  jump to 22             reached
+           22  k = o.cls              o \{object@13, object@16, object@19} -> k \{object@1, object@2, object@3}
+           23  c = k == K0            k \{object@1, object@2, object@3} K0 \{object@1} -> c \{0, 1}
+           24  if c jump to 33        c \{0, 1}
+           25  k = o.cls              o \{object@16, object@19} -> k \{object@2, object@3}
+           26  c = k == K1            k \{object@2, object@3} K1 \{object@2} -> c \{0, 1}
+           27  if c jump to 35        c \{0, 1}
+           28  k = o.cls              o \{object@19} -> k \{object@3}
+           29  c = k == K2            k \{object@3} K2 \{object@3} -> c \{1}
+           30  if c jump to 37        c \{1}
+           31  return 0               unreachable
+           33  return o               o \{object@13}
+           35  return o               o \{object@16}
+           37  return o               o \{object@19}
+
+        No warnings: no run of this program can go wrong.
+
+        False warnings that collection eliminated: 0
+
+        Stored states: 2 (2 without collection)
+
+        """,
+    }
+  })
+}
+
+test "each cell of a doubly linked list may follow any earlier one" with scenarios {
+  input = shorthand.to_json([
+    "h = new",
+    "store next h h",
+    "store prev h h",
+    "c = input",
+    "branch skip0 c",
+    "p = load prev h",
+    "n = new next:h prev:p",
+    "store next p n",
+    "store prev h n",
+    "label skip0",
+    "c = input",
+    "branch skip1 c",
+    "p = load prev h",
+    "n = new next:h prev:p",
+    "store next p n",
+    "store prev h n",
+    "label skip1",
+    "c = input",
+    "branch skip2 c",
+    "p = load prev h",
+    "n = new next:h prev:p",
+    "store next p n",
+    "store prev h n",
+    "label skip2",
+    "return 0",
+  ])
+
+  with_tool(() => {
+    expect run_command("", input: input) == CommandResult {
+      stdout: """
+         line  instruction                possible values
+            1  h = new()                  -> h \{object@1}
+            2  h.next = h                 h \{object@1}
+            3  h.prev = h                 h \{object@1}
+            4  c = input                  -> c \{any integer}
+            5  if c jump to 11            c \{any integer}
+            6  p = h.prev                 h \{object@1} -> p \{object@1}
+            7  n = new(next: h, prev: p)  h \{object@1} p \{object@1} -> n \{object@7}
+            8  p.next = n                 p \{object@1} n \{object@7}
+            9  h.prev = n                 h \{object@1} n \{object@7}
+           11  c = input                  -> c \{any integer}
+           12  if c jump to 18            c \{any integer}
+           13  p = h.prev                 h \{object@1} -> p \{object@1, object@7}
+           14  n = new(next: h, prev: p)  h \{object@1} p \{object@1, object@7} -> n \{object@14}
+           15  p.next = n                 p \{object@1, object@7} n \{object@14}
+           16  h.prev = n                 h \{object@1} n \{object@14}
+           18  c = input                  -> c \{any integer}
+           19  if c jump to 25            c \{any integer}
+           20  p = h.prev                 h \{object@1} -> p \{object@1, object@7, object@14}
+           21  n = new(next: h, prev: p)  h \{object@1} p \{object@1, object@7, object@14} -> n \{object@21}
+           22  p.next = n                 p \{object@1, object@7, object@14} n \{object@21}
+           23  h.prev = n                 h \{object@1} n \{object@21}
+           25  return 0                   reached
+
+        No warnings: no run of this program can go wrong.
+
+        False warnings that collection eliminated: 0
+
+        Stored states: 4 (4 without collection)
+
+        """,
+    }
+  })
+}
+
+test "each lookup walks the list as far as its key" with scenarios {
+  input = shorthand.to_json([
+    "h = new key:0 next:h",
+    "h = new key:1 next:h",
+    "h = new key:2 next:h",
+    "x = call find h 0",
+    "x = call find h 1",
+    "x = call find h 2",
+    "return 0",
+    "function find h k",
+    "label top",
+    "branch on h",
+    "return null",
+    "label on",
+    "a = load key h",
+    "c = equal a k",
+    "branch found c",
+    "h = load next h",
+    "jump top",
+    "label found",
+    "return h",
+  ])
+
+  with_tool(() => {
+    expect run_command("", input: input) == CommandResult {
+      stdout: """
+         line  instruction               possible values
+            1  h = new(key: 0, next: h)  h \{null} -> h \{object@1}
+            2  h = new(key: 1, next: h)  h \{object@1} -> h \{object@2}
+            3  h = new(key: 2, next: h)  h \{object@2} -> h \{object@3}
+            4  x = find(h, 0)            h \{object@3} -> x \{object@1}
+            5  x = find(h, 1)            h \{object@3} -> x \{object@2}
+            6  x = find(h, 2)            h \{object@3} -> x \{object@3}
+            7  return 0                  reached
+
+            8  function find(h, k)
+           10  if h jump to 13           h \{object@1, object@2, object@3}
+           11  return null               unreachable
+           13  a = h.key                 h \{object@1, object@2, object@3} -> a \{0, 1, 2}
+           14  c = a == k                a \{0, 1, 2} k \{0, 1, 2} -> c \{0, 1}
+           15  if c jump to 19           c \{0, 1}
+           16  h = h.next                h \{object@2, object@3} -> h \{object@1, object@2}
+           17  jump to 10                reached
+           19  return h                  h \{object@1, object@2, object@3}
+
+        No warnings: no run of this program can go wrong.
+
+        False warnings that collection eliminated: 0
+
+        Stored states: 7 (7 without collection)
+
+        """,
+    }
+  })
+}
