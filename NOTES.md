@@ -1,7 +1,9 @@
 # Notes
 
 ## Open questions
-None.
+- The last rule below excuses only branches that narrow thousands of earlier values. A branch that
+  shows thousands of them to be all positive, or all negative, can be as slow when they had already
+  lost 0, and so aren't narrowed. README.md lists that shape. Should the exception cover it too?
 
 ## Rules that must always hold
 1. At every call depth, every value seen in a real run appears in the prediction.

@@ -74,8 +74,10 @@ ends.
 - **Copies.** A variable that was `set` from another is narrowed with it, in both directions.
 - **Comparisons.** Once the result of `equal` or `less` is known, each operand keeps only the values
   that could give that result.
-- **Tags.** After `t = e.tag`, `e` keeps only the objects whose field could have held one of the
-  values that `t` has left.
+- **Tags.** After `t = e.tag`, `e` loses an object once every value that its field could have held
+  is ruled out. A value is ruled out if `t` no longer has it, or if it contradicts the result of an
+  `equal` or a `less` between `t` and an operand that holds just one integer. So tests add up, and
+  work with any number of tags, even where `t` is shown as any integer.
 - **Fields.** If `e` can mean just one object, its summary's field is narrowed with `t`. That
   outlasts merges and calls.
 - **Repeats.** The same load or comparison, of the same values in the same order, gives a copy of
@@ -176,36 +178,42 @@ without collection, to compare, unless that's skipped.
 | In src/ | |
 |-|-|
 | records, program, flow | Reading a program, and finding its live variables and merges |
-| value, narrowing, value_pool, faults | Sets of values, and what can go wrong with them |
+| value, narrowing, sites, value_pool, faults | Sets of values, and what can go wrong with them |
 | summary, heap, collector, calls | Summaries, the collector, and frames, which are summaries too |
 | snapshots | The copies of heaps that states hold, which share their parts |
-| analysis, prediction | The search for a fixed point, and its result |
-| facts, comparisons, loads | What a path learns from its tests |
+| analysis, walks, prediction | The search for a fixed point, and its result |
+| facts, comparisons, loads, tags | What a path learns from its tests |
 | undo_map, watchers | The tables that hold it, which can go back to a branch |
 | shared_calls | Calls and returns where a depth lets several chains share a state |
 | findings, report, main | The comparison, and the command |
 | proofs/ | Why marking is right, and why the heap's operations are safe for real heaps |
 
 90,000 records of factory calls take 0.2 s, and 100,000 loads, tests and branches with no merge
-usually take under 1 s. Learning has no limit on its steps, so that doesn't cover thousands of
-branches that each narrow thousands of earlier values. The state limit bounds neither time nor
-memory, and these shapes cost more. Doubling one costs about four times as much, or more where that's noted.
+usually take under 1 s. So does a chain of 2,000 class tests. Learning has no limit on its steps, so
+that doesn't cover thousands of branches that each narrow thousands of earlier values. The state
+limit bounds neither time nor memory, and these shapes cost more. Doubling one costs about four
+times as much, or more where that's noted.
 
 | Shape | Time | Memory |
 |-|-|-|
 | 30,000 loops that each make an object | 6 s | 130 MB |
-| A walk over a list whose 10,000 cells were made on different lines (12 s with `--no-learning`) | 18 s | 950 MB |
-| Objects from 10,000 lines, all passed to one function | 0.5 s | 430 MB |
+| A walk over a list whose 10,000 cells were made on different lines (if it writes to each cell, 4,000 take 3 s) | 2 s | 440 MB |
+| 1,000 calls that each look up a key in such a list of 1,000 entries (time grows sevenfold, and is 0.1 s with `--call-depth 0`, but no less at depth 1) | 8 s | 20 MB |
+| The same, if the keys that are sought come from the input | 30 s | 20 MB |
+| The same, if a helper function compares the keys | 65 s | 240 MB |
+| Objects from 10,000 lines, all passed to one function | 0.5 s | 50 MB |
 | 20,000 fields written to one object, one at a time | 3 s | 3 GB |
 | 10,000 fields of one object, each tested by a branch to one shared label (0.2 s with `--no-learning`) | 4 s | 2 GB |
 | 2,500 branches with no merge that each narrow all the earlier values, as when a key in `{2, 3}` is sought among values in `{1, 2}`, or the same with sentinels (0.03 s with `--no-learning`) | 3 s | 13 MB |
+| 5,000 steps with no merge that each read an `x` above `n`, and leave if `n` is the step's number, which shows that every earlier `x` is positive. That's slow even if they're known not to be 0, and several times slower if they were loaded | 5 s | 30 MB |
 | 6,000 branches with no merge that each test another field of an object that may be either of two, and so narrow all the fields loaded before (0.03 s with `--no-learning`) | 3 s | 21 MB |
 | 10,000 variables that are all live across as many merges | 3 s | 1.7 GB |
-| 4,000 lines that may each add a cell to one list (time grows tenfold) | 19 s | 170 MB |
+| 4,000 lines that may each add a cell to one list (time grows sevenfold) | 10 s | 110 MB |
+| 2,000 lines that may each add a cell to a doubly linked list (time grows eightfold, and 1,000 take 860 MB if the lines run from the bottom up) | 32 s | 890 MB |
 | 45 functions that all call each other (30 take 2 s, and 45 take 0.1 s at depth 1) | 19 s | 80 MB |
-| At depth 1, 400 functions that each hold an object and call five later ones (time grows sevenfold) | 70 s | 510 MB |
-| At depth 1, a chain of 20,000 functions that each hold an object (20 s and 180 MB with no depth) | 5 s | 2 GB |
-| At depth 0, objects from 10,000 lines, all passed to one function | 9 s | 2 GB |
+| At depth 1, 400 functions that each hold an object and call five later ones (time grows sevenfold) | 70 s | 200 MB |
+| At depth 1, a chain of 20,000 functions that each hold an object (20 s and 180 MB with no depth) | 4 s | 160 MB |
+| At depth 0, objects from 10,000 lines, all passed to one function that returns them | 9 s | 1.3 GB |
 | At depth 0, 2,000 calls of one function, each holding a new object (time grows eightfold) | 36 s | 90 MB |
 
 ## What's proved
@@ -218,6 +226,9 @@ puts the steps together rightly is only tested. A *site* is a line that makes ob
 - **Learning.** Narrowing a set by a comparison's result adds no value to it, and keeps each one
   that could give that result. Narrowing a summary's fields adds no value, and changes nothing
   unless it stands for exactly one object. That this is the object that was tested is only tested.
+- **Tags.** Given a range and the integers that are excluded, the search for another nonzero integer
+  in a set finds one just if there is one. Working those out from a path's tests, and removing the
+  objects that have no value left, are only tested.
 - **Sentinels.** An object is taken for a sentinel just if both operands may hold it and it's
   counted as one. If both hold only that sentinel, the result is just 1. If one holds only it and
   they differ, the other loses it. That a repeated `equal` uses the sentinels from its first run is
@@ -238,6 +249,8 @@ puts the steps together rightly is only tested. A *site* is a line that makes ob
 - **Liveness.** A variable counts as live wherever some path reads it before writing it.
 - **Merges.** A stored state keeps all the values of both states, and gives back just the heap that
   was put in it. If it has changed it's queued, and the search doesn't finish while one is queued.
+  A walk's state is first explored with just its new objects. That it's always explored whole later
+  is only tested.
 - **Warnings.** An operand has a warning of a fault just if one of its predicted values would meet
   that fault. The eliminated warnings are just those that are given only without collection.
 - **The limit.** No more states are stored at merges than it allows, and a merge gives up only when
@@ -262,7 +275,7 @@ needless value, or that no dead variable counts as live.
 
 They're tested by examples, and on typical and odd random programs. With depths from 0 to 3, there
 are also random programs that have many chains of calls, and others that are full of guards or of
-sentinels:
+sentinels. Some, with no calls, test the tags of up to twelve kinds of object:
 - An interpreter runs each one, and every value and every crash has to be in the printed report.
 - A slow, plain analyzer that collects after every step has to give exactly the same predictions,
   with collection and without, and the printed values and warnings have to be exactly its own.
@@ -272,12 +285,13 @@ sentinels:
   nothing with `--no-learning`.
 - A depth as long as the longest chain has to give the same report as no depth.
 
-The plain analyzer shares the sets of values with the real one. So joining, comparing, narrowing and
-multiplying those are also tested against lists, for every pair of sets drawn from seven values.
+Random walks down lists are compared with the plain analyzer too. It shares the sets of values with
+the real one. So joining, comparing, narrowing and multiplying those are also tested against lists,
+for every pair of sets drawn from seven values, and so are sets of up to 200 sites.
 
-Programs with thousands of states, and walks over long lists, are tested under a limit on memory.
-Programs with many calls are tested at depths 0 and 1 under a limit on time, and so are runs of
-100,000 loads, tests and branches.
+Programs with thousands of states, walks over long lists, and doubly linked lists are tested under a
+limit on memory. Programs with many calls are tested at depths 0 and 1 under a limit on time, and so
+are runs of 100,000 loads, tests and branches, chains of class tests, and lookups in long lists.
 
 ## What's checked at run time
 - Each load and store checks that its objects' summaries are still there, and so does each return
