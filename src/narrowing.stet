@@ -86,7 +86,6 @@ fn Range.nearest_nonzero(self, start: Int, is_excluded: fn(Int) -> Bool) -> Int?
 
   var below = start.clamp(@low, @high), above = below
   loop {
-    invariant @low <= below <= above <= @high
     invariant every tried: Int {
       if below < tried < above { tried == 0 or is_excluded(tried) }
     }

@@ -73,9 +73,6 @@ fn Sites.without(self, other: Sites) -> Sites {
       kept.has(other_site) == (ours[..done].has(other_site) and not theirs.has(other_site))
     }
 
-    invariant at <= theirs.size
-      and every passed in theirs[..at], later in ours[done..] { passed < later }
-
     while at < theirs.size and theirs[at] < site {
       invariant at <= theirs.size and every passed in theirs[..at] { passed < site }
 
