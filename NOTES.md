@@ -67,10 +67,10 @@
 - However many tags there are, after `t = e.tag`, `e` loses an object once every value that its
   field could have held is ruled out for `t`. If no object is left, the path ends.
 - A value is ruled out if `t` no longer has it, or if it contradicts the known result of an `equal`
-  or a `less`, in either order, between `t` and an operand that holds just one integer. Several tests
-  add up, and an operand that's narrowed to one integer after its test counts from then on.
+  or a `less`, in either order, between `t` and an operand that holds just one integer. Several
+  tests add up, and an operand that's narrowed to one integer after its test counts from then on.
 - That goes for a field that could hold any integer too, so `5 < t` and `t < 3` together end a path.
-  It changes only `e`: a set still lists eight nonzero integers at most, and `t` keeps all of its own.
+  A set still lists eight nonzero integers at most, so such a test can narrow `e` and not `t`.
 - A repeated load is still a load, so it also teaches by what the fields hold the second time.
 - Whether a load's object can mean just one is asked again whenever it or the loaded value is
   narrowed. The answer is no once its line has made another object, even if the first was collected.
