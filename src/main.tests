@@ -1,5 +1,5 @@
 // These tests run the real main on a simulated machine.
-import server/scenarios { CommandResult, run_command }
+import server/scenarios { CommandResult, run_command, write_file }
 import ./shorthand
 
 const stop = `{"op":"return","value":null}`
@@ -37,6 +37,22 @@ test "input that can't be used exits with 2, and prints no report" with scenario
   })
 }
 
+test "a refused record is named by its line, and blank lines count" with scenarios {
+  lines: List<Str> = [
+    `{"op":"input","to":"n"}`,
+    "",
+    `{"op":"print","value":"n","to":"m"}`,
+    `{"op":"return","value":"n"}`,
+  ]
+
+  with_tool(() => {
+    expect run_command("", input: lines.join("\n") + "\n") == CommandResult {
+      exit_code: 2,
+      stderr: "heaps: line 3: \"to\": doesn't belong in this record\n",
+    }
+  })
+}
+
 test "a program that may go wrong exits with 1" with scenarios {
   input = shorthand.to_json([
     "n = input",
@@ -62,6 +78,60 @@ test "a program that may go wrong exits with 1" with scenarios {
         False warnings that collection eliminated: 0
 
         Stored states: 1 (1 without collection)
+
+        """,
+    }
+  })
+}
+
+test "arithmetic wraps, and a value that may be of either kind has a warning at each use"
+    with scenarios {
+  input = shorthand.to_json([
+    "a = sub -9223372036854775808 1",
+    "b = div -9223372036854775808 -1",
+    "d = div -7 2",
+    "m = mul a 2",
+    "p = set 3",
+    "g = input",
+    "branch got g",
+    "p = new v:1",
+    "label got",
+    "g = input",
+    "branch sum g",
+    "x = load v p",
+    "return x",
+    "label sum",
+    "x = mul p p",
+    "return x",
+  ])
+
+  with_tool(() => {
+    expect run_command("", input: input) == CommandResult {
+      exit_code: 1,
+      stdout: """
+         line  instruction                    possible values
+            1  a = -9223372036854775808 - 1   -> a \{9223372036854775807}
+            2  b = -9223372036854775808 / -1  -> b \{-9223372036854775808}
+            3  d = -7 / 2                     -> d \{-3}
+            4  m = a * 2                      a \{9223372036854775807} -> m \{-2}
+            5  p = 3                          -> p \{3}
+            6  g = input                      -> g \{any integer}
+            7  if g jump to 10                g \{any integer}
+            8  p = new(v: 1)                  -> p \{object@8}
+           10  g = input                      -> g \{any integer}
+           11  if g jump to 15                g \{any integer}
+           12  x = p.v                        p \{3, object@8} -> x \{1}
+           13  return x                       x \{1}
+           15  x = p * p                      p \{3, object@8} -> x \{9}
+           16  return x                       x \{9}
+
+        Warnings: 2
+          line 12: p may be an integer, but an object is needed
+          line 15: p may be an object, but an integer is needed
+
+        False warnings that collection eliminated: 0
+
+        Stored states: 2 (2 without collection)
 
         """,
     }
@@ -120,18 +190,29 @@ test "each analysis reports its own number of states" with scenarios {
 
 test "the prediction stands if only the comparison reaches the limit" with scenarios {
   with_tool(() => {
-    result = run_command("--max-states 2", input: shorthand.to_json(stale_branch))
-    expect result.exit_code == 0
-    expect result.stdout.ends_with("""
-          9  jump to 9              unreachable
+    input = shorthand.to_json(stale_branch)
+    write_file("stale.jsonl", input)
+    result = run_command("--max-states 2 stale.jsonl")
+    expect result == run_command("--max-states 2", input: input)
+    expect result == CommandResult {
+      stdout: """
+         line  instruction            possible values
+            1  x = 0                  -> x \{0}
+            3  box = new()            -> box \{object@3}
+            4  stale = box.item       box \{object@3} -> stale \{null}
+            5  box.item = 1           box \{object@3}
+            6  if stale jump to 9     stale \{null}
+            7  jump to 3              reached
+            9  jump to 9              unreachable
 
-      No warnings: no run of this program can go wrong.
+        No warnings: no run of this program can go wrong.
 
-      False warnings that collection eliminated: unknown
+        False warnings that collection eliminated: unknown
 
-      Stored states: 2 (without collection, the analysis reached its state limit)
+        Stored states: 2 (without collection, the analysis reached its state limit)
 
-      """)
+        """,
+    }
   })
 }
 
@@ -1596,6 +1677,383 @@ test "each lookup walks the list as far as its key" with scenarios {
         False warnings that collection eliminated: 0
 
         Stored states: 7 (7 without collection)
+
+        """,
+    }
+  })
+}
+
+test "tests of a tag that could be any integer add up, until the path ends" with scenarios {
+  input = shorthand.to_json([
+    "n = input",
+    "e = new tag:n",
+    "t = load tag e",
+    "c = less 0 t",
+    "assert c",
+    "c = less t 3",
+    "assert c",
+    "c = equal t 1",
+    "branch one c",
+    "print t",
+    "c = equal 2 t",
+    "branch two c",
+    "print e",
+    "return 0",
+    "label one",
+    "return t",
+    "label two",
+    "return t",
+  ])
+
+  with_tool(() => {
+    expect run_command("", input: input) == CommandResult {
+      exit_code: 1,
+      stdout: """
+         line  instruction            possible values
+            1  n = input              -> n \{any integer}
+            2  e = new(tag: n)        n \{any integer} -> e \{object@2}
+            3  t = e.tag              e \{object@2} -> t \{any integer}
+            4  c = 0 < t              t \{any integer} -> c \{0, 1}
+            5  assert c               c \{0, 1}
+            6  c = t < 3              t \{any integer but 0} -> c \{0, 1}
+            7  assert c               c \{0, 1}
+            8  c = t == 1             t \{any integer but 0} -> c \{0, 1}
+            9  if c jump to 16        c \{0, 1}
+           10  print t                t \{any integer but 0}
+           11  c = 2 == t             t \{any integer but 0} -> c \{0, 1}
+           12  if c jump to 18        c \{0, 1}
+           13  print e                unreachable
+           14  return 0               unreachable
+           16  return t               t \{1}
+           18  return t               t \{2}
+
+        Warnings: 2
+          line 5: c may be 0 or null, which fails the assertion
+          line 7: c may be 0 or null, which fails the assertion
+
+        False warnings that collection eliminated: 0
+
+        Stored states: 1 (1 without collection)
+
+        """,
+    }
+  })
+}
+
+test "operands that are pinned after their tests rule out tags then" with scenarios {
+  input = shorthand.to_json([
+    "k = input",
+    "j = input",
+    "e = new tag:1",
+    "g = input",
+    "branch got g",
+    "e = new tag:2",
+    "g = input",
+    "branch got g",
+    "e = new tag:3",
+    "g = input",
+    "branch got g",
+    "e = new tag:4",
+    "g = input",
+    "branch got g",
+    "e = new tag:5",
+    "g = input",
+    "branch got g",
+    "e = new tag:6",
+    "g = input",
+    "branch got g",
+    "e = new tag:7",
+    "g = input",
+    "branch got g",
+    "e = new tag:8",
+    "g = input",
+    "branch got g",
+    "e = new tag:9",
+    "g = input",
+    "branch got g",
+    "label got",
+    "t = load tag e",
+    "c = equal t k",
+    "branch out c",
+    "c = less j t",
+    "assert c",
+    "print e",
+    "c = equal k 9",
+    "assert c",
+    "print e",
+    "c = equal j 6",
+    "assert c",
+    "print e",
+    "return 0",
+    "label out",
+    "return 1",
+  ])
+
+  with_tool(() => {
+    expect run_command("", input: input) == CommandResult {
+      exit_code: 1,
+      stdout: """
+         line  instruction            possible values
+            1  k = input              -> k \{any integer}
+            2  j = input              -> j \{any integer}
+            3  e = new(tag: 1)        -> e \{object@3}
+            4  g = input              -> g \{any integer}
+            5  if g jump to 31        g \{any integer}
+            6  e = new(tag: 2)        -> e \{object@6}
+            7  g = input              -> g \{any integer}
+            8  if g jump to 31        g \{any integer}
+            9  e = new(tag: 3)        -> e \{object@9}
+           10  g = input              -> g \{any integer}
+           11  if g jump to 31        g \{any integer}
+           12  e = new(tag: 4)        -> e \{object@12}
+           13  g = input              -> g \{any integer}
+           14  if g jump to 31        g \{any integer}
+           15  e = new(tag: 5)        -> e \{object@15}
+           16  g = input              -> g \{any integer}
+           17  if g jump to 31        g \{any integer}
+           18  e = new(tag: 6)        -> e \{object@18}
+           19  g = input              -> g \{any integer}
+           20  if g jump to 31        g \{any integer}
+           21  e = new(tag: 7)        -> e \{object@21}
+           22  g = input              -> g \{any integer}
+           23  if g jump to 31        g \{any integer}
+           24  e = new(tag: 8)        -> e \{object@24}
+           25  g = input              -> g \{any integer}
+           26  if g jump to 31        g \{any integer}
+           27  e = new(tag: 9)        -> e \{object@27}
+           28  g = input              -> g \{any integer}
+           29  if g jump to 31        g \{any integer}
+           31  t = e.tag              e \{object@3, object@6, object@9, object@12, object@15, object@18, object@21, object@24, object@27} -> t \{any integer but 0}
+           32  c = t == k             t \{any integer but 0} k \{any integer} -> c \{0, 1}
+           33  if c jump to 45        c \{0, 1}
+           34  c = j < t              j \{any integer} t \{any integer but 0} -> c \{0, 1}
+           35  assert c               c \{0, 1}
+           36  print e                e \{object@3, object@6, object@9, object@12, object@15, object@18, object@21, object@24, object@27}
+           37  c = k == 9             k \{any integer} -> c \{0, 1}
+           38  assert c               c \{0, 1}
+           39  print e                e \{object@3, object@6, object@9, object@12, object@15, object@18, object@21, object@24}
+           40  c = j == 6             j \{any integer} -> c \{0, 1}
+           41  assert c               c \{0, 1}
+           42  print e                e \{object@21, object@24}
+           43  return 0               reached
+           45  return 1               reached
+
+        Warnings: 3
+          line 35: c may be 0 or null, which fails the assertion
+          line 38: c may be 0 or null, which fails the assertion
+          line 41: c may be 0 or null, which fails the assertion
+
+        False warnings that collection eliminated: 0
+
+        Stored states: 2 (2 without collection)
+
+        """,
+    }
+  })
+}
+
+test "a sentinel that's known later guards, but a branch leaves an earlier result" with scenarios {
+  input = shorthand.to_json([
+    "end = new",
+    "cell = new v:1",
+    "p = set end",
+    "q = set end",
+    "g = input",
+    "branch a g",
+    "p = set cell",
+    "label a",
+    "g = input",
+    "branch b g",
+    "q = set cell",
+    "label b",
+    "g = input",
+    "branch z g",
+    "r = set cell",
+    "label z",
+    "c = equal p q",
+    "branch out c",
+    "c = equal q end",
+    "branch on c",
+    "print p",
+    "return 0",
+    "label on",
+    "x = load v p",
+    "c = equal r null",
+    "branch out r",
+    "assert c",
+    "return x",
+    "label out",
+    "return 0",
+  ])
+
+  with_tool(() => {
+    expect run_command("", input: input) == CommandResult {
+      exit_code: 1,
+      stdout: """
+         line  instruction            possible values
+            1  end = new()            -> end \{object@1}
+            2  cell = new(v: 1)       -> cell \{object@2}
+            3  p = end                end \{object@1} -> p \{object@1}
+            4  q = end                end \{object@1} -> q \{object@1}
+            5  g = input              -> g \{any integer}
+            6  if g jump to 9         g \{any integer}
+            7  p = cell               cell \{object@2} -> p \{object@2}
+            9  g = input              -> g \{any integer}
+           10  if g jump to 13        g \{any integer}
+           11  q = cell               cell \{object@2} -> q \{object@2}
+           13  g = input              -> g \{any integer}
+           14  if g jump to 17        g \{any integer}
+           15  r = cell               cell \{object@2} -> r \{object@2}
+           17  c = p == q             p \{object@1, object@2} q \{object@1, object@2} -> c \{0, 1}
+           18  if c jump to 30        c \{0, 1}
+           19  c = q == end           q \{object@1, object@2} end \{object@1} -> c \{0, 1}
+           20  if c jump to 24        c \{0, 1}
+           21  print p                p \{object@1}
+           22  return 0               reached
+           24  x = p.v                p \{object@2} -> x \{1}
+           25  c = r == null          r \{null, object@2} -> c \{0, 1}
+           26  if r jump to 30        r \{null, object@2}
+           27  assert c               c \{0, 1}
+           28  return x               x \{1}
+           30  return 0               reached
+
+        Warnings: 1
+          line 27: c may be 0 or null, which fails the assertion
+
+        False warnings that collection eliminated: 0
+
+        Stored states: 5 (5 without collection)
+
+        """,
+    }
+  })
+}
+
+// The objects from these lines and all those between, as a report lists them.
+fn objects(first: Int, last: Int) -> Text {
+  List.filled_by(last - first + 1, i => "object@{first + i}").join(", ")
+}
+
+test "a walk round a ring, through shared callees, meets every cell" with scenarios {
+  ring = objects(1, 6)
+  input = shorthand.to_json([
+    "last = new",
+    "a = new next:last",
+    "a = new next:a",
+    "a = new next:a",
+    "a = new next:a",
+    "a = new next:a",
+    "store next last a",
+    "b = load next a",
+    "b = load next b",
+    "b = load next b",
+    "label top",
+    "c = equal a b",
+    "branch same c",
+    "a = call step a",
+    "b = call step b",
+    "jump top",
+    "label same",
+    "return b",
+    "function step h",
+    "h = call get h",
+    "return h",
+    "function get h",
+    "h = load next h",
+    "return h",
+  ])
+
+  with_tool(() => {
+    expect run_command("--call-depth 1", input: input) == CommandResult {
+      stdout: """
+         line  instruction            possible values
+            1  last = new()           -> last \{object@1}
+            2  a = new(next: last)    last \{object@1} -> a \{object@2}
+            3  a = new(next: a)       a \{object@2} -> a \{object@3}
+            4  a = new(next: a)       a \{object@3} -> a \{object@4}
+            5  a = new(next: a)       a \{object@4} -> a \{object@5}
+            6  a = new(next: a)       a \{object@5} -> a \{object@6}
+            7  last.next = a          last \{object@1} a \{object@6}
+            8  b = a.next             a \{object@6} -> b \{object@5}
+            9  b = b.next             b \{object@5} -> b \{object@4}
+           10  b = b.next             b \{object@4} -> b \{object@3}
+           12  c = a == b             a \{{ring}} b \{{ring}} -> c \{0, 1}
+           13  if c jump to 18        c \{0, 1}
+           14  a = step(a)            a \{{ring}} -> a \{{ring}}
+           15  b = step(b)            b \{{ring}} -> b \{{ring}}
+           16  jump to 12             reached
+           18  return b               b \{{ring}}
+
+           19  function step(h)
+           20  h = get(h)             h \{{ring}} -> h \{{ring}}
+           21  return h               h \{{ring}}
+
+           22  function get(h)
+           23  h = h.next             h \{{ring}} -> h \{{ring}}
+           24  return h               h \{{ring}}
+
+        No warnings: no run of this program can go wrong.
+
+        False warnings that collection eliminated: 0
+
+        Stored states: 9 (9 without collection)
+
+        """,
+    }
+  })
+}
+
+test "a walk down more cells than a set's tail holds still tells the last by its field"
+    with scenarios {
+  (all, later) = (objects(1, 70), objects(1, 69))
+  var cells = ""
+  for line in 2..=70 {
+    cells.add(row(line, "h = new(v: 1, next: h)  h \{object@{line - 1}} -> h \{object@{line}}"))
+  }
+
+  list: List<Text> = ["h = new v:0"] + List.filled(69, "h = new v:1 next:h")
+  input = shorthand.to_json(
+    list + [
+      "label top",
+      "g = input",
+      "branch stop g",
+      "n = load next h",
+      "branch on n",
+      "return 0",
+      "label on",
+      "h = set n",
+      "jump top",
+      "label stop",
+      "v = load v h",
+      "branch some v",
+      "return h",
+      "label some",
+      "return v",
+    ]
+  )
+
+  with_tool(() => {
+    expect run_command("", input: input) == CommandResult {
+      stdout: """
+         line  instruction             possible values
+            1  h = new(v: 0)           -> h \{object@1}
+        {cells}   72  g = input               -> g \{any integer}
+           73  if g jump to 81         g \{any integer}
+           74  n = h.next              h \{{all}} -> n \{null, {later}}
+           75  if n jump to 78         n \{null, {later}}
+           76  return 0                reached
+           78  h = n                   n \{{later}} -> h \{{later}}
+           79  jump to 72              reached
+           81  v = h.v                 h \{{all}} -> v \{0, 1}
+           82  if v jump to 85         v \{0, 1}
+           83  return h                h \{object@1}
+           85  return v                v \{1}
+
+        No warnings: no run of this program can go wrong.
+
+        False warnings that collection eliminated: 0
+
+        Stored states: 2 (2 without collection)
 
         """,
     }
