@@ -5,7 +5,7 @@
 part shared_calls, walks
 
 import ./calls { Calls, Depth, Place }
-import ./facts { Comparison, Facts, Mark, Symbol, Test }
+import ./facts { Comparison, Facts, Symbol, Test }
 import ./faults
 import ./flow { Flow }
 import ./heap { AbstractHeap, Collector, Search, Snapshot }
@@ -48,14 +48,8 @@ spec fn State.is_merge_of(self, stored: State, path: Search, pool: Pool) -> Bool
 type Fork = branch(Branch) | returned(State)
 
 // The side of a branch on which the condition is true, before it has learned that. `variables` is
-// in Flow's order.
-type Branch {
-  place: Place,
-  condition: Symbol,
-  variables: List<Symbol>,
-  snapshot: Snapshot,
-  mark: Mark,
-}
+// in Flow's order. Each one that's waiting has a checkpoint in Facts.
+type Branch { place: Place, condition: Symbol, variables: List<Symbol>, snapshot: Snapshot }
 
 type Stored {
   state: State,
@@ -153,7 +147,7 @@ fn Explorer.run(edit self) {
     @turn = @queue.pop(comes_first) else return
     place = @turn.place
     @stored[place].is_queued = false
-    @facts.forget()
+    @facts.checkpoint(:clear)
     @restore(@stored[place].state)
     @keep_to_new_objects(place)
     @follow(@step(place))
@@ -435,12 +429,13 @@ fn Explorer.fork(edit self, operand: Operand, place: Place) {
   @facts.settle_if_many(edit @heap, edit @pool)
   variables = @flow.live[place.address].map(variable => @registers[variable])
   snapshot = @snapshot()
-  @forks.push(:branch(Branch { place, condition, variables, snapshot, mark: @facts.mark() }))
+  @facts.checkpoint(:save)
+  @forks.push(:branch(Branch { place, condition, variables, snapshot }))
 }
 
 // Goes back to a branch, and takes it. Returns none if what's then learned shows that no run does.
 fn Explorer.resume(edit self, take branch: Branch) -> Place? {
-  @facts.rewind(branch.mark)
+  @facts.checkpoint(:restore)
   for i, variable in @flow.live[branch.place.address] { @registers[variable] = branch.variables[i] }
   @heap = branch.snapshot.restore()
   @latest = take branch.snapshot

@@ -4,12 +4,14 @@
 // that this value must be in. Copies share a symbol, so they're narrowed together, and a variable
 // that's given another value just holds another symbol.
 //
-// Paths are followed depth first, so a branch that waits needs no copy of this. It keeps a mark,
-// and what has been learned since is undone when its turn comes.
+// Paths are followed depth first, so a branch that waits needs no copy of this. It saves a
+// checkpoint, and what has been learned since is undone when its turn comes.
 part comparisons, loads, tags
 
+import ./checkpoints { Checkpoint }
 import ./heap { AbstractHeap }
 import ./summary { Pool, Slot }
+import ./undo_list { UndoList }
 import ./undo_map { UndoMap }
 import ./value { Concrete, Order, Range, Relation, Site, Value, empty_range }
 import ./value_pool { ValueId, nothing_id }
@@ -45,9 +47,7 @@ type Trigger =
 pub type Facts {
   // Without learning, no symbol is shared and nothing is remembered of where one came from.
   learns: Bool,
-  sets: List<ValueId> = [],  // By symbol.
-  // Each narrowing, with the set that it replaced.
-  narrowings: List<(Symbol, ValueId)> = [],
+  sets: UndoList<ValueId> = UndoList.new(),  // By symbol.
   answers: UndoMap<Question, Symbol> = UndoMap.new(),
   // What comparisons with constants allow, which a set can show only once it lists its integers.
   bounds: UndoMap<Symbol, Range> = UndoMap.new(),
@@ -59,7 +59,7 @@ pub type Facts {
   // The sentinels that a comparison's operands had in common when it first ran, if there were any.
   // They're kept because a site's count may later be about other objects than those compared.
   sentinels: UndoMap<Comparison, ValueId> = UndoMap.new(),
-  loads: List<Load> = [],
+  loads: UndoList<Load> = UndoList.new(),
   latest_loads: UndoMap<(Symbol, u32), Size> = UndoMap.new(),  // By object and key.
   sources: UndoMap<Symbol, Size> = UndoMap.new(),  // The latest load of each loaded value.
   // How many loads there had been at the latest change of each kind.
@@ -72,69 +72,50 @@ pub type Facts {
   due: List<Fact> = [],
 }
 
-// A moment to go back to. The default is the one when nothing was known.
-pub type Mark {
-  sets: Size = 0,
-  narrowings: Size = 0,
-  answers: Size = 0,
-  bounds: Size = 0,
-  excluded: Size = 0,
-  witnesses: Size = 0,
-  sentinels: Size = 0,
-  loads: Size = 0,
-  latest_loads: Size = 0,
-  sources: Size = 0,
-  changes: Size = 0,
-  unsettled: Size = 0,
-  watchers: Size = 0,
-}
-
 pub fn Facts.new(learns: Bool) -> Facts { Facts { learns } }
 
-pub fn Facts.mark(self) -> Mark {
-  Mark {
-    sets: @sets.size,
-    narrowings: @narrowings.size,
-    answers: @answers.mark(),
-    bounds: @bounds.mark(),
-    excluded: @excluded.mark(),
-    witnesses: @witnesses.mark(),
-    sentinels: @sentinels.mark(),
-    loads: @loads.size,
-    latest_loads: @latest_loads.mark(),
-    sources: @sources.mark(),
-    changes: @changes.mark(),
-    unsettled: @unsettled.mark(),
-    watchers: @watchers.mark(),
-  }
+// Saves what's known, goes back to what was last saved, or forgets everything.
+pub fn Facts.checkpoint(edit self, action: Checkpoint) {
+  // The pattern has to name every field, so that the compiler notices a table that's left out.
+  Facts {
+    learns: _,
+    all_witnesses: _,
+    due,
+    sets,
+    answers,
+    bounds,
+    excluded,
+    witnesses,
+    sentinels,
+    loads,
+    latest_loads,
+    sources,
+    changes,
+    unsettled,
+    watchers,
+  } = edit self
+
+  sets.checkpoint(action)
+  answers.checkpoint(action)
+  bounds.checkpoint(action)
+  excluded.checkpoint(action)
+  witnesses.checkpoint(action)
+  sentinels.checkpoint(action)
+  loads.checkpoint(action)
+  latest_loads.checkpoint(action)
+  sources.checkpoint(action)
+  changes.checkpoint(action)
+  unsettled.checkpoint(action)
+  watchers.checkpoint(action)
+  due.clear()  // A path that has ended may have left some.
 }
 
-pub fn Facts.rewind(edit self, mark: Mark) {
-  for (symbol, was) in reverse @narrowings[mark.narrowings..] { @sets[Int(symbol)] = was }
-  @narrowings.truncate(mark.narrowings)
-  @sets.truncate(mark.sets)
-  @answers.rewind(mark.answers)
-  @bounds.rewind(mark.bounds)
-  @excluded.rewind(mark.excluded)
-  @witnesses.rewind(mark.witnesses)
-  @sentinels.rewind(mark.sentinels)
-  @loads.truncate(mark.loads)
-  @latest_loads.rewind(mark.latest_loads)
-  @sources.rewind(mark.sources)
-  @changes.rewind(mark.changes)
-  @unsettled.rewind(mark.unsettled)
-  @watchers.rewind(mark.watchers)
-  @due.clear()
-}
-
-pub fn Facts.forget(edit self) { @rewind(Mark {}) }
-
-pub fn Facts.set_of(self, symbol: Symbol) -> ValueId { @sets[Int(symbol)] }
+pub fn Facts.set_of(self, symbol: Symbol) -> ValueId { @sets.items[Int(symbol)] }
 
 // A symbol for a value of which only its set is known.
 pub fn Facts.fresh(edit self, set: ValueId) -> Symbol {
   @sets.push(set)
-  Symbol(@sets.size - 1)
+  Symbol(@sets.items.size - 1)
 }
 
 pub fn Facts.copy_of(edit self, symbol: Symbol) -> Symbol {
@@ -200,10 +181,8 @@ pub fn Facts.learn(
 
 // Returns whether the symbol has any values left.
 fn Facts.narrow(edit self, symbol: Symbol, kept: ValueId, pool: Pool) -> Bool {
-  was = @set_of(symbol)
-  if kept != was {
-    @narrowings.push((symbol, was))
-    @sets[Int(symbol)] = kept
+  if kept != @set_of(symbol) {
+    @sets.put(Int(symbol), kept)
     @wake(symbol, :narrowed)
     @wake(symbol, :becomes(kept))
     if pool.values.get(kept).is_one_site() { @wake(symbol, :one_site) }

@@ -14,7 +14,7 @@ type Load { object: Symbol, key: u32, result: Symbol, held: List<(Site, ValueId)
 pub type Change = wrote(key: u32) | made(Site)
 
 pub fn Facts.note(edit self, change: Change) {
-  if @learns { @changes.put(change, @loads.size) }
+  if @learns { @changes.put(change, @loads.items.size) }
 }
 
 fn Facts.has_happened_since(self, load: Size, change: Change) -> Bool {
@@ -59,7 +59,7 @@ pub fn Facts.load(
 
 // A repeat can say more than the loads before it only if the objects that are left have changed.
 fn Facts.repeat_load(edit self, at: Size, held: [(Site, ValueId)]) -> Symbol {
-  earlier = @loads[at]
+  earlier = @loads.items[at]
   news = held.filter(each => not earlier.held_at(each.0).has(each))
   if news.is_empty() and not held.any(each => @has_happened_since(at, :made(each.0))) {
     return earlier.result
@@ -79,8 +79,8 @@ fn Facts.standing_load(self, object: Symbol, key: u32) -> Size? {
 // Returns the load's result.
 fn Facts.add_load(edit self, take load: Load) -> Symbol {
   result = load.result
-  @latest_loads.put((load.object, load.key), @loads.size)
-  @sources.put(result, @loads.size)
+  @latest_loads.put((load.object, load.key), @loads.items.size)
+  @sources.put(result, @loads.items.size)
   @watch(result, :narrowed, :tag(result))
   @watch(result, :narrowed, :field(load.object, load.key))
   @loads.push(load)
@@ -98,7 +98,7 @@ fn Facts.apply_field(edit self, object: Symbol, key: u32, heap: AbstractHeap, ed
 
   if @has_happened_since(at, :made(site)) or not heap.has_one(site, pool) { return }
   whole = @field(site, key, heap, pool)
-  kept = pool.meet_values(whole, @set_of(@loads[at].result))
+  kept = pool.meet_values(whole, @set_of(@loads.items[at].result))
   if kept != whole { @unsettled.put((site, key), kept) }
 }
 

@@ -49,19 +49,19 @@ fn Facts.apply_tag(edit self, tag: Symbol, edit pool: Pool) -> Bool {
     @objects_holding(at, pool, held => held.overlaps(loaded))
   }
 
-  @narrow(@loads[at].object, pool.add_value(kept), pool)
+  @narrow(@loads.items[at].object, pool.add_value(kept), pool)
 }
 
 // The load's objects for which each set that the field could hold passes the test.
 fn Facts.objects_holding(self, at: Size, pool: Pool, passes: fn(Value) -> Bool) -> Value {
-  load = @loads[at]
+  load = @loads.items[at]
   @value_of(load.object, pool)
     .objects_where(site => load.held_at(site).all(each => passes(pool.values.get(each.1))))
 }
 
 // Returns the load's objects that have a witness.
 fn Facts.find_witnesses(edit self, at: Size, pool: Pool) -> Value {
-  tag = @loads[at].result
+  tag = @loads.items[at].result
   loaded = @value_of(tag, pool)
   range = @bounds.get(tag) else Range {}
   var witnesses = Witnesses { of_any: @witnesses_of(tag).of_any }, found = List<Int>()

@@ -1,8 +1,10 @@
 // A map whose latest changes can be undone.
+import ./checkpoints { Checkpoint, Checkpoints }
 
 pub type UndoMap<K: Key + Plain, V: Plain> {
   entries: Map<K, V> = Map(),
   replaced: List<(K, V?)> = [],  // For each change, in order.
+  checkpoints: Checkpoints = Checkpoints.new(),
 }
 
 pub fn UndoMap.new<K: Key + Plain, V: Plain>() -> UndoMap<K, V> { UndoMap {} }
@@ -19,27 +21,32 @@ pub fn UndoMap.remove_all(edit self) -> List<(K, V)> {
   removed
 }
 
-pub fn UndoMap.mark(self) -> Size { @replaced.size }
+// Most tables have nothing to undo at most checkpoints, and this then costs no call.
+pub inline fn UndoMap.checkpoint(edit self, action: Checkpoint) {
+  kept = @checkpoints.apply(action, @replaced.size)
+  if kept < @replaced.size { @undo(kept) }
+}
 
-pub fn UndoMap.rewind(edit self, mark: Size) {
-  for (key, was) in reverse @replaced[mark..] {
+fn UndoMap.undo(edit self, kept: Size) {
+  for (key, was) in reverse @replaced[kept..] {
     if was is some(value) { @entries[key] = value } else { @entries.swap_remove(key) }
   }
 
-  @replaced.truncate(mark)
+  @replaced.truncate(kept)
 }
 
-test "rewinding gives back the entries at the mark" (
+test "a checkpoint gives back the entries that it saved" (
   before: List<(Bool, u8)>,
   after: List<(u8, u8)>,
 ) {
   var map = UndoMap<u8, u8>.new()
   for (key, value) in before { map.put(u8(Int(key)), value) }
-  (mark, expected) = (map.mark(), copy map.entries)
+  map.checkpoint(:save)
+  expected = copy map.entries
   for (key, value) in after {
     if key % 5 == 4 { _ = map.remove_all() } else { map.put(key % 5, value) }
   }
 
-  map.rewind(mark)
+  map.checkpoint(:restore)
   expect map.entries == expected
 }

@@ -1,8 +1,10 @@
 // Lists of items that wait on keys. The latest additions can be undone.
+import ./checkpoints { Checkpoint, Checkpoints }
 
 pub type Watchers<K: Key + Plain, T: Key + Plain> {
   by_key: Map<K, List<T>> = Map(),
   added: Set<(K, T)> = Set(),  // In order.
+  checkpoints: Checkpoints = Checkpoints.new(),
 }
 
 pub fn Watchers.new<K: Key + Plain, T: Key + Plain>() -> Watchers<K, T> { Watchers {} }
@@ -16,10 +18,9 @@ pub fn Watchers.copy_to(self, key: K, edit out: List<T>) {
   if @by_key.get(key) is some(items) { out.extend(items) }
 }
 
-pub fn Watchers.mark(self) -> Size { @added.size }
-
-pub fn Watchers.rewind(edit self, mark: Size) {
-  while @added.size > mark {
+pub fn Watchers.checkpoint(edit self, action: Checkpoint) {
+  kept = @checkpoints.apply(action, @added.size)
+  while @added.size > kept {
     (key, item) = copy @added.key_at(@added.size - 1)
     @added.swap_remove((key, item))
     _ = @by_key[key].pop()

@@ -1,0 +1,56 @@
+// A list whose latest changes can be undone.
+import ./checkpoints { Checkpoint, Checkpoints }
+
+pub type UndoList<T> {
+  pub readonly items: List<T> = [],
+  pushes: Checkpoints = Checkpoints.new(),
+  replaced: List<(Size, T)> = [],  // For each `put`, in order.
+  puts: Checkpoints = Checkpoints.new(),
+}
+
+pub fn UndoList.new<T>() -> UndoList<T> { UndoList {} }
+
+pub fn UndoList.push(edit self, take item: T) { @items.push(item) }
+
+pub fn UndoList.put(edit self, at: Size, take item: T) {
+  @replaced.push((at, replace(edit @items[at], item)))
+}
+
+pub fn UndoList.checkpoint(edit self, action: Checkpoint) {
+  kept = @puts.apply(action, @replaced.size)
+  while @replaced.size > kept and take @replaced.pop() is some((at, was)) { @items[at] = was }
+  @items.truncate(@pushes.apply(action, @items.size))
+}
+
+type Step = push(u8) | put(u8) | save | restore | clear
+
+test "each checkpoint gives back the items that it saved" (steps: List<Step>) {
+  var list = UndoList<u8>.new(), expected = List<u8>(), saved = List<List<u8>>()
+  for step in steps {
+    match step {
+      :push(item) => {
+        list.push(item)
+        expected.push(item)
+      }
+      :put(item) => if not expected.is_empty() {
+        at = Int(item) % expected.size
+        list.put(at, item)
+        expected[at] = item
+      }
+      :save => {
+        list.checkpoint(:save)
+        saved.push(expected)
+      }
+      :restore => if saved.pop() is some(items) {
+        list.checkpoint(:restore)
+        expected = items
+      }
+      :clear => {
+        list.checkpoint(:clear)
+        (expected, saved) = ([], [])
+      }
+    }
+
+    expect list.items == expected
+  }
+}
