@@ -5,13 +5,14 @@
 part shared_calls, walks
 
 import ./calls { Calls, Depth, Place }
-import ./facts { Comparison, Facts, Symbol, Test }
+import ./facts { Comparison, Facts, Test }
 import ./faults
 import ./flow { Flow }
 import ./heap { AbstractHeap, Collector, Search, Snapshot }
 import ./prediction { Prediction, Reach }
 import ./program { Address, Function, Operand, Operator, Program, Variable }
 import ./summary { Count, Pool, Slot }
+import ./symbol { Symbol }
 import ./value { Filter, Site, Value }
 import ./value_pool { ValueId, nothing_id, null_id }
 

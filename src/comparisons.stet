@@ -116,7 +116,7 @@ fn Facts.watch_ordered(
   } else if symbol >= other {
     @watch_newer(symbol, fact, pool)
   } else {
-    at_stake = @witnesses_of(other).span.including_listed(@value_of(other, pool))
+    at_stake = @unlisted.witness_span(other).including_listed(@value_of(other, pool))
     range = order.reaching(at_stake)
     @watch(symbol, :listed, :may_list(symbol, range))
     @watch(symbol, :lists_within(range), fact)
@@ -150,9 +150,10 @@ fn Facts.watch_unequal(
   if shared.nonzero is :all {
     if symbol >= other {
       @watch_newer(symbol, fact, pool)
-    } else if @witnesses.get(other) is some(witnesses) {
-      @watch(symbol, :listed, :may_be_witness(symbol, witnesses.span))
-      @watch(symbol, :lists_within(witnesses.span), fact)
+    } else if @unlisted.witness_span(other) != empty_range {
+      span = @unlisted.witness_span(other)
+      @watch(symbol, :listed, :may_be_witness(symbol, span))
+      @watch(symbol, :lists_within(span), fact)
     }
   }
 
@@ -180,16 +181,12 @@ fn Facts.apply_may_become(edit self, symbol: Symbol, sentinels: ValueId, pool: P
   }
 }
 
-// One range stands for all of the symbol's comparisons with constants.
 fn Facts.bound(edit self, symbol: Symbol, range: Range) {
-  @bounds.put(symbol, range.meet(@bounds.get(symbol) else Range {}))
+  if @unlisted.bound(symbol, range) { @due.push(:tag(symbol)) }
   @watch(symbol, :listed, :bounded(symbol))
-  span = @witnesses_of(symbol).span
-  if span.meet(range) != span { @due.push(:tag(symbol)) }
 }
 
 fn Facts.apply_bounds(edit self, symbol: Symbol, edit pool: Pool) -> Bool {
-  range = @bounds.get(symbol) else panic("a bounded symbol has a range")
-  kept = @value_of(symbol, pool).within(range)
+  kept = @value_of(symbol, pool).within(@unlisted.bounds(symbol))
   @narrow(symbol, pool.add_value(kept), pool)
 }

@@ -11,13 +11,13 @@ part comparisons, loads, tags
 import ./checkpoints { Checkpoint }
 import ./heap { AbstractHeap }
 import ./summary { Pool, Slot }
+import ./symbol { Symbol }
 import ./undo_list { UndoList }
 import ./undo_map { UndoMap }
+import ./unlisted { Unlisted }
 import ./value { Concrete, Order, Range, Relation, Site, Value, empty_range }
 import ./value_pool { ValueId, nothing_id }
 import ./watchers { Watchers }
-
-pub type Symbol = distinct u32
 
 // What gives the same value whenever it's asked for.
 type Question = constant(ValueId) | compared(Comparison)
@@ -49,13 +49,7 @@ pub type Facts {
   learns: Bool,
   sets: UndoList<ValueId> = UndoList.new(),  // By symbol.
   answers: UndoMap<Question, Symbol> = UndoMap.new(),
-  // What comparisons with constants allow, which a set can show only once it lists its integers.
-  bounds: UndoMap<Symbol, Range> = UndoMap.new(),
-  // The integers that a tag is known to differ from, if it doesn't list its own.
-  excluded: UndoMap<(Symbol, Int), Bool> = UndoMap.new(),
-  witnesses: UndoMap<Symbol, Witnesses> = UndoMap.new(),
-  // Every integer that has been a witness, on any path. It only saves work, so it's never undone.
-  all_witnesses: Set<Int> = Set(),
+  unlisted: Unlisted = Unlisted.new(),
   // The sentinels that a comparison's operands had in common when it first ran, if there were any.
   // They're kept because a site's count may later be about other objects than those compared.
   sentinels: UndoMap<Comparison, ValueId> = UndoMap.new(),
@@ -79,13 +73,10 @@ pub fn Facts.checkpoint(edit self, action: Checkpoint) {
   // The pattern has to name every field, so that the compiler notices a table that's left out.
   Facts {
     learns: _,
-    all_witnesses: _,
     due,
     sets,
     answers,
-    bounds,
-    excluded,
-    witnesses,
+    unlisted,
     sentinels,
     loads,
     latest_loads,
@@ -97,9 +88,7 @@ pub fn Facts.checkpoint(edit self, action: Checkpoint) {
 
   sets.checkpoint(action)
   answers.checkpoint(action)
-  bounds.checkpoint(action)
-  excluded.checkpoint(action)
-  witnesses.checkpoint(action)
+  unlisted.checkpoint(action)
   sentinels.checkpoint(action)
   loads.checkpoint(action)
   latest_loads.checkpoint(action)

@@ -1,0 +1,3 @@
+// A symbol stands for one value of a real run. A path numbers them in the order that it meets them.
+
+pub type Symbol = distinct u32
