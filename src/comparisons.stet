@@ -92,8 +92,15 @@ fn Facts.relate(
 ) -> Bool {
   match relation {
     :equal => @watch(symbol, :narrowed, fact)
-    :unequal => @watch_unequal(symbol, other, sentinels, fact, edit pool)
-    :ordered(order) => @watch_ordered(symbol, order, other, fact, pool)
+    :unequal => {
+      @exclude(symbol, @value_of(other, pool), pool)
+      @watch_unequal(symbol, other, sentinels, fact, edit pool)
+    }
+    :ordered(order) => if @value_of(other, pool).is_constant() {
+      @bound(symbol, order.range(@value_of(other, pool)))
+    } else {
+      @watch_ordered(symbol, order, other, fact, pool)
+    }
   }
 
   kept =
@@ -101,86 +108,7 @@ fn Facts.relate(
   @narrow(symbol, pool.add_value(kept), pool)
 }
 
-// The older operand may be in thousands of facts, so each waits until it reaches the integers that
-// the newer lists or has as witnesses. All those that wait for the same range wait together.
-fn Facts.watch_ordered(
-  edit self,
-  symbol: Symbol,
-  order: Order,
-  other: Symbol,
-  fact: Fact,
-  pool: Pool,
-) {
-  if @value_of(other, pool).is_constant() {
-    @bound(symbol, order.range(@value_of(other, pool)))
-  } else if symbol >= other {
-    @watch_newer(symbol, fact, pool)
-  } else {
-    at_stake = @unlisted.witness_span(other).including_listed(@value_of(other, pool))
-    range = order.reaching(at_stake)
-    @watch(symbol, :listed, :may_list(symbol, range))
-    @watch(symbol, :lists_within(range), fact)
-  }
-}
-
-// A comparison's newer operand is in fewer facts, so they can all be applied again when it changes.
-fn Facts.watch_newer(edit self, symbol: Symbol, fact: Fact, pool: Pool) {
-  @watch(symbol, :listed, fact)
-  if @is_unlisted_tag(symbol, pool) { @watch(symbol, :new_witnesses, fact) }
-}
-
-fn Facts.apply_may_list(edit self, symbol: Symbol, range: Range, pool: Pool) {
-  if @value_of(symbol, pool).lists_within(range) { @wake(symbol, :lists_within(range)) }
-}
-
-// Being unequal rules a value out only when one operand is that constant or sentinel, and the other
-// lists it or has it as a witness.
-fn Facts.watch_unequal(
-  edit self,
-  symbol: Symbol,
-  other: Symbol,
-  sentinels: ValueId,
-  fact: Fact,
-  edit pool: Pool,
-) {
-  shared = @value_of(symbol, pool).meet(@value_of(other, pool))
-
-  // Both have to list their integers, so it's enough to wait for the newer, and for the older to
-  // reach its witnesses.
-  if shared.nonzero is :all {
-    if symbol >= other {
-      @watch_newer(symbol, fact, pool)
-    } else if @unlisted.witness_span(other) != empty_range {
-      span = @unlisted.witness_span(other)
-      @watch(symbol, :listed, :may_be_witness(symbol, span))
-      @watch(symbol, :lists_within(span), fact)
-    }
-  }
-
-  for constant in shared.constants() {
-    if constant is :integer(integer) and @value_of(other, pool).is_constant() {
-      @watch(symbol, :lists(integer), fact)
-      if @is_unlisted_tag(symbol, pool) { @exclude(symbol, integer) }
-    } else {
-      @watch(symbol, :becomes(pool.add_value(Value.of(constant))), fact)
-    }
-  }
-
-  // There may be thousands of sentinels, so all the facts that have the same ones wait together. If
-  // the other operand is one already, the symbol is about to lose it, and that's all there is.
-  if shared.overlaps(pool.values.get(sentinels)) and not @value_of(other, pool).is_one_site() {
-    @watch(symbol, :one_site, :may_become(symbol, sentinels))
-    @watch(symbol, :one_of(sentinels), fact)
-  }
-}
-
-// The symbol has been narrowed to one site.
-fn Facts.apply_may_become(edit self, symbol: Symbol, sentinels: ValueId, pool: Pool) {
-  if @value_of(symbol, pool).overlaps(pool.values.get(sentinels)) {
-    @wake(symbol, :one_of(sentinels))
-  }
-}
-
+// The symbol is in this range, which its set can show only once it lists its integers.
 fn Facts.bound(edit self, symbol: Symbol, range: Range) {
   if @unlisted.bound(symbol, range) { @due.push(:tag(symbol)) }
   @watch(symbol, :listed, :bounded(symbol))

@@ -6,7 +6,7 @@
 //
 // Paths are followed depth first, so a branch that waits needs no copy of this. It saves a
 // checkpoint, and what has been learned since is undone when its turn comes.
-part comparisons, loads, tags
+part comparisons, loads, tags, triggers
 
 import ./checkpoints { Checkpoint }
 import ./heap { AbstractHeap }
@@ -26,23 +26,9 @@ type Question = constant(ValueId) | compared(Comparison)
 type Fact =
   | compared(Comparison, result: Symbol)
   | bounded(Symbol)
-  | may_list(Symbol, Range)
-  | may_be_witness(Symbol, span: Range)
-  | may_become(Symbol, sentinels: ValueId)
+  | check(Symbol, Condition)
   | tag(loaded: Symbol)
   | field(object: Symbol, key: u32)
-
-// The narrowings of a symbol that a fact waits for. One symbol may be in thousands of facts, and be
-// narrowed on the far side of as many branches, so each fact waits only for what it can act on.
-type Trigger =
-  | narrowed             // to anything
-  | listed               // to a set that lists its integers
-  | lists(Int)           // to a set that lists this one
-  | lists_within(Range)  // to a set that lists one of these, which `may_list` looks for
-  | becomes(ValueId)
-  | one_site                    // to the objects of any one site
-  | one_of(sentinels: ValueId)  // to one of these, which `may_become` looks for
-  | new_witnesses               // not a narrowing, but a search for a tag's witnesses
 
 pub type Facts {
   // Without learning, no symbol is shared and nothing is remembered of where one came from.
@@ -145,16 +131,8 @@ pub fn Facts.learn(
     goes_on = match fact {
       :compared(comparison, result) => @apply_comparison(comparison, result, edit pool)
       :bounded(bounded) => @apply_bounds(bounded, edit pool)
-      :may_list(operand, range) => {
-        @apply_may_list(operand, range, pool)
-        true
-      }
-      :may_be_witness(operand, span) => {
-        @apply_may_be_witness(operand, span, pool)
-        true
-      }
-      :may_become(operand, sentinels) => {
-        @apply_may_become(operand, sentinels, pool)
+      :check(checked, condition) => {
+        @check(checked, condition, pool)
         true
       }
       :tag(loaded) => @apply_tag(loaded, edit pool)
@@ -172,24 +150,10 @@ pub fn Facts.learn(
 fn Facts.narrow(edit self, symbol: Symbol, kept: ValueId, pool: Pool) -> Bool {
   if kept != @set_of(symbol) {
     @sets.put(Int(symbol), kept)
-    @wake(symbol, :narrowed)
-    @wake(symbol, :becomes(kept))
-    if pool.values.get(kept).is_one_site() { @wake(symbol, :one_site) }
-    if pool.values.get(kept).nonzero is :listed(listed) {
-      @wake(symbol, :listed)
-      for integer in listed { @wake(symbol, :lists(integer)) }
-    }
+    @wake_narrowed(symbol, kept, pool)
   }
 
   kept != nothing_id
-}
-
-fn Facts.watch(edit self, symbol: Symbol, trigger: Trigger, fact: Fact) {
-  @watchers.add((symbol, trigger), fact)
-}
-
-fn Facts.wake(edit self, symbol: Symbol, trigger: Trigger) {
-  @watchers.copy_to((symbol, trigger), edit @due)
 }
 
 fn Facts.value_of(self, symbol: Symbol, pool: Pool) -> read Value {

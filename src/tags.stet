@@ -8,15 +8,12 @@ fn Facts.is_unlisted_tag(self, symbol: Symbol, pool: Pool) -> Bool {
   @value_of(symbol, pool).nonzero is :all and @sources.get(symbol) is not none
 }
 
-fn Facts.exclude(edit self, tag: Symbol, integer: Int) {
-  if @unlisted.exclude(tag, integer) { @due.push(:tag(tag)) }
-}
-
-// The symbol has been narrowed to a set that lists its integers.
-fn Facts.apply_may_be_witness(edit self, symbol: Symbol, span: Range, pool: Pool) {
-  :listed(listed) = @value_of(symbol, pool).nonzero else return
-  if listed.any(integer => @unlisted.may_be_witness(integer, span)) {
-    @wake(symbol, :lists_within(span))
+// The symbol differs from the other. If that's one nonzero integer, a tag's set may be unable to
+// lose it, but it can no longer be a witness.
+fn Facts.exclude(edit self, symbol: Symbol, other: Value, pool: Pool) {
+  :listed([integer]) = other.nonzero else return
+  if @is_unlisted_tag(symbol, pool) and other.is_constant() and @unlisted.exclude(symbol, integer) {
+    @due.push(:tag(symbol))
   }
 }
 
