@@ -4,6 +4,7 @@
 // the variables are in registers, one heap is edited in place, and the path learns from its tests.
 part shared_calls, walks
 
+import ./agenda { Agenda, Work }
 import ./calls { Calls, Depth, Place }
 import ./facts { Comparison, Facts, Test }
 import ./faults
@@ -31,18 +32,62 @@ spec fn State.is_copy_of(self, path: Search) -> Bool {
 }
 
 // Whether this has all the values of both, and only the summaries that one of them has.
-spec fn State.is_merge_of(self, stored: State, path: Search, pool: Pool) -> Bool {
+spec fn State.is_merge_of(
+  self,
+  stored: State,
+  heap: AbstractHeap,
+  values: [ValueId],
+  pool: Pool,
+) -> Bool {
   @snapshot.heap.covers(stored.snapshot.heap, pool)
-    and @snapshot.heap.covers(path.heap, pool)
+    and @snapshot.heap.covers(heap, pool)
     and every site: Site {
-      @snapshot.heap.has(site) == (stored.snapshot.heap.has(site) or path.heap.has(site))
+      @snapshot.heap.has(site) == (stored.snapshot.heap.has(site) or heap.has(site))
     }
-    and every i, value in path.roots {
+    and every i, value in values {
       @variables.get(i) is some(merged)
         and stored.variables.get(i) is some(earlier)
         and pool.values.covers(merged, value)
         and pool.values.covers(merged, earlier)
     }
+}
+
+// Joins a path's heap and live values into the state. Returns what then has to be explored, or
+// none if it had them all already.
+fn State.absorb(
+  edit self,
+  heap: AbstractHeap,
+  take values: List<ValueId>,
+  latest: Snapshot,
+  edit pool: Pool,
+) -> Work? {
+  claim pool.extends(old pool) and @is_merge_of(old self, heap, old values, pool)
+  claim result is not none or self == old self
+
+  var merged = @snapshot.restore()
+  has_heap_grown = merged.join(heap, edit pool)
+  if has_heap_grown { @snapshot = merged.snapshot(latest) }
+
+  join_each(edit values, @variables, edit pool)
+  was = replace(edit @variables, values)
+  if has_heap_grown { Work.whole } else if was != @variables { Work.new_objects(was) } else { none }
+}
+
+fn join_each(edit values: [ValueId], stored: [ValueId], edit pool: Pool) {
+  claim pool.extends(old pool) and values.size <= stored.size
+  claim every i, joined in values {
+    pool.values.covers(joined, stored[i]) and pool.values.covers(joined, (old values)[i])
+  }
+
+  for i in 0..values.size {
+    invariant pool.extends(old pool) and i <= stored.size and values[i..] == (old values)[i..]
+    invariant every done in 0..i {
+      pool.values.covers(values[done], stored[done])
+        and pool.values.covers(values[done], (old values)[done])
+    }
+
+    values[i] = pool.join_values(stored[i], values[i])
+  }
 }
 
 // A path that hasn't been followed yet.
@@ -51,15 +96,6 @@ type Fork = branch(Branch) | returned(State)
 // The side of a branch on which the condition is true, before it has learned that. `variables` is
 // in Flow's order. Each one that's waiting has a checkpoint in Facts.
 type Branch { place: Place, condition: Symbol, variables: List<Symbol>, snapshot: Snapshot }
-
-type Stored {
-  state: State,
-  is_queued: Bool,
-  // Its variables when it was last explored, if it's queued only because those have changed.
-  explored: List<ValueId>? = none,
-}
-
-type Turn { round: Int, place: Place }
 
 // A Reach while it's still growing.
 type Seen { is_reached: Bool = false, operands: List<ValueId>, written: ValueId = nothing_id }
@@ -80,18 +116,11 @@ type Explorer {
   // The last snapshot that was taken or restored, which the next will have most in common with.
   latest: Snapshot = Snapshot.empty(),
   forks: List<Fork> = [],
-  stored: Map<Place, Stored> = Map(),
-  // The stored states that have changed since they were last explored.
-  queue: Heap<Turn> = Heap(),
-  // Those of which only a part was explored in their last turn.
-  unfinished: Set<Place> = Set(),
-  turn: Turn = Turn { round: 0, place: calls.start },
+  stored: Map<Place, State> = Map(),
+  agenda: Agenda = Agenda.new(),
   seen: List<Seen>,
 }
   claim @stored.size <= @max_states
-  claim every place, stored in @stored {
-    not stored.is_queued or any turn in @queue.items() { turn.place == place }
-  }
 
 pub fn analyze(
   program: Program,
@@ -121,36 +150,15 @@ pub fn analyze(
   explorer.prediction()
 }
 
-// Any order gives the same answer, but this one finds it quickly. A round goes through the code
-// from top to bottom, and finishes a callee before going on with its caller.
-fn comes_first(a: Turn, b: Turn) -> Bool {
-  if a.round != b.round { return a.round < b.round }
-  if a.place.context != b.place.context { return a.place.context > b.place.context }
-  a.place.address < b.place.address
-}
-
-// A change that flows backward waits for the next round, so that many of them travel together. So
-// does one that flows into a shared callee whose callers can go on without it.
-fn Explorer.turn_for(self, place: Place) -> Turn {
-  is_behind = place.context == @turn.place.context and place.address <= @turn.place.address
-  Turn { round: @turn.round + Int(is_behind or @has_exit_from(place)), place }
-}
-
 fn Explorer.run(edit self) {
   // It doesn't finish while a state that has changed is still waiting to be explored, or has been
   // only in part.
-  claim if succeeds {
-    @unfinished.is_empty() and every _, stored in @stored { not stored.is_queued }
-  }
+  claim if succeeds { @agenda.statuses.is_empty() }
 
-  loop {
-    if @queue.is_empty() { @queue_unfinished() }
-    @turn = @queue.pop(comes_first) else return
-    place = @turn.place
-    @stored[place].is_queued = false
+  while @agenda.next() is some((place, work)) {
     @facts.checkpoint(:clear)
-    @restore(@stored[place].state)
-    @keep_to_new_objects(place)
+    @restore(@stored[place])
+    if work is :new_objects(since) { @keep_to_new_objects(place, since) }
     @follow(@step(place))
     while @forks.pop() is some(fork) {
       match take fork {
@@ -191,12 +199,11 @@ fn Explorer.put(edit self, variable: Variable, set: ValueId) {
   @registers[variable] = @facts.fresh(set)
 }
 
-fn Explorer.save(edit self, place: Place) -> State {
-  claim result.place == place and result.is_copy_of(@search_at(place.address))
+fn Explorer.save(edit self, place: Place, take values: List<ValueId>) -> State {
+  claim result.place == place and result.variables == old values and result.snapshot.heap == @heap
   claim identical(self, Explorer { ..old self, latest: @latest })
 
-  snapshot = @snapshot()
-  State { place, variables: @live_values(place.address), snapshot }
+  State { place, variables: values, snapshot: @snapshot() }
 }
 
 fn Explorer.snapshot(edit self) -> Snapshot {
@@ -238,63 +245,39 @@ fn Explorer.merge(edit self, place: Place) {
   claim (old self).search_at(place.address).leaves(@heap)
   claim if succeeds {
     @stored.get(place) is some(now) and match (old @stored).get(place) {
-      none => now.is_queued
-        and now.state.place == place
-        and now.state.is_copy_of(@search_at(place.address))
-      some(was) => now.state.is_merge_of(was.state, @search_at(place.address), @pool)
-        and (now.is_queued or now == was)
+      none => now.place == place and now.is_copy_of(@search_at(place.address))
+      some(was) => now.is_merge_of(was, @heap, @search_at(place.address).roots, @pool)
     }
   }
 
+  // If that changes what's stored, it's queued.
+  claim if succeeds {
+    @agenda.statuses.get(place) is some(:queued(_))
+      or (@stored.get(place) == (old @stored).get(place) and identical(@agenda, old @agenda))
+  }
+
   claim every other: Place {
-    other == place or @stored.get(other) == (old @stored).get(other)
+    other == place
+      or (@stored.get(other) == (old @stored).get(other)
+        and @agenda.statuses.get(other) == (old @agenda).statuses.get(other))
   }
 
   // It gives up only if it needs a new state, and there's no room for one.
   claim fails == (not (old @stored).has(place) and (old @stored).size == @max_states)
 
-  turn = @turn_for(place)
   @collect(place.address)
-  if edit @stored.get(place) is some(stored) {
-    var merged = stored.state.snapshot.restore()
-    var changed = merged.join(@heap, edit @pool)
-    if changed {
-      stored.state.snapshot = merged.snapshot(@latest)
-      stored.explored = none
-    }
-
-    explored = if changed or stored.is_queued { none } else { some(copy stored.state.variables) }
-
-    spec pool_then = @pool
-    spec was = (old @stored)[place].state
-    for i, variable in @flow.live[place.address] {
-      invariant @pool.extends(pool_then) and stored.state.variables.size == was.variables.size
-      invariant i <= was.variables.size and stored.state.variables[i..] == was.variables[i..]
-      invariant changed or stored.state == was
-      invariant merged.covers(was.snapshot.heap, @pool) and merged.covers(@heap, @pool)
-      invariant every done in 0..i {
-        @pool.values.covers(stored.state.variables[done], was.variables[done])
-          and @pool.values.covers(
-            stored.state.variables[done],
-            @value_in(@flow.live[place.address][done]),
-          )
-      }
-
-      joined = @pool.join_values(stored.state.variables[i], @facts.set_of(@registers[variable]))
-      changed = changed or joined != stored.state.variables[i]
-      stored.state.variables[i] = joined
-    }
-
-    if not changed or stored.is_queued { return }
-    stored.is_queued = true
-    stored.explored = explored
+  values = @live_values(place.address)
+  work = if edit @stored.get(place) is some(stored) {
+    stored.absorb(@heap, values, @latest, edit @pool) else return
   } else {
     if @stored.size >= @max_states { fail OutOfStates {} }
-    state = @save(place)
-    @stored[place] = Stored { state, is_queued: true }
+    state = @save(place, values)
+    @stored[place] = state
+    Work.whole
   }
 
-  @queue.push(turn, comes_first)
+  // A shared callee can wait if its callers can go on without it.
+  @agenda.add(place, work, can_wait: @has_exit_from(place))
 }
 
 // Runs one instruction. Returns the next place, or none if this path ends here.

@@ -14,8 +14,10 @@ type Frame { slots: List<Slot>, held: ValueId }
 // A path that got to a return. `held` is the callers' objects that it has summaries for.
 type Exit { returned: ValueId, held: ValueId, snapshot: Snapshot }
 
-// A function in one context. A path to a call or a return comes from one stored state, which only
-// grows, so the latest path covers the earlier ones.
+// A function in one context, with the latest path to each of its calls and returns. Such a path
+// comes from one stored state, which only grows. While just a part of that is explored, the latest
+// path may lack what earlier ones had. But the state is explored whole in the end, and that path
+// covers them all, and is paired with the other side like any that has changed.
 type SharedCallee { frames: Map<Place, Frame> = Map(), exits: Map<Address, Exit> = Map() }
 
 // Keeps a call's frame, and returns to it by the exits that are already known. Returns the callee's

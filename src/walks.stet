@@ -7,25 +7,19 @@
 part of analysis
 
 // Takes the objects that were there in its last turn out of the state that has just been restored.
-fn Explorer.keep_to_new_objects(edit self, place: Place) {
-  @unfinished.swap_remove(place)
-  explored = @stored[place].explored.take() else return
+fn Explorer.keep_to_new_objects(edit self, place: Place, explored: [ValueId]) {
   for i, variable in @flow.live[place.address] {
     // A return needs all of its callers' objects, to be paired with their frames.
     if variable == @program.return_address() { continue }
 
     (was, now) = (@pool.values.get(explored[i]), @pool.values.get(@value_in(variable)))
+
+    // Exploring in part costs the state another turn, so it has to leave out more than one site to
+    // be worth it. That's only about time, since the predictions are the same either way.
     if 1 < was.sites.count() < now.sites.count() {
       gained = now.without_objects_of(was)
       @put(variable, @pool.add_value(gained))
-      @unfinished.add(place)
+      @agenda.note_explored_in_part()
     }
-  }
-}
-
-fn Explorer.queue_unfinished(edit self) {
-  for place in replace(edit @unfinished, Set()) {
-    @stored[place].is_queued = true
-    @queue.push(Turn { round: @turn.round, place }, comes_first)
   }
 }
