@@ -10,8 +10,9 @@ import ./facts { Comparison, Facts, Test }
 import ./faults
 import ./flow { Flow }
 import ./heap { AbstractHeap, Collector, Search, Snapshot }
-import ./prediction { Prediction, Reach }
+import ./prediction { Prediction }
 import ./program { Address, Function, Operand, Operator, Program, Variable }
+import ./recorder { Recorder }
 import ./summary { Count, Pool, Slot }
 import ./symbol { Symbol }
 import ./value { Filter, Site, Value }
@@ -31,9 +32,6 @@ type Fork = branch(Branch) | returned(State)
 // in Flow's order. Each one that's waiting has a checkpoint in Facts.
 type Branch { place: Place, condition: Symbol, variables: List<Symbol>, snapshot: Snapshot }
 
-// A Reach while it's still growing.
-type Seen { is_reached: Bool = false, operands: List<ValueId>, written: ValueId = nothing_id }
-
 type Explorer {
   program: read Program,
   flow: read Flow,
@@ -52,7 +50,7 @@ type Explorer {
   forks: List<Fork> = [],
   stored: Map<Place, State> = Map(),
   agenda: Agenda = Agenda.new(),
-  seen: List<Seen>,
+  recorder: Recorder,
 }
   claim @stored.size <= @max_states
 
@@ -76,12 +74,13 @@ pub fn analyze(
     calls: Calls.new(first_frame: Site(program.instructions.size), depth: depth),
     registers: SideTable.filled(program.variable_names, unset),
     facts,
-    seen: program.instructions.map(each => Seen { operands: each.operands.map(_ => nothing_id) }),
+    recorder: Recorder.new(program),
   }
 
   explorer.merge(calls.start)
   explorer.run()
-  explorer.prediction()
+  reaches = explorer.recorder.reaches(explorer.pool)
+  Prediction { reaches, stored_states: explorer.stored.size }
 }
 
 fn Explorer.run(edit self) {
@@ -148,25 +147,4 @@ fn Explorer.resume(edit self, take branch: Branch) -> Place? {
   @heap = branch.snapshot.restore()
   @latest = take branch.snapshot
   if @learn(branch.condition, :truthy) { branch.place } else { none }
-}
-
-fn Explorer.observe(edit self, address: Address) {
-  @seen[address].is_reached = true
-  for i, operand in @program.instructions[address].operands {
-    read = @value_of(operand)
-    @seen[address].operands[i] = @pool.join_values(@seen[address].operands[i], read)
-  }
-}
-
-fn Explorer.prediction(self) -> Prediction {
-  values = @pool.values
-  reaches = @seen.map(seen => {
-    if not seen.is_reached { return none }
-    some(Reach {
-      operands: seen.operands.map(id => copy values.get(id)),
-      written: values.get(seen.written),
-    })
-  })
-
-  Prediction { reaches, stored_states: @stored.size }
 }

@@ -735,7 +735,7 @@ test "two objects from one line may differ, even if it has only one by the branc
   ]) == ["\{null, object@8}"]
 }
 
-fn reach_text(reach: Reach, line_of: fn(Site) -> Int) -> Text {
+fn reach_text(reach: prediction.Reach, line_of: fn(Site) -> Int) -> Text {
   (reach.operands + [reach.written]).map(value => value.text(line_of)).join(" ")
 }
 

@@ -55,6 +55,14 @@ fn Explorer.step(edit self, place: Place) -> Place? {
   place.at(address + 1)
 }
 
+fn Explorer.observe(edit self, address: Address) {
+  @recorder.note_reached(address)
+  for position, operand in @program.instructions[address].operands {
+    read = @value_of(operand)
+    @recorder.note_read(address, position, read, edit @pool)
+  }
+}
+
 fn slot(key: Int, value: ValueId) -> Slot { Slot { key: u32(key), value } }
 
 // Makes an object or a frame for the instruction at this address, and returns it.
@@ -119,5 +127,5 @@ fn Explorer.assign(edit self, address: Address, written: ValueId) {
 fn Explorer.bind(edit self, address: Address, symbol: Symbol) {
   variable = @program.instructions[address].to else panic("this instruction has a variable")
   @registers[variable] = symbol
-  @seen[address].written = @pool.join_values(@seen[address].written, @facts.set_of(symbol))
+  @recorder.note_written(address, @facts.set_of(symbol), edit @pool)
 }
