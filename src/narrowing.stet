@@ -148,22 +148,6 @@ pub fn Value.meet(self, other: Value) -> Value {
   }
 }
 
-pub fn Value.overlaps(self, other: Value) -> Bool {
-  claim every concrete: Concrete {
-    if @has(concrete) and other.has(concrete) { result }
-  }
-
-  overlap(@nonzero, other.nonzero) or @overlaps_besides_nonzero(other)
-}
-
-pub fn Value.overlaps_besides_nonzero(self, other: Value) -> Bool {
-  claim every concrete: Concrete {
-    if @has(concrete) and other.has(concrete) and not Filter.divisor.passes(concrete) { result }
-  }
-
-  (@has_null and other.has_null) or (@has_zero and other.has_zero) or @sites.overlaps(other.sites)
-}
-
 // A nonzero integer of the set that's in the range and isn't excluded. If the set doesn't list its
 // integers, it's the nearest to `start`.
 pub fn Value.nonzero_within(self, range: Range, start: Int, is_excluded: fn(Int) -> Bool) -> Int? {
@@ -189,12 +173,6 @@ pub fn Value.objects_where(self, keeps: fn(Site) -> Bool) -> Value {
   Value { sites: @sites.filter(keeps) }
 }
 
-pub fn Value.without_objects_of(self, other: Value) -> Value {
-  claim @covers(result)
-
-  Value { ..self, sites: @sites.without(other.sites) }
-}
-
 // Null and the integers that the set names one by one.
 pub fn Value.constants(self) -> List<Concrete> {
   var constants = List<Concrete>()
@@ -204,12 +182,15 @@ pub fn Value.constants(self) -> List<Concrete> {
   constants
 }
 
-fn Value.without(self, other: Value) -> Value {
+// The members that the other set lacks. Integers that aren't listed are all kept.
+pub fn Value.without(self, other: Value) -> Value {
+  claim @covers(result)
+
   Value {
     has_null: @has_null and not other.has_null,
     has_zero: @has_zero and not other.has_zero,
     nonzero: @nonzero.filter(integer => not other.has(:integer(integer))),
-    sites: @sites.filter(site => not other.sites.has(site)),
+    sites: @sites.without(other.sites),
   }
 }
 

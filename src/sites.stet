@@ -66,6 +66,8 @@ fn Sites.filter(self, keeps: fn(Site) -> Bool) -> Sites {
 fn Sites.without(self, other: Sites) -> Sites {
   claim every site: Site { result.has(site) == (@has(site) and not other.has(site)) }
 
+  if other.is_empty() { return self }
+
   (ours, theirs) = (@list(), other.list())
   var kept = List<Site>(), at = 0
   for done, site in ours {

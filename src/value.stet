@@ -106,6 +106,30 @@ pub fn Value.join(self, other: Value) -> Value {
   }
 }
 
+pub fn Value.overlaps(self, other: Value) -> Bool {
+  claim every concrete: Concrete {
+    if @has(concrete) and other.has(concrete) { result }
+  }
+
+  overlap(@nonzero, other.nonzero) or @overlaps_besides_nonzero(other)
+}
+
+pub fn Value.overlaps_besides_nonzero(self, other: Value) -> Bool {
+  claim every concrete: Concrete {
+    if @has(concrete) and other.has(concrete) and not Filter.divisor.passes(concrete) { result }
+  }
+
+  (@has_null and other.has_null) or (@has_zero and other.has_zero) or @sites.overlaps(other.sites)
+}
+
+fn overlap(a: Nonzero, b: Nonzero) -> Bool {
+  match (a, b) {
+    (:all, :all) => true
+    (:all, :listed(listed)) | (:listed(listed), :all) => not listed.is_empty()
+    (:listed(ours), :listed(theirs)) => ours.any(integer => theirs.has(integer))
+  }
+}
+
 pub fn Value.only(self, filter: Filter) -> Value {
   claim every concrete: Concrete {
     result.has(concrete) == (@has(concrete) and filter.passes(concrete))
@@ -172,11 +196,7 @@ pub fn compare(left: Value, right: Value, sentinels: Value = Value.nothing()) ->
     }
   }
 
-  may_match = (left.has_null and right.has_null)
-    or (left.has_zero and right.has_zero)
-    or overlap(left.nonzero, right.nonzero)
-    or left.sites.overlaps(right.sites)
-
+  may_match = left.overlaps(right)
   must_match = left == right and left.is_one_value(sentinels)
   Value { has_zero: not must_match, nonzero: :listed(if may_match { [1] } else { [] }) }
 }
@@ -234,14 +254,6 @@ pub fn Value.is_one_site(self) -> Bool { @sites.count() == 1 and @is_within(:obj
 // Whether the set is a constant or a sentinel, and so can mean only one value of a real run.
 pub fn Value.is_one_value(self, sentinels: Value) -> Bool {
   @is_constant() or (@is_one_site() and @overlaps(sentinels))
-}
-
-fn overlap(a: Nonzero, b: Nonzero) -> Bool {
-  match (a, b) {
-    (:all, :all) => true
-    (:all, :listed(listed)) | (:listed(listed), :all) => not listed.is_empty()
-    (:listed(ours), :listed(theirs)) => ours.any(integer => theirs.has(integer))
-  }
 }
 
 fn of_integers(integers: [Int]) -> Value {

@@ -193,8 +193,8 @@ test "large sets of sites work as lists do, and don't depend on how they were bu
   expect every_site.filter(site => a.has(:object(site))) == ours
   expect a.join(b) == objects(ours + theirs)
   expect a.meet(b) == objects(ours.filter(site => theirs.has(site)))
-  expect a.without_objects_of(b) == objects(ours.filter(site => not theirs.has(site)))
-  expect a.overlaps(b) and not a.without_objects_of(b).overlaps(b)
+  expect a.without(b) == objects(ours.filter(site => not theirs.has(site)))
+  expect a.overlaps(b) and not a.without(b).overlaps(b)
 }
 
 fn objects(sites: [Site]) -> Value { set_of(sites.map(site => :object(site))) }

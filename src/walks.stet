@@ -17,7 +17,7 @@ fn Explorer.keep_to_new_objects(edit self, place: Place, explored: [ValueId]) {
     // Exploring in part costs the state another turn, so it has to leave out more than one site to
     // be worth it. That's only about time, since the predictions are the same either way.
     if 1 < was.sites.count() < now.sites.count() {
-      gained = now.without_objects_of(was)
+      gained = now.without(was.only(:object))
       @put(variable, @pool.add_value(gained))
       @agenda.note_explored_in_part()
     }
