@@ -1,5 +1,5 @@
 // The sets of values that the analysis predicts, and arithmetic on them.
-part narrowing, sites
+part narrowing, ranges, sites, witnesses
 
 import ./program { Operator }
 
