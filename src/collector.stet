@@ -135,10 +135,12 @@ fn Marker.mark(
     }
 
     if replace(edit @followed_in[Int(id)], @collections) == @collections { continue }
-    sites = pool.values.get(id).sites
-    spec followed = (@followed_in, @collections)
-    mark_each(sites.head_sites(), edit unreached, edit @pending, pool, search, proof_only(followed))
-    mark_each(sites.tail, edit unreached, edit @pending, pool, search, proof_only(followed))
+
+    // A collection may go over thousands of large sets, so it can't afford to copy their sites.
+    followed: ProofOnly<(List<Int>, Int)> = proof_only((@followed_in, @collections))
+    pool.values.get(id).sites.each_slice(sites => {
+      mark_each(sites, edit unreached, edit @pending, pool, search, followed)
+    })
   }
 
   proof closed_marks_have_all(search, unreached)

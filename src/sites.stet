@@ -5,7 +5,7 @@ part of value
 const head_step = 64
 
 // The head has the largest multiple of `head_step` sites that it can, so equal sets are equal.
-pub type Sites { head: Frozen<List<Site>>? = none, pub readonly tail: List<Site> = [] }
+pub type Sites { head: Frozen<List<Site>>? = none, tail: List<Site> = [] }
   claim is_in_order(@items()) and @tail.size < head_step
   claim if @head is some(head) { head.value.size > 0 and head.value.size % head_step == 0 }
 
@@ -17,7 +17,7 @@ spec fn is_in_order(sites: [Site]) -> Bool {
   }
 }
 
-pub fn Sites.head_sites(self) -> [Site] {
+fn Sites.head_sites(self) -> [Site] {
   if @head is some(head) { head.value } else { [] }
 }
 
@@ -41,6 +41,12 @@ pub fn Sites.list(self) -> List<Site> {
   claim result == @items()
 
   @head_sites() + @tail
+}
+
+// Visits all the sites in place, a slice at a time, where `list` would copy them.
+pub inline fn Sites.each_slice(self, visit: fn([Site])) {
+  visit(@head_sites())
+  visit(@tail)
 }
 
 pub fn Sites.has(self, site: Site) -> Bool {
