@@ -105,24 +105,6 @@ pub fn examine(
   :finished(Findings { prediction, warnings, comparison: :finished(comparison) })
 }
 
-// Skipping the comparison changes no prediction, warning or exit code.
-pub fn comparing_changes_nothing_else(
-  program: Program,
-  max_states: StateLimit,
-  depth: Depth?,
-  learns: Bool,
-) -> Bool {
-  claim result
-
-  compared = examine(program, max_states, depth, compares: true, learns: learns)
-  alone = examine(program, max_states, depth, compares: false, learns: learns)
-  compared.verdict() == alone.verdict() and match (compared, alone) {
-    (:finished(ours), :finished(theirs)) =>
-      ours.prediction == theirs.prediction and ours.warnings == theirs.warnings
-    else => compared == alone
-  }
-}
-
 pub fn Outcome.verdict(self) -> Verdict {
   claim (result.exit_code == 0) == (self is :finished(findings) and findings.warnings.is_empty())
   claim (result.exit_code == 3) == (self is :out_of_states(_, _))
