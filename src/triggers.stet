@@ -8,7 +8,7 @@ type Trigger =
   | narrowed          // to anything
   | listed            // to a set that lists its integers
   | lists(Int)        // to a set that lists this one
-  | becomes(ValueId)  // to just this set
+  | becomes(ValueId)  // to just this constant
   | one_site          // to the objects of any one site
   | meets(Condition)  // to a set that `check` finds to meet it
   | new_witnesses     // not a narrowing, but a search for a tag's witnesses
@@ -42,7 +42,7 @@ fn Facts.wake(edit self, symbol: Symbol, trigger: Trigger) {
 fn Facts.wake_narrowed(edit self, symbol: Symbol, kept: ValueId, pool: Pool) {
   set = pool.values.get(kept)
   @wake(symbol, :narrowed)
-  @wake(symbol, :becomes(kept))
+  if set.is_constant() { @wake(symbol, :becomes(kept)) }
   if set.is_one_site() { @wake(symbol, :one_site) }
   if set.nonzero is :listed(listed) {
     @wake(symbol, :listed)

@@ -244,8 +244,8 @@ fn Value.integers(self) -> List<Int>? {
 }
 
 pub fn Value.is_constant(self) -> Bool {
-  integers = @integers() else return false
-  @sites.is_empty() and integers.size + Int(@has_null) <= 1
+  :listed(listed) = @nonzero else return false
+  @sites.is_empty() and listed.size + Int(@has_zero) + Int(@has_null) <= 1
 }
 
 // Whether the set has objects from one site, and nothing else.

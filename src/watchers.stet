@@ -23,7 +23,8 @@ pub fn Watchers.checkpoint(edit self, action: Checkpoint) {
   while @added.size > kept {
     (key, item) = copy @added.key_at(@added.size - 1)
     @added.swap_remove((key, item))
-    _ = @by_key[key].pop()
-    if @by_key[key].is_empty() { @by_key.swap_remove(key) }
+    edit items = @by_key[key]
+    _ = items.pop()
+    if items.is_empty() { @by_key.swap_remove(key) }
   }
 }
