@@ -1,7 +1,7 @@
 #!/bin/sh
 # Tests the time that long lists take, when each cell is made on its own line.
 set -eu
-. "$(dirname "$0")/shorthand.sh"
+. "$(dirname "$0")/helpers.sh"
 
 # Makes a list of $1 entries by the records in $2, and looks up each key by the function in $3.
 lookups() {

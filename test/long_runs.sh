@@ -1,7 +1,7 @@
 #!/bin/sh
 # Tests that learning from long runs of tests and branches takes seconds, and not minutes.
 set -eu
-. "$(dirname "$0")/shorthand.sh"
+. "$(dirname "$0")/helpers.sh"
 
 # Makes $1 class objects, and leaves `o` as an object from any of as many lines, with the fields in
 # $2. Then it tests `o` against each class by the records in $3.
