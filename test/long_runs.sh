@@ -3,51 +3,46 @@
 set -eu
 . "$(dirname "$0")/helpers.sh"
 
-# Makes $1 class objects, and leaves `o` as an object from any of as many lines, with the fields in
-# $2. Then it tests `o` against each class by the records in $3.
-class_tests() {
-  repeat "$1" 'K# = new'
-  echo 'z = input'
-  repeat "$1" 'c = equal z #; branch make# c'
-  echo 'return 0'
-  repeat "$1" "label make#; o = new $2; jump go"
-  echo 'label go'
-  repeat "$1" "$3; branch is# c"
-  echo 'return 0'
-  repeat "$1" 'label is#; return o'
+# Starts with the records in $2, and runs those in $3 and a branch on c for each index up to $1. Each
+# branch has an exit of its own, so nothing merges. The counts below give about 100,000 records.
+guards() {
+  echo "$2"
+  repeat "$1" "$3; branch l# c"
+  echo 'return null'
+  repeat "$1" 'label l#; return t'
 }
 
-class_tests 2000 'cls:K#' 'k = load cls o; c = equal k K#' |
-  expect_quick 15 'a chain of class tests' 'o {object@12001}'
+list='label more; n = input; o = new item:n next:o; branch more n; key = input'
 
-# Loading a field again should cost little more than the first load, whatever the field holds, and
-# whatever has happened to the objects in between.
-while read -r fields tests; do
-  class_tests 1500 "$(echo "$fields" | tr , ' ')" "$tests" |
-    expect_quick 15 "repeats of $tests" 'o {object@9001}'
-done <<'END'
-cls:K#         k = load cls o; c = equal K# k
-cls:K#         p = set o; k = load cls p; k = load cls o; c = equal k K#
-cls:K#,size:#  s = load size o; k = load cls o; c = equal k K#
-cls:K#         k = load cls o; store seen K# 1; c = equal k K#
-cls:K#         k = load cls o; store cls K# 1; c = equal k K#
-cls:K#         k = load cls o; x = new cls:k; c = equal k K#
-tag:#          t = load tag o; c = equal t #
-tag:#          t = load tag o; c = less t #; branch low# c; c = equal t #; jump on#; label low#; return 0; label on#
-END
+# Each case has to fit all the tests before it.
+guards 11111 "$list" 't = load item o; c = less t -#; branch below# c; jump case#
+  label below#; return null; label case#; c = equal t #' |
+  expect_quick 10 'a switch with a bound before each case' 't {11111}'
+guards 33333 "$list" 't = load item o; c = equal t #' |
+  expect_quick 10 'a switch on one field' 't {33333}'
 
-# Each step also narrows the field of another object that `o` may be, so no two repeats read alike.
-{
-  echo 'n = input'
-  repeat 1500 'K# = new item:n'
-  repeat 1500 'c = equal n #; branch make# c'
-  echo 'return 0'
-  repeat 1500 'label make#; o = set K#; jump go'
-  echo 'label go; t = load item o'
-  repeat 1500 'x = load item K#; branch on# x; return 0; label on#; t = load item o; c = equal t #; branch is# c'
-  echo 'return 0'
-  repeat 1500 'label is#; return t'
-} | expect_quick 15 'repeats of a field that keeps being narrowed' 't {1500}'
+# Walks down a list that starts as in $1 and ends in $2. It's safe only because each step is tested.
+expect_guarded_walk() {
+  guards 33333 "$1" "o = load next o; c = equal o $2" | to_json > "walk_to_$2"
+  expect_exit 0 timeout 10 "$PROGRAM" "walk_to_$2"
+  expect_exit 1 timeout 10 "$PROGRAM" --no-learning "walk_to_$2"
+}
+
+ended="end = new; o = set end; $list"
+expect_guarded_walk "$list" null
+expect_guarded_walk "$ended" end
+
+# A search, in which one key is compared with thousands of values and is narrowed at each exit.
+guards 20000 "$list" 'o = load next o; t = load item o; t = less t 5; c = equal t key' |
+  to_json > search
+expect_exit 1 timeout 10 "$PROGRAM" search
+
+# A search for a key that may be the sentinel. Each match shows that the key is a cell, which says
+# nothing of the earlier values.
+guards 11111 "$ended; key = load next o" 'o = load next o; c = equal o key; d = equal c 0
+  branch miss# d; t = load next key; assert t; return key; label miss#' | to_json > sentinel_search
+expect_exit 1 timeout 10 "$PROGRAM" sentinel_search
+expect_text out 'key {object@5}'
 
 # Starts with the records in $2, and runs those in $3 for each index up to $1. They jump to ok# to go
 # on. Each step then leaves if n equals $4. There's no merge, and no branch narrows an earlier x.
