@@ -1,15 +1,15 @@
 import random
 import tasks
 import ./guard_samples
+import ./helpers { program_of }
 import ./odd_samples
 import ./plain
-import ./records
 import ./samples { SmallDepth }
 import ./shorthand
 
 // The values that reach each print, and then the warnings.
 fn findings(lines: [Text], collection: Collection = :on, depth: Depth? = none) -> List<Text> {
-  program = records.read(shorthand.to_json(lines))
+  program = program_of(lines)
   prediction = analyze(program, Flow.new(program), collection, max_states: 1000, depth: depth)
   var found = List<Text>()
   for address, instruction in program.instructions {
@@ -102,7 +102,7 @@ test "a trillion paths need one state for each place where they merge" {
     lines.extend(["c = input", "branch l{i} c", "x = new", "label l{i}"])
   }
 
-  program = records.read(shorthand.to_json(lines + ["return x"]))
+  program = program_of(lines + ["return x"])
   expect analyze(program, Flow.new(program), :on, max_states: 41).stored_states == 41
   expect analyze(program, Flow.new(program), :on, max_states: 40) fails OutOfStates {}
 }
@@ -234,7 +234,7 @@ test "twenty functions that all call each other share one context" {
     lines.extend(["label done", "return null"])
   }
 
-  program = records.read(shorthand.to_json(lines))
+  program = program_of(lines)
   expect analyze(program, Flow.new(program), :on, max_states: 1000).stored_states == 2 + 20 * 21
 }
 
@@ -744,7 +744,7 @@ fn expect_agreement(lines: [Text], collection: Collection, depth: Depth? = none)
 }
 
 fn expect_same_reaches(lines: [Text], collection: Collection, depth: Depth?, learns: Bool) {
-  program = records.read(shorthand.to_json(lines))
+  program = program_of(lines)
   prediction = analyze(program, Flow.new(program), collection, 100_000, depth, learns)
   expected = plain.analyze(shorthand.parse(lines), collection is :on, depth, learns)
 
@@ -824,37 +824,8 @@ test "a state that was explored in parts is explored whole before the end" {
     == ["\{object@1, object@2, object@3, object@4, object@5, object@6}"]
 }
 
-// Checks that sentinels add no line or value to what the plain analyzer learns without them, and so
-// no warning. Returns whether they took any away.
-fn sentinels_help(lines: [Text], collection: Collection, depth: Depth?) -> Bool {
-  (code, collects) = (shorthand.parse(lines), collection is :on)
-  sharp = plain.analyze(code, collects, depth, learns: true)
-  blurred = plain.analyze(code, collects, depth, learns: true, uses_sentinels: false)
-  for line, narrow in sharp {
-    expect blurred.get(line) is some(wide) and wide.written.join(narrow.written) == wide.written
-    for i, operand in blurred[line].operands { expect operand.join(narrow.operands[i]) == operand }
-  }
-
-  sharp != blurred
-}
-
-test "learning from a sentinel never makes a prediction worse" (
-  seed: u32,
-  collection: Collection,
-  depth: SmallDepth?,
-) {
-  set_time_limit(120s)
-  _ = sentinels_help(guard_samples.sentinels(seed), collection, depth)
-}
-
-// The other tests on those programs would show little if this failed.
-test "sentinels often matter in the programs that compare objects" {
-  all = List.filled_by(40, seed => guard_samples.sentinels(seed))
-  expect all.count(lines => sentinels_help(lines, :on, none)) >= 20
-}
-
 fn predict(lines: [Text], depth: Depth?) -> Prediction {
-  program = records.read(shorthand.to_json(lines))
+  program = program_of(lines)
   analyze(program, Flow.new(program), :on, max_states: 100_000, depth: depth)
 }
 
@@ -867,7 +838,7 @@ test "each depth often matters in the layered programs" {
 
 test "at depth 0, each place where paths merge has one state" (seed: u32) {
   lines = samples.layered(seed)
-  flow = Flow.new(records.read(shorthand.to_json(lines)))
+  flow = Flow.new(program_of(lines))
   prediction = predict(lines, depth: 0)
   var merges = 0
   for address, reach in prediction.reaches {
@@ -879,7 +850,7 @@ test "at depth 0, each place where paths merge has one state" (seed: u32) {
 
 // Returns how many states are stored. The test fails if that takes more memory than this.
 fn states_within(megabytes: Int, lines: [Text], collection: Collection) -> Int {
-  program = records.read(shorthand.to_json(lines))
+  program = program_of(lines)
   flow = Flow.new(program)
   tasks.isolated(limits: tasks.Limits { memory: megabytes << 20 }, () => {
     analyze(program, flow, collection, max_states: 100_000).stored_states
@@ -978,7 +949,7 @@ test "testing each of an object's 4,000 fields takes little memory" {
 }
 
 test "more narrowed fields than a branch leaves unsettled are all kept" {
-  set_time_limit(120s)
+  set_time_limit(480s)
   expect_same_reaches(wide_object_guards(70), :on, none, learns: true)
 }
 

@@ -1,11 +1,14 @@
+import ./analysis { Collection }
 import ./guard_samples
+import ./helpers { program_of }
 import ./odd_samples
-import ./records
+import ./plain
+import ./prediction { Reach }
 import ./samples { SmallDepth }
 import ./shorthand
 import ./value { Value }
 
-fn sample(seed: Int) -> Program { records.read(shorthand.to_json(samples.program(seed))) }
+fn sample(seed: Int) -> Program { program_of(samples.program(seed)) }
 
 fn examine_sample(seed: Int) -> (Prediction, Comparison) { examine_small(sample(seed)) }
 
@@ -19,14 +22,14 @@ fn examine_small(program: Program, depth: Depth? = none) -> (Prediction, Compari
 fn covers(wide: Value, narrow: Value) -> Bool { wide.join(narrow) == wide }
 
 fn expect_no_worse(lines: [Text], depth: Depth? = none) {
-  (prediction, comparison) = examine_small(records.read(shorthand.to_json(lines)), depth)
-  expect_within(prediction, comparison.uncollected)
+  (prediction, comparison) = examine_small(program_of(lines), depth)
+  expect_within(prediction.reaches, comparison.uncollected.reaches)
 }
 
-fn expect_within(narrow: Prediction, wide: Prediction) {
-  for address, found in narrow.reaches {
+fn expect_within(narrow: [Reach?], wide: [Reach?]) {
+  for address, found in narrow {
     sharp = found else continue
-    blurred = wide.reaches[address] else panic("it was reached")
+    blurred = wide[address] else panic("it was reached")
     expect covers(blurred.written, sharp.written)
     for i, operand in sharp.operands { expect covers(blurred.operands[i], operand) }
   }
@@ -46,12 +49,15 @@ test "collection never makes a prediction worse at any depth" (seed: u32, depth:
 }
 
 test "a larger depth never makes a prediction worse" (seed: u32, depth: SmallDepth) {
-  program = records.read(shorthand.to_json(samples.layered(seed)))
-  expect_within(examine_small(program, depth + 1).0, examine_small(program, depth).0)
+  program = program_of(samples.layered(seed))
+  expect_within(
+    examine_small(program, depth + 1).0.reaches,
+    examine_small(program, depth).0.reaches,
+  )
 }
 
 fn examine_lines(lines: [Text], depth: Depth?, learns: Bool) -> Findings {
-  outcome = examine(records.read(shorthand.to_json(lines)), 1000, depth, learns: learns)
+  outcome = examine(program_of(lines), 1000, depth, learns: learns)
   :finished(findings) = outcome else panic("a sample is small")
   findings
 }
@@ -72,10 +78,51 @@ test "learning adds no value, warning or stored state" (seed: u32, depth: SmallD
       (sharp.prediction, blurred.prediction),
       (ours.uncollected, theirs.uncollected),
     ] {
-      expect_within(narrow, wide)
+      expect_within(narrow.reaches, wide.reaches)
       expect narrow.stored_states <= wide.stored_states
     }
   }
+}
+
+// What the plain analyzer learns to reach each line.
+fn plain_reaches(
+  lines: [Text],
+  collects: Bool,
+  depth: Depth?,
+  uses_sentinels: Bool,
+) -> List<Reach?> {
+  found = plain.analyze(
+    shorthand.parse(lines),
+    collects,
+    depth,
+    learns: true,
+    uses_sentinels: uses_sentinels,
+  )
+  List.filled_by(lines.size, at => found.get(at + 1).map(reach => copy reach))
+}
+
+// Checks that sentinels add no line or value to what the plain analyzer learns without them, and so
+// no warning. Returns whether they took any away.
+fn sentinels_help(lines: [Text], collection: Collection, depth: Depth?) -> Bool {
+  sharp = plain_reaches(lines, collection is :on, depth, uses_sentinels: true)
+  blurred = plain_reaches(lines, collection is :on, depth, uses_sentinels: false)
+  expect_within(sharp, blurred)
+  sharp != blurred
+}
+
+test "learning from a sentinel never makes a prediction worse" (
+  seed: u32,
+  collection: Collection,
+  depth: SmallDepth?,
+) {
+  set_time_limit(120s)
+  _ = sentinels_help(guard_samples.sentinels(seed), collection, depth)
+}
+
+// The other tests on those programs would show little if this failed.
+test "sentinels often matter in the programs that compare objects" {
+  all = List.filled_by(40, seed => guard_samples.sentinels(seed))
+  expect all.count(lines => sentinels_help(lines, :on, none)) >= 20
 }
 
 // The other tests on random programs would show little if this failed.

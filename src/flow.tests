@@ -1,5 +1,5 @@
+import ./helpers { program_of }
 import ./records
-import ./shorthand
 
 // Describes each instruction by its live variables, with a star where paths merge.
 fn described(lines: [Str]) -> List<Text> {
@@ -43,12 +43,12 @@ test "a label that only one path reaches isn't a merge" {
 }
 
 test "a call is recursive only if it can lead back to its own function" {
-  program = records.read(shorthand.to_json([
+  program = program_of([
     "call even", "return 0",
     "function even", "call odd", "call leaf", "return 0",
     "function leaf", "return 0",
     "function odd", "call odd", "call even", "return 0",
-  ]))
+  ])
 
   flow = Flow.new(program)
   expect flow.is_recursive == [false, false, true, false, false, false, true, true, false]

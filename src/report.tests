@@ -1,15 +1,15 @@
 // Checks the printed report against real runs, and against the plain analyzer.
 import ./findings { examine }
 import ./guard_samples
+import ./helpers { program_of }
 import ./machine { Crash, Sighting }
 import ./odd_samples
 import ./plain
-import ./records
 import ./samples { SmallDepth }
 import ./shorthand { Record, is_variable }
 
 fn report_for(lines: [Text], depth: Depth? = none, learns: Bool = true) -> Text {
-  program = records.read(shorthand.to_json(lines))
+  program = program_of(lines)
   write(program, examine(program, max_states: 1000, depth: depth, learns: learns))
 }
 

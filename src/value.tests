@@ -49,7 +49,7 @@ test "arithmetic tries every pair" {
   expect shown(compute(:less, of_integers([1]), Value.any_integer())) == "\{0, 1}"
 }
 
-test "only a constant is sure to equal itself" {
+test "a constant is sure to equal itself, and an object that's no sentinel isn't" {
   expect shown(compare(Value.of(:null), Value.of(:null))) == "\{1}"
   expect shown(compare(Value.of(:null), Value.of(:integer(0)))) == "\{0}"
   expect shown(compare(of_integers([1, 2]), of_integers([1, 2]))) == "\{0, 1}"
