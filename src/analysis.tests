@@ -1,10 +1,13 @@
 import random
 import tasks
-import ./guard_samples
-import ./helpers { program_of }
-import ./odd_samples
+import ./helpers { SmallDepth, program_of }
 import ./plain
-import ./samples { SmallDepth }
+import ./samples/comparisons
+import ./samples/guards
+import ./samples/object_loops
+import ./samples/odd
+import ./samples/tags
+import ./samples/typical
 import ./shorthand
 
 // The values that reach each print, and then the warnings.
@@ -756,13 +759,11 @@ fn expect_same_reaches(lines: [Text], collection: Collection, depth: Depth?, lea
 }
 
 test "it agrees exactly with the plain analyzer" (seed: u32, collection: Collection) {
-  expect_agreement(samples.program(seed), collection)
+  expect_agreement(typical.program(seed), collection)
 }
 
 test "it agrees with the plain analyzer on odd programs" (seed: u32, collection: Collection) {
-  for i in 0..4 {
-    expect_agreement(odd_samples.program(Int(seed) * 4 + i), collection)
-  }
+  for i in 0..4 { expect_agreement(odd.program(Int(seed) * 4 + i), collection) }
 }
 
 test "it agrees with the plain analyzer at each depth" (
@@ -771,9 +772,9 @@ test "it agrees with the plain analyzer at each depth" (
   depth: SmallDepth,
 ) {
   set_time_limit(120s)
-  expect_agreement(samples.layered(seed), collection, depth)
-  expect_agreement(samples.program(seed), collection, depth)
-  expect_agreement(odd_samples.program(seed), collection, depth)
+  expect_agreement(typical.layered(seed), collection, depth)
+  expect_agreement(typical.program(seed), collection, depth)
+  expect_agreement(odd.program(seed), collection, depth)
 }
 
 test "it learns exactly what the plain analyzer does" (
@@ -782,18 +783,18 @@ test "it learns exactly what the plain analyzer does" (
   depth: SmallDepth?,
 ) {
   set_time_limit(120s)
-  expect_same_reaches(guard_samples.program(seed), collection, depth, learns: true)
+  expect_same_reaches(guards.program(seed), collection, depth, learns: true)
 }
 
 test "it learns from chains of comparisons exactly what the plain analyzer does" (seed: u32) {
   for i in 0..4 {
-    expect_same_reaches(guard_samples.comparisons(Int(seed) * 4 + i), :on, none, learns: true)
+    expect_same_reaches(comparisons.program(Int(seed) * 4 + i), :on, none, learns: true)
   }
 }
 
 test "it learns from any number of tags exactly what the plain analyzer does" (seed: u32) {
   set_time_limit(120s)
-  expect_same_reaches(guard_samples.tags(seed), :on, none, learns: true)
+  expect_same_reaches(tags.program(seed), :on, none, learns: true)
 }
 
 test "it learns from sentinels exactly what the plain analyzer does" (
@@ -802,7 +803,7 @@ test "it learns from sentinels exactly what the plain analyzer does" (
   depth: SmallDepth?,
 ) {
   set_time_limit(120s)
-  expect_agreement(guard_samples.sentinels(seed), collection, depth)
+  expect_agreement(object_loops.sentinels(seed), collection, depth)
 }
 
 test "a walk gives exactly what the plain analyzer does" (
@@ -811,7 +812,7 @@ test "a walk gives exactly what the plain analyzer does" (
   depth: SmallDepth?,
 ) {
   set_time_limit(120s)
-  expect_agreement(guard_samples.walks(seed), collection, depth)
+  expect_agreement(object_loops.walks(seed), collection, depth)
 }
 
 // `a` and `b` go round a ring three cells apart, so the cells that they gain are never the same.
@@ -832,12 +833,12 @@ fn predict(lines: [Text], depth: Depth?) -> Prediction {
 // The tests at each depth would show little if this failed.
 test "each depth often matters in the layered programs" {
   depth = each(0..=3)
-  all = List.filled_by(40, seed => samples.layered(seed))
+  all = List.filled_by(40, seed => typical.layered(seed))
   expect all.count(lines => predict(lines, depth) != predict(lines, depth + 1)) >= 10
 }
 
 test "at depth 0, each place where paths merge has one state" (seed: u32) {
-  lines = samples.layered(seed)
+  lines = typical.layered(seed)
   flow = Flow.new(program_of(lines))
   prediction = predict(lines, depth: 0)
   var merges = 0

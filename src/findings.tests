@@ -1,14 +1,16 @@
 import ./analysis { Collection }
-import ./guard_samples
-import ./helpers { program_of }
-import ./odd_samples
+import ./helpers { SmallDepth, program_of }
 import ./plain
 import ./prediction { Reach }
-import ./samples { SmallDepth }
+import ./samples/guards
+import ./samples/object_loops
+import ./samples/odd
+import ./samples/tags
+import ./samples/typical
 import ./shorthand
 import ./value { Value }
 
-fn sample(seed: Int) -> Program { program_of(samples.program(seed)) }
+fn sample(seed: Int) -> Program { program_of(typical.program(seed)) }
 
 fn examine_sample(seed: Int) -> (Prediction, Comparison) { examine_small(sample(seed)) }
 
@@ -36,20 +38,20 @@ fn expect_within(narrow: [Reach?], wide: [Reach?]) {
 }
 
 test "collection never makes a prediction worse" (seed: u32) {
-  expect_no_worse(samples.program(seed))
-  expect_no_worse(odd_samples.program(seed))
-  expect_no_worse(guard_samples.program(seed))
-  expect_no_worse(guard_samples.sentinels(seed))
-  expect_no_worse(guard_samples.tags(seed))
+  expect_no_worse(typical.program(seed))
+  expect_no_worse(odd.program(seed))
+  expect_no_worse(guards.program(seed))
+  expect_no_worse(object_loops.sentinels(seed))
+  expect_no_worse(tags.program(seed))
 }
 
 test "collection never makes a prediction worse at any depth" (seed: u32, depth: SmallDepth) {
-  expect_no_worse(samples.layered(seed), depth)
-  expect_no_worse(guard_samples.sentinels(seed), depth)
+  expect_no_worse(typical.layered(seed), depth)
+  expect_no_worse(object_loops.sentinels(seed), depth)
 }
 
 test "a larger depth never makes a prediction worse" (seed: u32, depth: SmallDepth) {
-  program = program_of(samples.layered(seed))
+  program = program_of(typical.layered(seed))
   expect_within(
     examine_small(program, depth + 1).0.reaches,
     examine_small(program, depth).0.reaches,
@@ -64,11 +66,11 @@ fn examine_lines(lines: [Text], depth: Depth?, learns: Bool) -> Findings {
 
 test "learning adds no value, warning or stored state" (seed: u32, depth: SmallDepth?) {
   for lines in [
-    guard_samples.program(seed),
-    guard_samples.sentinels(seed),
-    guard_samples.tags(seed),
-    samples.program(seed),
-    odd_samples.program(seed),
+    guards.program(seed),
+    object_loops.sentinels(seed),
+    tags.program(seed),
+    typical.program(seed),
+    odd.program(seed),
   ] {
     (sharp, blurred) = (examine_lines(lines, depth, true), examine_lines(lines, depth, false))
     expect blurred.warnings.has_all(sharp.warnings)
@@ -116,12 +118,12 @@ test "learning from a sentinel never makes a prediction worse" (
   depth: SmallDepth?,
 ) {
   set_time_limit(120s)
-  _ = sentinels_help(guard_samples.sentinels(seed), collection, depth)
+  _ = sentinels_help(object_loops.sentinels(seed), collection, depth)
 }
 
 // The other tests on those programs would show little if this failed.
 test "sentinels often matter in the programs that compare objects" {
-  all = List.filled_by(40, seed => guard_samples.sentinels(seed))
+  all = List.filled_by(40, seed => object_loops.sentinels(seed))
   expect all.count(lines => sentinels_help(lines, :on, none)) >= 20
 }
 
@@ -134,7 +136,7 @@ test "collection often matters in the random programs" {
 
 test "learning often matters in the programs with guards" {
   all = List.filled_by(100, seed => {
-    lines = guard_samples.program(seed)
+    lines = guards.program(seed)
     (examine_lines(lines, none, true), examine_lines(lines, none, false))
   })
 

@@ -1,11 +1,14 @@
 // Checks the printed report against real runs, and against the plain analyzer.
 import ./findings { examine }
-import ./guard_samples
-import ./helpers { program_of }
+import ./helpers { SmallDepth, program_of }
 import ./machine { Crash, Sighting }
-import ./odd_samples
 import ./plain
-import ./samples { SmallDepth }
+import ./samples/comparisons
+import ./samples/guards
+import ./samples/object_loops
+import ./samples/odd
+import ./samples/tags
+import ./samples/typical
 import ./shorthand { Record, is_variable }
 
 fn report_for(lines: [Text], depth: Depth? = none, learns: Bool = true) -> Text {
@@ -51,44 +54,42 @@ fn expect_sound(lines: [Text], depth: Depth? = none) {
 }
 
 test "every value and every crash of a real run is predicted" (seed: u32) {
-  for i in 0..4 { expect_sound(samples.program(Int(seed) * 4 + i)) }
+  for i in 0..4 { expect_sound(typical.program(Int(seed) * 4 + i)) }
 }
 
 test "real runs of odd programs are predicted too" (seed: u32) {
-  for i in 0..4 { expect_sound(odd_samples.program(Int(seed) * 4 + i)) }
+  for i in 0..4 { expect_sound(odd.program(Int(seed) * 4 + i)) }
 }
 
 test "real runs are predicted at every depth" (seed: u32, depth: SmallDepth) {
-  expect_sound(samples.layered(seed), depth)
-  expect_sound(samples.program(seed), depth)
-  expect_sound(odd_samples.program(seed), depth)
+  expect_sound(typical.layered(seed), depth)
+  expect_sound(typical.program(seed), depth)
+  expect_sound(odd.program(seed), depth)
 }
 
 test "learning loses no value and no crash of a real run" (seed: u32, depth: SmallDepth?) {
-  for i in 0..4 {
-    expect_sound(guard_samples.program(Int(seed) * 4 + i), depth)
-  }
+  for i in 0..4 { expect_sound(guards.program(Int(seed) * 4 + i), depth) }
 }
 
 test "chains of comparisons lose no value of a real run" (seed: u32) {
-  expect_sound(guard_samples.comparisons(seed))
+  expect_sound(comparisons.program(seed))
 }
 
 test "tests of many tags lose no value and no crash of a real run" (seed: u32) {
-  expect_sound(guard_samples.tags(seed))
+  expect_sound(tags.program(seed))
 }
 
 test "sentinels lose no value and no crash of a real run" (seed: u32, depth: SmallDepth?) {
   set_time_limit(120s)
   for i in 0..4 {
-    expect_sound(guard_samples.sentinels(Int(seed) * 4 + i), depth)
+    expect_sound(object_loops.sentinels(Int(seed) * 4 + i), depth)
   }
 }
 
 // A chain has at most one call of each function, since it leaves out the recursive calls.
 test "a depth as long as the longest chain gives the same report as none" (seed: u32, extra: u8) {
   function_count = Int(seed) % 6
-  lines = samples.layered(seed, function_count)
+  lines = typical.layered(seed, function_count)
   expect report_for(lines, function_count) == report_for(lines)
   expect report_for(lines, function_count + Int(extra)) == report_for(lines)
 }
@@ -195,17 +196,17 @@ fn expect_exact(lines: [Text], depth: Depth? = none) {
 fn last_column(row: Str) -> Text { (row.split_text("  ").last() else "").trim_start() }
 
 test "the report has exactly the plain analyzer's values and warnings" (seed: u32) {
-  expect_exact(samples.program(seed))
-  expect_exact(odd_samples.program(seed))
+  expect_exact(typical.program(seed))
+  expect_exact(odd.program(seed))
 }
 
 test "the depth applies to both analyses" (seed: u32, depth: SmallDepth) {
-  expect_exact(samples.layered(seed, function_count: 3), depth)
+  expect_exact(typical.layered(seed, function_count: 3), depth)
 }
 
 test "both analyses learn" (seed: u32, depth: SmallDepth?) {
   set_time_limit(120s)
-  expect_exact(guard_samples.program(seed), depth)
+  expect_exact(guards.program(seed), depth)
 }
 
 test "a variable that's used twice in one instruction has each warning once" {

@@ -1,7 +1,7 @@
-// Makes small random programs in the shapes that samples.tests leaves out: functions with any
+// Makes small random programs in the shapes that typical.tests leaves out: functions with any
 // number of parameters in any order, objects with many fields, loops back to an entry, code that
 // never returns, unset variables, an operand that's used twice and the largest integers.
-import random
+import ./writer { Writer }
 
 const variables: List<Text> = ["a", "b", "c", "d", "e"]
 const fields: List<Text> = ["p", "q", "r", "s"]
@@ -13,25 +13,22 @@ const constants: List<Text> = [
 const operators: List<Text> = ["add", "sub", "mul", "div", "less"]
 const label_count = 2
 
-type Writer { rng: random.Rng, parameters: List<List<Text>> = [], lines: List<Text> = [] }
+// The parameters of each function.
+type Signatures = List<List<Text>>
 
 pub fn program(seed: Int) -> List<Text> {
-  var writer = Writer { rng: random.new(seed) }
-  for _ in 0..seed % 3 {
-    names = writer.some_of(variables)
-    writer.parameters.push(names)
-  }
-
-  writer.add_body()
-  for function, names in copy writer.parameters {
+  var writer = Writer.new(seed)
+  functions = List.filled_by(seed % 3, _ => writer.some_of(variables))
+  writer.add_body(functions)
+  for function, names in functions {
     writer.lines.push("function f{function} {names.join(" ")}")
-    writer.add_body()
+    writer.add_body(functions)
   }
 
   writer.lines
 }
 
-fn Writer.add_body(edit self) {
+fn Writer.add_body(edit self, functions: Signatures) {
   size = @rng.between(1, 9)
   places = List.filled_by(label_count, _ => @rng.below(size))
   for place in 0..size {
@@ -39,7 +36,7 @@ fn Writer.add_body(edit self) {
       if its_place == place { @lines.push("label l{label}") }
     }
 
-    lines = @statement()
+    lines = @statement(functions)
     @lines.extend(lines)
   }
 
@@ -47,11 +44,11 @@ fn Writer.add_body(edit self) {
   @lines.push(last)
 }
 
-fn Writer.statement(edit self) -> List<Text> {
+fn Writer.statement(edit self, functions: Signatures) -> List<Text> {
   (to, other) = (@pick(variables), @pick(variables))
-  if not @parameters.is_empty() and @rng.below(4) == 0 {
-    function = @rng.below(@parameters.size)
-    count = @parameters[function].size
+  if not functions.is_empty() and @rng.below(4) == 0 {
+    function = @rng.below(functions.size)
+    count = functions[function].size
     call = "call f{function} {List.filled_by(count, _ => @operand()).join(" ")}"
     return [if @rng.below(4) == 0 { call } else { "{to} = {call}" }]
   }
@@ -95,8 +92,6 @@ fn Writer.some_of(edit self, names: [Text]) -> List<Text> {
   chosen.truncate(@rng.below(names.size + 1))
   chosen
 }
-
-fn Writer.pick(edit self, choices: [Text]) -> Text { choices[@rng.below(choices.size)] }
 
 fn Writer.operand(edit self) -> Text {
   @pick(if @rng.below(3) == 0 { constants } else { variables })

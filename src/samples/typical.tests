@@ -1,6 +1,6 @@
 // Makes random programs, in shorthand. Most operands have the right kind, so that runs last long
 // enough to make several objects at one place and to keep some of them.
-import random
+import ./writer { Writer }
 
 const objects: List<Text> = ["a", "b", "c"]
 const integers: List<Text> = ["i", "j", "0", "1", "2", "-1", "5"]
@@ -15,18 +15,14 @@ const opening: List<Text> = [
   "j = set 4",
 ]
 
-// The depths to try, which are small enough to cut the chains of `layered` programs.
-pub type SmallDepth = Int where 0 <= it <= 3
-
-type Writer { rng: random.Rng, function_count: Int, lines: List<Text> = opening }
-
 pub fn program(seed: Int) -> List<Text> {
-  var writer = Writer { rng: random.new(seed), function_count: seed % 4 }
-  writer.add_body(max_size: 20)
-  for function in 0..writer.function_count {
+  function_count = seed % 4
+  var writer = Writer.new(seed, opening)
+  writer.add_body(function_count, max_size: 20)
+  for function in 0..function_count {
     writer.lines.extend(["function f{function} a b i", "c = set a", "j = set 2"])
     writer.lines.extend(["go = input", "branch work go", "return b", "label work"])
-    writer.add_body(max_size: 6)
+    writer.add_body(function_count, max_size: 6)
   }
 
   writer.lines
@@ -35,7 +31,7 @@ pub fn program(seed: Int) -> List<Text> {
 // The functions of `program` mostly recurse, so its chains are short. These mostly call later ones,
 // so that there are many chains, of up to `function_count` calls.
 pub fn layered(seed: Int, function_count: Int = 5) -> List<Text> {
-  var writer = Writer { rng: random.new(seed), function_count: 0 }
+  var writer = Writer.new(seed, opening)
   writer.add_layer(0, function_count)
   for function in 0..function_count {
     writer.lines.extend(["function f{function} a b i", "c = set a", "j = set 2"])
@@ -48,7 +44,7 @@ pub fn layered(seed: Int, function_count: Int = 5) -> List<Text> {
 fn Writer.add_layer(edit self, next: Int, function_count: Int) {
   @lines.push("label l0")
   for _ in 0..@rng.between(1, 3) {
-    var lines = if @rng.below(2) == 0 { @statement() } else { List<Text>() }
+    var lines = if @rng.below(2) == 0 { @statement(function_count: 0) } else { List<Text>() }
     if next < function_count {
       callee = if @rng.below(3) == 0 { @rng.between(next, function_count - 1) } else { next }
       lines.push(@call(callee))
@@ -70,7 +66,7 @@ fn Writer.call(edit self, callee: Int) -> Text {
   "{@pick(objects)} = call f{callee} {@pick(objects)} {@pick(objects)} {@pick(integers)}"
 }
 
-fn Writer.add_body(edit self, max_size: Int) {
+fn Writer.add_body(edit self, function_count: Int, max_size: Int) {
   size = @rng.between(2, max_size)
   places = List.filled_by(label_count, label => if label == 0 { 0 } else { @rng.below(size) })
   for place in 0..size {
@@ -78,17 +74,18 @@ fn Writer.add_body(edit self, max_size: Int) {
       if its_place == place { @lines.push("label l{label}") }
     }
 
-    lines = @statement()
+    lines = @statement(function_count)
     @lines.extend(lines)
   }
 
   @lines.extend(["go = input", "branch l0 go", "return {@usually(objects)}"])
 }
 
-fn Writer.statement(edit self) -> List<Text> {
+// It may call any of the first `function_count` functions.
+fn Writer.statement(edit self, function_count: Int) -> List<Text> {
   (object, other, integer) = (@pick(objects), @usually(objects), @usually(integers))
-  if @function_count > 0 and @rng.below(4) == 0 {
-    call = "call f{@rng.below(@function_count)} {other} {@pick(objects)} {integer}"
+  if function_count > 0 and @rng.below(4) == 0 {
+    call = "call f{@rng.below(function_count)} {other} {@pick(objects)} {integer}"
     return [if @rng.below(4) == 0 { call } else { "{object} = {call}" }]
   }
 
@@ -140,8 +137,6 @@ fn Writer.statement(edit self) -> List<Text> {
     else => [@pick(["x = set {other}", "j = input", "jump {@label()}", "return x"])]
   }
 }
-
-fn Writer.pick(edit self, choices: [Text]) -> Text { choices[@rng.below(choices.size)] }
 
 fn Writer.usually(edit self, choices: [Text]) -> Text {
   @pick(if @rng.below(16) == 0 { anything[..] } else { choices })
