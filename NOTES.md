@@ -5,7 +5,8 @@
    instruction at which a real run can go wrong has a warning. So a warning that is listed as
    eliminated really is false.
 2. A write replaces a summary's old value only when that summary stands for exactly one object.
-   Learning narrows a summary's field only when it stands for exactly the one object that was tested.
+   Learning narrows a summary's field only when it stands for exactly the one object that was
+   tested.
 3. Before states are merged, every summary that no live variable reaches is removed, and no other.
    The next object made at that place starts clean.
 4. The analysis never stores more states than its limit. If it needs more, it says so and claims
@@ -30,9 +31,6 @@ These are the ones that neither SPEC.md nor README.md gives.
   whole number is refused, with exit code 2.
 
 ### The report
-- A row's values are joined over all the calls that reach it. `{}` means that nothing is written,
-  because the instruction always goes wrong, the call never returns, or learning ends the path.
-- A "without collection" row appears only where it differs from the row above.
 - After a warning, only the values that wouldn't have gone wrong go on, so one mistake isn't
   reported again at each later use of that variable.
 - An operand that's used twice, as in `n * n`, has each of its warnings once.
