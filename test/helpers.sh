@@ -1,4 +1,4 @@
-# Helpers for the scripts that run the built program, $PROGRAM. Each script starts in an empty folder.
+# Helpers for the scripts that run the built program, $PROGRAM. Each starts in an empty folder.
 
 # Prints the records in $2 once for each number from 1 to $1, which takes the place of each #.
 repeat() {
@@ -11,8 +11,8 @@ repeat() {
   }'
 }
 
-# Turns the tests' shorthand (src/shorthand.tests) into records, with `;` or a new line between them.
-# It fails on an op that it doesn't know, or on a word that it has no member for.
+# Turns the tests' shorthand (src/shorthand.tests) into records, with `;` or a new line between
+# them. It fails on an op that it doesn't know, or on a word that it has no member for.
 to_json() {
   tr ';' '\n' | awk '
     function quoted(text) { return "\"" text "\"" }
@@ -51,8 +51,8 @@ to_json() {
     }'
 }
 
-# Runs a command, saves what it prints in the files out and err, and checks its exit code. That's 124
-# if `timeout` stopped it.
+# Runs a command, saves what it prints in the files out and err, and checks its exit code. That's
+# 124 if `timeout` stopped it.
 expect_exit() {
   expected_code=$1
   shift
@@ -65,7 +65,7 @@ expect_exit() {
 }
 
 expect_text() {
-  grep -qF -- "$2" "$1" || { echo "expected '$2' in $1, which ends: $(tail -c 1000 "$1")"; exit 1; }
+  grep -qF -- "$2" "$1" || { echo "no '$2' in $1, which ends: $(tail -c 1000 "$1")"; exit 1; }
 }
 
 # Analyzes the shorthand on standard input, which is described by $2, in at most $1 seconds. Its

@@ -3,8 +3,9 @@
 set -eu
 . "$(dirname "$0")/helpers.sh"
 
-# Starts with the records in $2, and runs those in $3 and a branch on c for each index up to $1. Each
-# branch has an exit of its own, so nothing merges. The counts below give about 100,000 records.
+# Starts with the records in $2, and runs those in $3 and a branch on c for each index up to $1.
+# Each branch has an exit of its own, so nothing merges. The counts below give about 100,000
+# records before the exits.
 guards() {
   echo "$2"
   repeat "$1" "$3; branch l# c"
