@@ -105,15 +105,7 @@ fn join_each(edit values: [ValueId], stored: [ValueId], edit pool: Pool) {
     pool.values.covers(joined, stored[i]) and pool.values.covers(joined, (old values)[i])
   }
 
-  for i in 0..values.size {
-    invariant pool.extends(old pool) and i <= stored.size and values[i..] == (old values)[i..]
-    invariant every done in 0..i {
-      pool.values.covers(values[done], stored[done])
-        and pool.values.covers(values[done], (old values)[done])
-    }
-
-    values[i] = pool.join_values(stored[i], values[i])
-  }
+  for i in 0..values.size { values[i] = pool.join_values(stored[i], values[i]) }
 }
 
 fn Explorer.snapshot(edit self) -> Snapshot {
